@@ -1,0 +1,96 @@
+// Where every speck of one ladle of batter is. Other modules say how much they'd like to move, and
+// these methods move as much of that as the rules allow. Nothing else can change a Batter.
+import ./cell { Cell, Specks }
+import ./grid { Spot, cell_count }
+
+pub const specks_per_ml = 10_000_000
+pub const ladleful = 120 * specks_per_ml
+
+// What goes over the edge lands in a tray round the griddle, which is divided into arcs.
+pub const arc_count = 96
+pub type Arc = Int where 0 <= it < arc_count
+
+pub type Batter {
+  pub readonly ladled: Specks = 0,
+  pub readonly cells: List<Cell>,
+  pub readonly wet_on_rake: Specks = 0,
+  pub readonly tray: List<Specks>,
+} where cells.size == cell_count and tray.size == arc_count and ladled <= ladleful
+  claim @cells.sum(cell => cell.raw + cell.cooked) + @wet_on_rake + @tray.sum() == @ladled
+
+pub fn Batter.new() -> Batter {
+  Batter { cells: List.filled(cell_count, Cell {}), tray: List.filled(arc_count, 0) }
+}
+
+// The figures that the page shows.
+pub data Tally { in_ladle: Int, on_griddle: Int, on_rake: Int, over_edge: Int }
+
+pub fn Batter.tally(self) -> Tally {
+  claim result.on_griddle + result.on_rake + result.over_edge == @ladled
+  claim result.in_ladle + @ladled == ladleful
+
+  Tally {
+    in_ladle: ladleful - @ladled,
+    on_griddle: @cells.sum(cell => cell.raw + cell.cooked),
+    on_rake: @wet_on_rake,
+    over_edge: @tray.sum(),
+  }
+}
+
+// Every cell is as it was, apart from how much raw batter it has.
+pub spec fn only_raw_moved(before: Batter, after: Batter) -> Bool {
+  every spot in 0..cell_count {
+    after.cells[spot] == Cell { ..before.cells[spot], raw: after.cells[spot].raw }
+  }
+}
+
+// From the ladle to a cell.
+pub fn Batter.pour(edit self, onto: Spot, wanted: Specks) {
+  claim only_raw_moved(old self, self)
+  claim @ladled == min(old @ladled + wanted, ladleful)
+  claim @cells[onto].raw == old @cells[onto].raw + @ladled - old @ladled
+
+  amount = min(wanted, ladleful - @ladled)
+  @ladled += amount
+  @cells[onto].raw += amount
+}
+
+// From one cell to another.
+pub fn Batter.flow(edit self, from: Spot, to: Spot, wanted: Specks) {
+  claim only_raw_moved(old self, self)
+  claim from == to or @cells[to].raw == old @cells[to].raw + min(wanted, old @cells[from].raw)
+
+  amount = min(wanted, @cells[from].raw)
+  @cells[from].raw -= amount
+  @cells[to].raw += amount
+}
+
+// From a cell to the tray.
+pub fn Batter.spill(edit self, from: Spot, arc: Arc, wanted: Specks) {
+  claim only_raw_moved(old self, self)
+  claim @tray[arc] == old @tray[arc] + min(wanted, old @cells[from].raw)
+
+  amount = min(wanted, @cells[from].raw)
+  @cells[from].raw -= amount
+  @tray[arc] += amount
+}
+
+// From a cell to the rake.
+pub fn Batter.wet_rake(edit self, from: Spot, wanted: Specks) {
+  claim only_raw_moved(old self, self)
+  claim @wet_on_rake == old @wet_on_rake + min(wanted, old @cells[from].raw)
+
+  amount = min(wanted, @cells[from].raw)
+  @cells[from].raw -= amount
+  @wet_on_rake += amount
+}
+
+// From the rake to a cell.
+pub fn Batter.wipe_rake(edit self, onto: Spot, wanted: Specks) {
+  claim only_raw_moved(old self, self)
+  claim @cells[onto].raw == old @cells[onto].raw + min(wanted, old @wet_on_rake)
+
+  amount = min(wanted, @wet_on_rake)
+  @wet_on_rake -= amount
+  @cells[onto].raw += amount
+}

@@ -1,0 +1,45 @@
+// The square grid of cells that's laid over the round griddle.
+// A place is measured from the griddle's center, in griddle radii, with y running down.
+import shading { Vec2, vec2 }
+
+pub const side = 160
+pub const cell_count = side * side
+pub const cells_per_radius = 76
+
+// A cell's number. They're counted in rows from the top left.
+pub type Spot = Int where 0 <= it < cell_count
+
+// A column or a row.
+pub type Line = Int where 0 <= it < side
+
+const iron_map: List<Bool> = List.filled_by(cell_count, spot => place_of(spot).length() <= 1)
+
+// The cells whose centers are on the griddle. Each has all four of its neighbors in the grid.
+pub const iron_spots: List<Spot> = spots_within(Vec2.zero(), 1)
+
+pub fn is_on_iron(spot: Spot) -> Bool { iron_map[spot] }
+
+// The center of a cell.
+pub fn place_of(spot: Spot) -> Vec2 { vec2(middle_of(spot % side), middle_of(spot / side)) }
+
+// The cell that's nearest to a place.
+pub fn spot_at(place: Vec2) -> Spot { line_at(place.y) * side + line_at(place.x) }
+
+// The cells whose centers are in a circle.
+pub fn spots_within(center: Vec2, radius: F32) -> List<Spot> {
+  var spots = List<Spot>()
+  for row in line_at(center.y - radius)..=line_at(center.y + radius) {
+    for column in line_at(center.x - radius)..=line_at(center.x + radius) {
+      spot = row * side + column
+      if (place_of(spot) - center).length() <= radius { spots.push(spot) }
+    }
+  }
+
+  spots
+}
+
+fn middle_of(line: Line) -> F32 { (F32(line - side / 2) + 0.5) / F32(cells_per_radius) }
+
+fn line_at(distance: F32) -> Line {
+  (distance * F32(cells_per_radius) + F32(side / 2)).floor().to_int_clamped(0, side - 1)
+}
