@@ -2,6 +2,7 @@
 // these methods move as much of that as the rules allow. Nothing else can change a Batter.
 import ./cell { Cell, Specks }
 import ./grid { Spot, cell_count }
+import ./iron { Iron }
 
 pub const specks_per_ml = 10_000_000
 pub const ladleful = 120 * specks_per_ml
@@ -17,6 +18,8 @@ pub type Batter {
   pub readonly tray: List<Specks>,
 } where cells.size == cell_count and tray.size == arc_count and ladled <= ladleful
   claim @cells.sum(cell => cell.raw + cell.cooked) + @wet_on_rake + @tray.sum() == @ladled
+  // No batter is cooked or browned beyond what its own heat can account for.
+  claim every cell in @cells { cell.cooked + cell.browning <= cell.received }
 
 pub fn Batter.new() -> Batter {
   Batter { cells: List.filled(cell_count, Cell {}), tray: List.filled(arc_count, 0) }
@@ -93,4 +96,29 @@ pub fn Batter.wipe_rake(edit self, onto: Spot, wanted: Specks) {
   amount = min(wanted, @wet_on_rake)
   @wet_on_rake -= amount
   @cells[onto].raw += amount
+}
+
+// One tick of cooking. This is the only way for a cell to get any heat.
+pub fn Batter.cook(edit self, edit iron: Iron) {
+  claim every spot in 0..cell_count {
+    is_cooked_by((old iron).heat[spot] - iron.heat[spot], (old @cells)[spot], @cells[spot])
+  }
+
+  for spot in grid.iron_spots {
+    if @cells[spot].depth() > 0 { @cook_cell(spot, edit iron) }
+  }
+}
+
+// The cell has received just this much heat, keeps all of its batter, and is no less cooked.
+pub spec fn is_cooked_by(heat: Int, before: Cell, after: Cell) -> Bool {
+  after.received == before.received + heat
+    and after.raw + after.cooked == before.raw + before.cooked
+    and after.cooked >= before.cooked
+    and before.browning <= after.browning <= before.browning + heat
+}
+
+fn Batter.cook_cell(edit self, spot: Spot, edit iron: Iron) {
+  degrees = iron.degrees(spot)
+  heat = iron.give(spot, @cells[spot].thirst(degrees))
+  @cells[spot].absorb(heat, degrees)
 }

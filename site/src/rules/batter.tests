@@ -1,3 +1,6 @@
+import shading { vec2 }
+import ./cell { film }
+
 test "the tally follows batter from the ladle to the griddle, the rake and the tray" {
   var batter = Batter()
   batter.pour(5, 1000)
@@ -15,4 +18,23 @@ test "there's only one ladle" {
   batter.pour(0, ladleful - 1)
   batter.pour(1, 500)
   expect batter.cells[1].raw == 1 and batter.tally().in_ladle == 0
+}
+
+// How many degrees the iron at a place loses to three seconds of a puddle in the middle.
+fn chill_at(x: F32, depth: Specks) -> Int {
+  var batter = Batter(), iron = Iron(), bare = Iron()
+  for spot in grid.spots_within(vec2(0, 0), 0.2) { batter.pour(spot, depth) }
+  for _ in 0..60 {
+    batter.cook(edit iron)
+    iron.warm(:medium)
+    bare.warm(:medium)
+  }
+
+  probe = grid.spot_at(vec2(x, 0))
+  bare.degrees(probe) - iron.degrees(probe)
+}
+
+test "cold batter cools the iron under it, and deep batter cools it more" {
+  expect chill_at(0, 6 * film) > chill_at(0, film) + 10 > 20
+  expect chill_at(0.7, 6 * film) == 0
 }

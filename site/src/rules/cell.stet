@@ -1,11 +1,68 @@
 // The batter in one cell: a cooked layer on the iron, and a raw layer on top of that.
+import ./iron { Heat }
 
 // Batter is counted in whole specks, so that none is ever lost to rounding.
 pub type Specks = Int where it >= 0
 
+pub type Percent = Int where 0 <= it <= 100
+
 // The specks in one cell of a well spread crepe, which is about 1.4 mm thick.
 pub const film = 100_000
 
-pub data Cell { raw: Specks = 0, cooked: Specks = 0 }
+// The browning of a perfectly golden underside.
+pub const golden = 40_000
+
+// Batter draws no heat from iron that's cooler than the first of these, and doesn't brown below
+// the second. From the third on, a dry crust browns with all the heat that it gets.
+const setting_degrees = 60
+const browning_degrees = 130
+const searing_degrees = 280
+
+// Batter that's deeper than this is too far from the iron to matter to it.
+const deepest_felt = 8 * film
+
+// `received` is all the heat that this batter has had from the iron, and `browning` is the part of
+// it that colored the underside. The rest set the batter, or left as steam.
+pub data Cell { raw: Specks = 0, cooked: Specks = 0, received: Heat = 0, browning: Heat = 0 }
 
 pub fn Cell.depth(self) -> Specks { @raw + @cooked }
+
+// The heat that it would draw from the iron in one tick. Deep, cold batter draws the most, and the
+// cooked layer insulates.
+pub fn Cell.thirst(self, degrees: Int) -> Heat {
+  claim if @raw + @cooked == 0 { result == 0 }
+
+  if @depth() == 0 or degrees <= setting_degrees { return 0 }
+  chill = film + min(@raw, deepest_felt) / 3
+  5 * (degrees - setting_degrees) * chill / (film + @cooked)
+}
+
+// Takes in heat from iron that's at this temperature.
+pub fn Cell.absorb(edit self, heat: Heat, degrees: Int) {
+  claim @received == old @received + heat
+  claim @raw + @cooked == old @raw + old @cooked
+  claim @cooked >= old @cooked and @browning >= old @browning
+  claim @cooked + @browning <= old @cooked + old @browning + heat
+  claim if degrees <= browning_degrees or @cooked == 0 { @browning == old @browning }
+  claim if degrees >= searing_degrees and old @raw == 0 and @cooked > 0 {
+    @browning == old @browning + heat
+  }
+
+  // In deep batter, most of the heat is carried off into the liquid above.
+  setting = min(@raw, heat * 3 * film / (3 * film + min(@depth(), deepest_felt)))
+  @raw -= setting
+  @cooked += setting
+  @received += heat
+  @browning += part_of(part_of(heat - setting, @dryness()), searing(degrees))
+}
+
+// Raw batter keeps the crust under it damp, and a damp crust steams more than it browns.
+fn Cell.dryness(self) -> Percent {
+  if @cooked == 0 { 0 } else { 100 * @cooked / (@cooked + 2 * @raw) }
+}
+
+fn searing(degrees: Int) -> Percent {
+  (100 * (degrees - browning_degrees) / (searing_degrees - browning_degrees)).clamp(0, 100)
+}
+
+fn part_of(heat: Heat, percent: Percent) -> Heat { heat * percent / 100 }

@@ -1,0 +1,19 @@
+// Batter of this depth, after some time on iron that's held at one temperature.
+fn fried(depth: Specks, seconds: Int, degrees: Int = 210) -> Cell {
+  var cell = Cell { raw: depth }
+  for _ in 0..seconds * 20 { cell.absorb(cell.thirst(degrees), degrees) }
+  cell
+}
+
+test "a film sets from the bottom up, and only then turns golden" {
+  early = fried(film, 5)
+  expect film / 3 < early.cooked < film * 2 / 3 and early.browning < golden / 10
+  expect fried(film, 13).raw == 0
+  expect golden * 9 / 10 < fried(film, 20).browning < golden * 12 / 10
+}
+
+test "thin batter browns sooner than thick, and hot iron browns it sooner than cool" {
+  usual = fried(film, 20).browning
+  expect fried(film / 2, 20).browning > usual > fried(film * 2, 20).browning
+  expect fried(film, 20, degrees: 230).browning > usual > fried(film, 20, degrees: 190).browning
+}
