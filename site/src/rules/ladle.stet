@@ -1,0 +1,20 @@
+// The stream of batter that falls from the ladle.
+import shading { Vec2 }
+import ./batter { Batter, ladleful }
+import ./grid
+
+// It takes a second and a quarter to empty the ladle.
+pub const steps_to_empty = 75
+
+const splash_radius: F32 = 0.11
+
+// Pours for one step. If any of the stream would miss the griddle, the cook holds it back.
+pub fn pour(edit batter: Batter, at: Vec2) {
+  if not is_over_griddle(at) { return }
+  spots = grid.spots_within(at, splash_radius)
+  for spot in spots {
+    batter.pour(spot, ladleful.ceil_div(steps_to_empty * spots.size))
+  }
+}
+
+pub fn is_over_griddle(at: Vec2) -> Bool { at.length() < 1 - splash_radius }
