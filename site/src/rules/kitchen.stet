@@ -1,0 +1,38 @@
+// The whole world, without its picture. It's moved on by a hand, one step at a time.
+import shading { Vec2 }
+import ./batter { Batter, ladleful }
+import ./burner { Flame }
+import ./current { Current }
+import ./iron { Iron }
+import ./ladle
+
+pub const steps_per_second = 60
+
+// Heat moves far more slowly than batter, so it's worked out less often.
+const steps_per_tick = 3
+
+// A pressed hand tips the ladle, or holds the rake down.
+pub data Hand { at: Vec2 = Vec2.zero(), is_pressed: Bool = false }
+
+pub type Kitchen {
+  pub readonly batter: Batter,
+  pub readonly iron: Iron,
+  pub flame: Flame = :medium,
+  current: Current,
+  steps: Int = 0,
+}
+
+pub fn Kitchen.new() -> Kitchen {
+  Kitchen { batter: Batter(), iron: Iron(), current: Current() }
+}
+
+pub fn Kitchen.step(edit self, hand: Hand) {
+  if hand.is_pressed and @batter.ladled < ladleful { ladle.pour(edit @batter, hand.at) }
+  @current.step(edit @batter)
+
+  @steps += 1
+  if @steps % steps_per_tick == 0 {
+    @batter.cook(edit @iron)
+    @iron.warm(@flame)
+  }
+}

@@ -1,0 +1,48 @@
+// How batter looks, from wet cream to burnt lace.
+import shading { Rgb, Vec2, mix, noise, saturate, smoothstep, srgb, vec2 }
+import ./paint { Paint, bubbles, clouds, lit }
+import ./surface { Sample }
+
+pub const cream: Rgb = srgb(0xf6e8c0)
+
+const just_set: Rgb = srgb(0xefd48e)
+const gold: Rgb = srgb(0xdd9f44)
+const chestnut: Rgb = srgb(0x9c511c)
+const mahogany: Rgb = srgb(0x4f230f)
+const char: Rgb = srgb(0x1a110d)
+
+pub fn paint_top(edit paint: Paint, here: Sample) {
+  if here.cover < 0.02 { return }
+  at = paint.at
+  setness = here.cooked / max(here.depth(), 0.001)
+  dryness = smoothstep(0.5, 0.95, setness + (clouds(at * 22) - 0.5) * 0.12)
+
+  // Steam opens pores as the top dries, and the underside's color shows through where it's thin.
+  pore = smoothstep(0.24, 0.1, bubbles(at * 27) + (1 - dryness) * 0.24)
+  showing =
+    here.browning * mix(1.1, 0.2, smoothstep(0.2, 1, here.depth())) * (0.5 + clouds(at * 15))
+  color = cream.mix(browned(showing + pore * 0.7), dryness)
+    * mix(0.6, 1, smoothstep(-0.4, 1.7, here.depth()))
+
+  crumb = vec2(clouds(at * 38) - 0.5, clouds(at * 38 + 50) - 0.5) * (dryness * 0.3)
+  paint.shadow(0.3 - here.cover, 0.28, darkness: 0.35)
+  paint.wash(lit(color, here.slope + crumb, gloss: 1 - dryness), solidity(paint, here, setness))
+}
+
+// The color of set batter, for a browning that's 1 when it's golden.
+pub fn browned(browning: F32) -> Rgb {
+  just_set
+    .mix(gold, saturate(browning))
+    .mix(chestnut, saturate(browning - 1))
+    .mix(mahogany, saturate((browning - 2) / 1.2))
+    .mix(char, saturate((browning - 3.2) / 1.5))
+}
+
+// How much of this pixel is batter. Where it's thin, steam bursts through as it sets and leaves
+// lace.
+fn solidity(paint: Paint, here: Sample, setness: F32) -> F32 {
+  hole_size = smoothstep(0.62, 0.1, here.depth()) * smoothstep(0.5, 1, setness) * 0.75
+  in_lace = paint.coverage((hole_size - 0.1 - bubbles(paint.at * 36)) / 50)
+  ragged = (noise(paint.at * 60) - 0.5) * 0.3 * setness
+  paint.coverage((0.5 + ragged - here.cover) * 0.03) * max(in_lace, smoothstep(0.1, 0, hole_size))
+}
