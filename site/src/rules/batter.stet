@@ -15,9 +15,11 @@ pub type Batter {
   pub readonly ladled: Specks = 0,
   pub readonly cells: List<Cell>,
   pub readonly wet_on_rake: Specks = 0,
+  pub readonly scraps_on_rake: Specks = 0,
   pub readonly tray: List<Specks>,
 } where cells.size == cell_count and tray.size == arc_count and ladled <= ladleful
-  claim @cells.sum(cell => cell.raw + cell.cooked) + @wet_on_rake + @tray.sum() == @ladled
+  claim @cells.sum(cell => cell.raw + cell.cooked) + @wet_on_rake + @scraps_on_rake + @tray.sum()
+    == @ladled
   // No batter is cooked or browned beyond what its own heat can account for.
   claim every cell in @cells { cell.cooked + cell.browning <= cell.received }
 
@@ -35,7 +37,7 @@ pub fn Batter.tally(self) -> Tally {
   Tally {
     in_ladle: ladleful - @ladled,
     on_griddle: @cells.sum(cell => cell.raw + cell.cooked),
-    on_rake: @wet_on_rake,
+    on_rake: @wet_on_rake + @scraps_on_rake,
     over_edge: @tray.sum(),
   }
 }
@@ -96,6 +98,17 @@ pub fn Batter.wipe_rake(edit self, onto: Spot, wanted: Specks) {
   amount = min(wanted, @wet_on_rake)
   @wet_on_rake -= amount
   @cells[onto].raw += amount
+}
+
+// Rips a half-set cell off the iron. It sticks to the rake as a scrap, and never flows again.
+pub fn Batter.tear(edit self, spot: Spot) {
+  proved require @cells[spot].is_half_set()
+  claim @cells[spot] == Cell {}
+  claim @scraps_on_rake == old @scraps_on_rake + old @cells[spot].raw + old @cells[spot].cooked
+  claim every other in 0..cell_count { other == spot or @cells[other] == (old @cells)[other] }
+
+  @scraps_on_rake += @cells[spot].depth()
+  @cells[spot] = Cell {}
 }
 
 // One tick of cooking. This is the only way for a cell to get any heat.

@@ -19,7 +19,8 @@ const patches = [
 
 // How many degrees above the room a medium flame would hold the bare iron at this place.
 pub fn strength_at(place: Vec2) -> Size {
-  var degrees = 200 - 22 * place.length_squared()
+  // The jets are in a ring, so the middle is a little cooler.
+  var degrees = 194 + 16 * place.length_squared()
   for patch in patches {
     degrees += patch.degrees * exp(-((place - patch.center) / patch.radius).length_squared())
   }

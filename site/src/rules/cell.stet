@@ -27,6 +27,9 @@ pub data Cell { raw: Specks = 0, cooked: Specks = 0, received: Heat = 0, brownin
 
 pub fn Cell.depth(self) -> Specks { @raw + @cooked }
 
+// Mostly cooked, but not yet through. It's too stiff to smooth, and too weak to be pulled on.
+pub fn Cell.is_half_set(self) -> Bool { @raw > 0 and @cooked >= 3 * @raw }
+
 // The heat that it would draw from the iron in one tick. Deep, cold batter draws the most, and the
 // cooked layer insulates.
 pub fn Cell.thirst(self, degrees: Int) -> Heat {
@@ -58,7 +61,7 @@ pub fn Cell.absorb(edit self, heat: Heat, degrees: Int) {
 
 // Raw batter keeps the crust under it damp, and a damp crust steams more than it browns.
 fn Cell.dryness(self) -> Percent {
-  if @cooked == 0 { 0 } else { 100 * @cooked / (@cooked + 2 * @raw) }
+  if @cooked == 0 { 0 } else { 100 * @cooked / (@cooked + @raw) }
 }
 
 fn searing(degrees: Int) -> Percent {

@@ -14,7 +14,7 @@ test "the hot spots last, however long the iron has to even them out" {
 
 test "the flame sets how hot the iron gets" {
   center = grid.spot_at(vec2(0, 0))
-  expect 185 < warmed(:low).degrees(center) < 195
-  expect 215 < warmed(:medium).degrees(center) < 225
+  expect 180 < warmed(:low).degrees(center) < 190
+  expect 210 < warmed(:medium).degrees(center) < 220
   expect 250 < warmed(:high).degrees(center) < 265
 }

@@ -5,6 +5,7 @@ import ./burner { Flame }
 import ./current { Current }
 import ./iron { Iron }
 import ./ladle
+import ./rake { Rake }
 
 pub const steps_per_second = 60
 
@@ -17,17 +18,25 @@ pub data Hand { at: Vec2 = Vec2.zero(), is_pressed: Bool = false }
 pub type Kitchen {
   pub readonly batter: Batter,
   pub readonly iron: Iron,
+  pub readonly rake: Rake,
   pub flame: Flame = :medium,
   current: Current,
   steps: Int = 0,
 }
 
 pub fn Kitchen.new() -> Kitchen {
-  Kitchen { batter: Batter(), iron: Iron(), current: Current() }
+  Kitchen { batter: Batter(), iron: Iron(), rake: Rake(), current: Current() }
 }
 
 pub fn Kitchen.step(edit self, hand: Hand) {
-  if hand.is_pressed and @batter.ladled < ladleful { ladle.pour(edit @batter, hand.at) }
+  if not hand.is_pressed {
+    @rake.hover(hand.at)
+  } else if @batter.ladled < ladleful {
+    ladle.pour(edit @batter, hand.at)
+  } else {
+    @rake.drag(edit @batter, hand.at)
+  }
+
   @current.step(edit @batter)
 
   @steps += 1

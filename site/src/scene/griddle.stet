@@ -33,7 +33,7 @@ fn paint_tray(edit paint: Paint) {
 fn iron_color(at: Vec2, here: Sample) -> Rgb {
   radius = at.length()
   turned = noise(vec2(radius * 240, 0.5)) * 0.6 + noise(at * 210) * 0.4
-  bloom = smoothstep(200, 250, here.degrees + (clouds(at * 8) - 0.5) * 14)
+  bloom = smoothstep(212, 262, here.degrees + (clouds(at * 8) - 0.5) * 14)
   seasoned =
     rgb(0.016, 0.017, 0.02).mix(rgb(0.075, 0.03, 0.012), bloom) * (0.7 + clouds(at * 4) * 0.6)
   oiled = seasoned

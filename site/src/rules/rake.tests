@@ -1,0 +1,55 @@
+import ./cell { Cell }
+import ./iron { Iron }
+
+// A strip of batter from the middle of the griddle to the right, which has cooked for some seconds.
+fn strip(depth: Specks, seconds: Int = 0) -> Batter {
+  var batter = Batter(), iron = Iron()
+  for spot in grid.iron_spots {
+    place = grid.place_of(spot)
+    if -0.4 < place.x < 0.8 and place.y.abs() < 0.4 { batter.pour(spot, depth) }
+  }
+
+  for _ in 0..seconds * 20 {
+    batter.cook(edit iron)
+    iron.warm(:medium)
+  }
+
+  batter
+}
+
+// Drags the rake from the middle to the right for a third of a second, and lets it come to rest.
+fn stroked(take batter: Batter, distance: F32) -> Batter {
+  var rake = Rake()
+  for step in 0..50 {
+    rake.drag(edit batter, vec2(distance * min(F32(step) / 20, 1), 0))
+  }
+
+  batter
+}
+
+fn cell_at(batter: Batter, x: F32, y: F32) -> Cell { batter.cells[grid.spot_at(vec2(x, y))] }
+
+test "the rake pushes a wave ahead, leaves a film behind, and gets wet" {
+  batter = stroked(strip(2 * film), 0.5)
+  expect cell_at(batter, 0.54, 0.12).raw > 4 * film
+  expect film * 8 / 10 < cell_at(batter, 0.25, 0.12).raw < film * 11 / 10
+  expect cell_at(batter, -0.3, 0).raw == 2 * film and cell_at(batter, 0.1, 0.35).raw == 2 * film
+  expect 0 < batter.wet_on_rake < full_coat * 11 / 10
+}
+
+test "the film is thinner where the hand stops" {
+  batter = stroked(strip(2 * film), 0.5)
+  expect cell_at(batter, 0.48, 0.12).raw < cell_at(batter, 0.25, 0.12).raw * 7 / 10
+}
+
+test "half-set batter tears, but neither wet batter nor a cooked crepe does" {
+  expect stroked(strip(film, seconds: 3), 0.7).scraps_on_rake == 0
+  expect stroked(strip(film, seconds: 11), 0.7).scraps_on_rake > 100 * film
+  expect stroked(strip(film, seconds: 20), 0.7).cells == strip(film, seconds: 20).cells
+}
+
+test "a wave that's pushed off the griddle lands in the tray" {
+  batter = stroked(strip(2 * film), 5)
+  expect batter.tray[48] > 0 and batter.tray[0] == 0
+  for spot in 0..grid.cell_count { expect grid.is_on_iron(spot) or batter.cells[spot].raw == 0 }
+}
