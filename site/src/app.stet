@@ -47,6 +47,7 @@ task play {
       else Hand {}
     while unspent >= step_seconds {
       kitchen.step(hand)
+      scene.follow(kitchen, F32(step_seconds))
       unspent -= step_seconds
     }
 

@@ -1,3 +1,4 @@
+import math { tau }
 import test_tabs { BrowserTab, TestColor, css, open_blank_tab, wait }
 
 with test_tabs
@@ -30,6 +31,21 @@ fn hold_at(tab: BrowserTab, x: F64, y: F64, time: Duration) {
   tab.pointer_up()
 }
 
+// Spirals out from the middle at one turn a second, and leaves the rake down.
+fn sweep(tab: BrowserTab, turns: Int, to_radius: F64) {
+  for frame in 0..=turns * 15 {
+    angle = F64(frame) / 15 * tau
+    radius = 20 + (to_radius - 20) * F64(frame) / F64(turns * 15)
+    tab.point_at(css("canvas"), 480 + radius * angle.cos(), 300 + radius * angle.sin())
+    if frame == 0 { tab.pointer_down() }
+    wait(1s / 15)
+  }
+}
+
+fn is_wood_or_copper(color: TestColor) -> Bool {
+  color.r > 130 and color.r > color.g + 25 > color.b + 50
+}
+
 fn is_iron(color: TestColor) -> Bool {
   max(color.r, max(color.g, color.b)) < 90 and color.b < color.r + 10
 }
@@ -39,6 +55,7 @@ fn is_batter(color: TestColor) -> Bool {
 }
 
 test "batter lands on the griddle under the pointer" {
+  set_time_limit(4m)
   tab = open_kitchen()
   hold_at(tab, 540, 340, 1.5s)
   draw(tab)
@@ -46,4 +63,21 @@ test "batter lands on the griddle under the pointer" {
   expect is_iron(pixel(tab, 400, 220))
   counter = pixel(tab, 230, 330)
   expect counter.b > counter.g > counter.r + 20
+}
+
+test "the ladle and then the rake come to the pointer, and spills show in the tray" {
+  set_time_limit(4m)
+  tab = open_kitchen()
+  tab.point_at(css("canvas"), 640, 300)
+  wait(1s)
+  draw(tab)
+  expect is_batter(pixel(tab, 590, 280)) and is_wood_or_copper(pixel(tab, 540, 342))
+  expect not is_batter(pixel(tab, 695, 300))
+
+  hold_at(tab, 640, 300, 1.3s)
+  tab.point_at(css("canvas"), 380, 300)
+  wait(1s)
+  draw(tab)
+  expect is_wood_or_copper(pixel(tab, 340, 300)) and is_iron(pixel(tab, 340, 280))
+  expect is_batter(pixel(tab, 695, 300)) and not is_batter(pixel(tab, 265, 300))
 }

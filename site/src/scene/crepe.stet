@@ -5,7 +5,7 @@ import ./surface { Sample }
 
 pub const cream: Rgb = srgb(0xf6e8c0)
 
-const just_set: Rgb = srgb(0xefd48e)
+const just_set: Rgb = srgb(0xf5dc9c)
 const gold: Rgb = srgb(0xdd9f44)
 const chestnut: Rgb = srgb(0x9c511c)
 const mahogany: Rgb = srgb(0x4f230f)
@@ -22,11 +22,13 @@ pub fn paint_top(edit paint: Paint, here: Sample) {
   showing =
     here.browning * mix(1.1, 0.2, smoothstep(0.2, 1, here.depth())) * (0.5 + clouds(at * 15))
   color = cream.mix(browned(showing + pore * 0.7), dryness)
-    * mix(0.6, 1, smoothstep(-0.4, 1.7, here.depth()))
+    * mix(0.5 + dryness * 0.3, 1, smoothstep(-0.6, 2.2, here.depth()))
 
+  // Gentle slopes are exaggerated, or the rake's marks would be too shallow to see.
+  relief = here.slope * (mix(3.2, 1.2, dryness) / (1 + here.slope.length() * 2.6))
   crumb = vec2(clouds(at * 38) - 0.5, clouds(at * 38 + 50) - 0.5) * (dryness * 0.3)
   paint.shadow(0.3 - here.cover, 0.28, darkness: 0.35)
-  paint.wash(lit(color, here.slope + crumb, gloss: 1 - dryness), solidity(paint, here, setness))
+  paint.wash(lit(color, relief + crumb, gloss: 1 - dryness), solidity(paint, here, setness))
 }
 
 // The color of set batter, for a browning that's 1 when it's golden.

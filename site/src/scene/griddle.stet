@@ -1,5 +1,5 @@
 // The griddle: a disc of seasoned cast iron, standing in a steel tray.
-import shading { Rgb, Vec2, abs, noise, rgb, smoothstep, srgb, vec2 }
+import shading { Rgb, Vec2, abs, sqrt, noise, rgb, smoothstep, srgb, vec2 }
 import ./crepe
 import ./paint { Paint, clouds, dome, lit, shadow_slant }
 import ./surface { Sample, Surface }
@@ -11,18 +11,26 @@ const steel: Rgb = srgb(0xa9adb2)
 pub fn paint_griddle(edit paint: Paint, surface: Surface) {
   paint.shadow((paint.at - shadow_slant * 0.12).length() - tray_radius, 0.1, darkness: 0.75)
   if paint.at.length() > tray_radius + 0.03 { return }
-  if paint.at.length() > 1 { paint_tray(edit paint) }
+  if paint.at.length() > 1 { paint_tray(edit paint, surface) }
 
   here = surface.sample(paint.at)
   paint.fill(paint.at.length() - 1.02, iron_color(paint.at, here))
   crepe.paint_top(edit paint, here)
 }
 
-fn paint_tray(edit paint: Paint) {
+fn paint_tray(edit paint: Paint, surface: Surface) {
   (radius, outward) = (paint.at.length(), paint.at.normalize_or_zero())
   brushed = steel * (0.4 + sheen(paint.at) * 0.55 + noise(vec2(radius * 330, 0.5)) * 0.12)
   paint.fill(radius - tray_radius, brushed)
   paint.shadow((paint.at - shadow_slant * 0.05).length() - 1.045, 0.04, darkness: 0.85)
+
+  spilled = surface.spilled_ml(paint.at)
+  pool_width = min(sqrt(max(spilled, 0)) * (0.07 + noise(paint.at * 16) * 0.04), 0.07) + 0.001
+  in_pool = radius - 1.075
+  paint.fill(
+    abs(in_pool) - pool_width + 0.006,
+    lit(crepe.cream * 0.85, dome(outward * (in_pool / pool_width)) * 0.4, gloss: 1),
+  )
 
   on_rim = radius - tray_radius
   paint.shadow(abs(on_rim + 0.012) - 0.012, 0.012, darkness: 0.4)
@@ -33,9 +41,9 @@ fn paint_tray(edit paint: Paint) {
 fn iron_color(at: Vec2, here: Sample) -> Rgb {
   radius = at.length()
   turned = noise(vec2(radius * 240, 0.5)) * 0.6 + noise(at * 210) * 0.4
-  bloom = smoothstep(212, 262, here.degrees + (clouds(at * 8) - 0.5) * 14)
+  bloom = smoothstep(222, 256, here.degrees + (turned - 0.5) * 12)
   seasoned =
-    rgb(0.016, 0.017, 0.02).mix(rgb(0.075, 0.03, 0.012), bloom) * (0.7 + clouds(at * 4) * 0.6)
+    rgb(0.016, 0.017, 0.02).mix(rgb(0.085, 0.032, 0.011), bloom) * (0.7 + clouds(at * 4) * 0.6)
   oiled = seasoned
     + rgb(0.03, 0.031, 0.034) * ((sheen(at) * smoothstep(0, 0.7, radius) + 0.15) * (0.3 + turned))
   lit(oiled, at * (smoothstep(0.995, 1.025, radius) * -1.2), gloss: 0.3)

@@ -5,10 +5,17 @@ import shading { Camera2d, Quad, Vec2, black, vec2 }
 import ../rules/kitchen { Kitchen }
 import ./counter
 import ./griddle
+import ./ladle_art { LadlePose, bowl_center }
 import ./paint { layer }
+import ./rake_art { RakePose }
 import ./surface { Surface }
 
-pub type Scene { surface: Surface, aspect: F32 = 1 }
+pub type Scene {
+  surface: Surface,
+  ladle: LadlePose = LadlePose {},
+  rake: RakePose = RakePose {},
+  aspect: F32 = 1,
+}
 
 pub fn Scene.new() -> Scene { Scene { surface: Surface() } }
 
@@ -21,10 +28,16 @@ fn Scene.camera(self) -> Camera2d {
 // The place that's shown at a point of the window, which runs from (0, 0) to (1, 1).
 pub fn Scene.place_at(self, point: Vec2) -> Vec2 { @camera().top_left + point * @camera().size }
 
+// Moves the things that are only there to be seen.
+pub fn Scene.follow(edit self, kitchen: Kitchen, seconds: F32) {
+  @ladle.follow(kitchen, seconds)
+  @rake.follow(kitchen, seconds)
+}
+
 pub fn Scene.draw(edit self, canvas: HTMLCanvasElement, kitchen: Kitchen) {
   graphics.resize_to_display(canvas, most_pixels: 2_500_000)
   @aspect = F32(max(canvas.width, 1)) / F32(max(canvas.height, 1))
-  @surface.show(kitchen.batter.cells, kitchen.iron)
+  @surface.show(kitchen.batter, kitchen.iron)
 
   (camera, surface) = (@camera(), @surface)
   Frame.new(canvas).render_to_screen(black, (edit pass) => {
@@ -36,5 +49,12 @@ pub fn Scene.draw(edit self, canvas: HTMLCanvasElement, kitchen: Kitchen) {
       Quad.square(Vec2.zero(), 1.4),
       (edit paint) => griddle.paint_griddle(edit paint, surface),
     )
+    layer(
+      edit pass,
+      Quad.square(bowl_center, 0.8),
+      (edit paint) => ladle_art.paint_bowl(edit paint),
+    )
+    layer(edit pass, @rake.area(), (edit paint) => @rake.paint(edit paint))
+    layer(edit pass, @ladle.area(), (edit paint) => @ladle.paint(edit paint))
   })
 }

@@ -1,7 +1,9 @@
 // The griddle's cells as textures, which shaders read as one smooth surface.
 import gpu
 import graphics { Texture }
+import math { tau }
 import shading { Rgba, Vec2, floor, rgba, saturate, vec2 }
+import ../rules/batter { Batter, arc_count, specks_per_ml }
 import ../rules/cell { Cell, film, golden }
 import ../rules/grid { cell_count, cells_per_radius, side }
 import ../rules/iron { Iron }
@@ -12,17 +14,27 @@ pub data Sample { raw: F32, cooked: F32, browning: F32, degrees: F32, slope: Vec
 
 pub fn Sample.depth(self) -> F32 { @raw + @cooked }
 
-// `layers` has what's in each cell, and `shape` has what depends on its neighbors too.
-pub type Surface { layers: Texture, shape: Texture }
+// `layers` has what's in each cell, and `shape` has what depends on its neighbors too. `tray` is
+// one row, which wraps round.
+pub type Surface { layers: Texture, shape: Texture, tray: Texture }
 
 pub fn Surface.new() -> Surface {
   Surface {
     layers: graphics.create_writable_texture(side, side),
     shape: graphics.create_writable_texture(side, side),
+    tray: graphics.create_writable_texture(arc_count, 1, sampler: graphics.Sampler {
+      mipmaps: false,
+    }),
   }
 }
 
-pub fn Surface.show(self, cells: [Cell], iron: Iron) {
+pub fn Surface.show(self, batter: Batter, iron: Iron) {
+  @show_cells(batter.cells, iron)
+  spills = gpu.Buffer.of(batter.tray.map(specks => F32(specks) / F32(specks_per_ml)))
+  @tray.fill((arc, _) => rgba(spills.items()[arc], 0, 0, 0))
+}
+
+fn Surface.show_cells(self, cells: [Cell], iron: Iron) {
   // A flat list of numbers is much quicker to send than one of records.
   var numbers = List.filled(cell_count * 4, F32(0))
   for spot in 0..cell_count {
@@ -69,6 +81,11 @@ pub fn Surface.sample(self, at: Vec2) -> Sample {
     slope: shape.rg(),
     cover: shape.b,
   }
+}
+
+// What's in the tray's arc in this direction.
+pub fn Surface.spilled_ml(self, at: Vec2) -> F32 {
+  @tray.sample(vec2(at.y.atan2(at.x) / tau + 0.5, 0.5)).r
 }
 
 // A cubic B-spline through sixteen cells, which hides the grid. Placing four of the GPU's own
