@@ -1,0 +1,104 @@
+// The judging of a crepe, at the moment that it's flipped.
+import math { pi }
+import shading { Vec2, smoothstep, sqrt }
+import ./batter { Batter, specks_per_ml }
+import ./cell { Cell, Percent, film, golden }
+import ./grid { Spot, cells_per_radius }
+
+const griddle_cm = 40
+
+pub table Remark | words: Str {
+  runny          | "Still wet on top. Wait until the shine has gone."
+  burnt          | "Charcoal. Flip it when the steam dies down."
+  pancake        | "That's a pancake. Sweep it out much wider."
+  torn           | "Torn. Once a patch turns dull, leave it alone."
+  spilled        | "The tray ate well. Stop short of the edge."
+  lopsided       | "A fine map of Brittany. Keep your circles centered."
+  lumpy          | "Thick and thin. Start in the middle, and don't slow down."
+  pale           | "A little pale. Give it a few more seconds."
+  dark           | "A little dark. Flip it a few seconds sooner."
+  good           | "A good crepe. Nobody would send it back."
+  superb         | "Round, golden and edged with lace. Magnifique!"
+}
+
+pub data Verdict {
+  roundness: Percent = 0,
+  evenness: Percent = 0,
+  color: Percent = 0,
+  score: Percent = 0,
+  width_cm: Int = 0,
+  remark: Remark = :runny,
+}
+
+pub fn judge(batter: Batter) -> Verdict {
+  spots = crepe_spots(batter)
+  if spots.is_empty() { return Verdict {} }
+  cells = spots.map(spot => batter.cells[spot])
+  var verdict = Verdict {
+    roundness: roundness(spots),
+    evenness: evenness(cells),
+    color: percent(1.1 - (doneness(batter) - 1).abs()),
+    width_cm: (radius_of(spots) * griddle_cm).round().to_int_clamped(),
+  }
+
+  // Marks for shape count for little if it's small, torn, raw or burnt.
+  shape = F32(verdict.roundness + verdict.evenness) / 200
+  spread = smoothstep(8, 33, F32(verdict.width_cm))
+  wholeness = 1 - F32(batter.scraps_on_rake) / F32(50 * specks_per_ml)
+  verdict.score = percent(shape * spread * wholeness * (0.3 + F32(verdict.color) * 0.007))
+  verdict.remark = remark_on(verdict, batter)
+  verdict
+}
+
+// The browning of the crepe's median cell, which is 1 when it's golden.
+pub fn doneness(batter: Batter) -> F32 {
+  brownings = crepe_spots(batter).map(spot => batter.cells[spot].browning).sorted()
+  if brownings.is_empty() { 0 } else { F32(brownings[brownings.size / 2]) / F32(golden) }
+}
+
+// The faintest smears are only crumbs, and don't count.
+fn crepe_spots(batter: Batter) -> List<Spot> {
+  grid.iron_spots.filter(spot => batter.cells[spot].cooked >= film / 8)
+}
+
+// The radius of a circle that has the same area.
+fn radius_of(spots: [Spot]) -> F32 { sqrt(F32(spots.size) / pi) / F32(cells_per_radius) }
+
+// It loses marks for each cell that sticks out of that circle.
+fn roundness(spots: [Spot]) -> Percent {
+  var total = Vec2.zero()
+  for spot in spots { total += grid.place_of(spot) }
+  (center, radius) = (total / F32(spots.size), radius_of(spots))
+  strays = spots.count(spot => (grid.place_of(spot) - center).length() > radius)
+  percent(1.02 - 4.5 * F32(strays) / F32(spots.size))
+}
+
+// Even the best crepe has a spiral and a thin edge, so a little variation is free.
+fn evenness(cells: [Cell]) -> Percent {
+  in_depth = variation(cells.map(cell => cell.depth()))
+  in_color = variation(cells.map(cell => cell.browning + golden))
+  percent(1.3 - 1.6 * in_depth - in_color)
+}
+
+// The mean distance from the mean, as a fraction of it.
+fn variation(amounts: [Int]) -> F32 {
+  mean = amounts.sum() / amounts.size
+  F32(amounts.sum(amount => (amount - mean).abs())) / F32(amounts.sum())
+}
+
+// The judge names the worst fault.
+fn remark_on(verdict: Verdict, batter: Batter) -> Remark {
+  browning = doneness(batter)
+  if browning > 2.5 { return :burnt }
+  if verdict.width_cm < 25 { return :pancake }
+  if batter.cells.sum(cell => cell.raw) > 20 * specks_per_ml { return :runny }
+  if batter.scraps_on_rake > 2 * specks_per_ml { return :torn }
+  if batter.tray.sum() > 6 * specks_per_ml { return :spilled }
+  if verdict.roundness < min(verdict.evenness, 80) { return :lopsided }
+  if verdict.evenness < 80 { return :lumpy }
+  if browning < 0.7 { return :pale }
+  if browning > 1.4 { return :dark }
+  if verdict.score < 90 { :good } else { :superb }
+}
+
+fn percent(fraction: F32) -> Percent { (fraction * 100).round().to_int_clamped(0, 100) }
