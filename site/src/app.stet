@@ -9,6 +9,7 @@ const step_seconds = 1.0 / F64(steps_per_second)
 
 var screen: HTMLCanvasElement? = none
 var has_gpu: Bool? = none
+var wants_next_stage = false
 var pointer: Pointer? = none
 
 // `at` runs from (0, 0) to (1, 1) across the window.
@@ -43,6 +44,10 @@ task play {
     // Steps are all the same length. A hidden tab gets no frames, so the gap is limited.
     unspent = min(unspent + (now - last_frame) / 1000.0, 4.25 * step_seconds)
     last_frame = now
+    if replace(edit @wants_next_stage, false) {
+      if kitchen.stage == :served { kitchen.refill() } else { kitchen.flip() }
+    }
+
     hand = @pointer.map(seen => Hand { at: scene.place_at(seen.at), is_pressed: seen.is_pressed })
       else Hand {}
     while unspent >= step_seconds {
@@ -56,7 +61,7 @@ task play {
 }
 
 view Page() {
-  <main>
+  <main on.keydown.space={@wants_next_stage = true}>
     <canvas
       role="img"
       aria-label="A hot griddle. Hold to pour batter on it."

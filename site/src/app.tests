@@ -81,3 +81,18 @@ test "the ladle and then the rake come to the pointer, and spills show in the tr
   expect is_wood_or_copper(pixel(tab, 340, 300)) and is_iron(pixel(tab, 340, 280))
   expect is_batter(pixel(tab, 695, 300)) and not is_batter(pixel(tab, 265, 300))
 }
+
+test "a flipped crepe lies on the plate, browned side up" {
+  set_time_limit(4m)
+  tab = open_kitchen()
+  hold_at(tab, 480, 300, 1.3s)
+  sweep(tab, 4, 150)
+  tab.pointer_up()
+  wait(18s)
+  tab.press("space")
+  wait(2s)
+  draw(tab)
+  expect is_wood_or_copper(pixel(tab, 400, 360))
+  glaze = pixel(tab, 400, 501)
+  expect min(glaze.r, glaze.b) > 190
+}

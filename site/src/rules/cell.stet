@@ -10,13 +10,16 @@ pub type Percent = Int where 0 <= it <= 100
 pub const film = 100_000
 
 // The browning of a perfectly golden underside.
-pub const golden = 40_000
+pub const golden = 30_000
 
 // Batter draws no heat from iron that's cooler than the first of these, and doesn't brown below
 // the second. From the third on, a dry crust browns with all the heat that it gets.
 const setting_degrees = 60
 const browning_degrees = 130
 const searing_degrees = 280
+
+// Only this much of the cooked layer ever dries out.
+const crust = film * 65 / 100
 
 // Batter that's deeper than this is too far from the iron to matter to it.
 const deepest_felt = 8 * film
@@ -30,14 +33,15 @@ pub fn Cell.depth(self) -> Specks { @raw + @cooked }
 // Mostly cooked, but not yet through. It's too stiff to smooth, and too weak to be pulled on.
 pub fn Cell.is_half_set(self) -> Bool { @raw > 0 and @cooked >= 3 * @raw }
 
-// The heat that it would draw from the iron in one tick. Deep, cold batter draws the most, and the
-// cooked layer insulates.
+// The heat that it would draw from the iron in one tick. Deep, cold batter draws the most, the
+// cooked layer insulates, and lace barely touches the iron.
 pub fn Cell.thirst(self, degrees: Int) -> Heat {
   claim if @raw + @cooked == 0 { result == 0 }
 
   if @depth() == 0 or degrees <= setting_degrees { return 0 }
   chill = film + min(@raw, deepest_felt) / 3
-  5 * (degrees - setting_degrees) * chill / (film + @cooked)
+  contact = min(40 + 120 * @depth() / film, 100)
+  part_of(5 * (degrees - setting_degrees) * chill / (film + @cooked), contact)
 }
 
 // Takes in heat from iron that's at this temperature.
@@ -47,7 +51,7 @@ pub fn Cell.absorb(edit self, heat: Heat, degrees: Int) {
   claim @cooked >= old @cooked and @browning >= old @browning
   claim @cooked + @browning <= old @cooked + old @browning + heat
   claim if degrees <= browning_degrees or @cooked == 0 { @browning == old @browning }
-  claim if degrees >= searing_degrees and old @raw == 0 and @cooked > 0 {
+  claim if degrees >= searing_degrees and old @raw == 0 and 0 < @cooked <= crust {
     @browning == old @browning + heat
   }
 
@@ -59,9 +63,9 @@ pub fn Cell.absorb(edit self, heat: Heat, degrees: Int) {
   @browning += part_of(part_of(heat - setting, @dryness()), searing(degrees))
 }
 
-// Raw batter keeps the crust under it damp, and a damp crust steams more than it browns.
+// Whatever lies on the crust keeps it damp, and a damp crust steams more than it browns.
 fn Cell.dryness(self) -> Percent {
-  if @cooked == 0 { 0 } else { 100 * @cooked / (@cooked + @raw) }
+  if @cooked == 0 { 0 } else { 100 * min(@cooked, crust) / min(@depth(), 3 * crust) }
 }
 
 fn searing(degrees: Int) -> Percent {

@@ -2,8 +2,10 @@
 import shading { Vec2, vec2 }
 import ./batter { Batter, ladleful }
 import ./burner { Flame }
+import ./cell { Cell }
 import ./current { Current }
 import ./iron { Iron }
+import ./judge { Verdict }
 import ./ladle
 import ./rake { Rake }
 
@@ -12,44 +14,78 @@ pub const steps_per_second = 60
 // Heat moves far more slowly than batter, so it's worked out less often.
 const steps_per_tick = 3
 
+// Someone eats the rest.
+const tallest_pile = 5
+
 // A pressed hand tips the ladle, or holds the rake down. An idle one is well clear of the griddle.
 pub data Hand { at: Vec2 = vec2(0, 2), is_pressed: Bool = false }
 
-pub type Stage = pouring | raking
+pub type Stage = pouring | raking | served
 
+// A finished crepe. They're numbered from 1.
+pub data Crepe { number: Int, cells: List<Cell>, verdict: Verdict }
+
+// Once a crepe is served, `batter` stays as it was at the flip, until the next ladle.
 pub type Kitchen {
   pub readonly batter: Batter,
   pub readonly iron: Iron,
   pub readonly rake: Rake,
   pub readonly hand: Hand = Hand {},
+  pub readonly stage: Stage = :pouring,
+  pub readonly pile: List<Crepe> = [],
   pub flame: Flame = :medium,
   current: Current,
   steps: Int = 0,
+  stage_began: Int = 0,
 }
 
 pub fn Kitchen.new() -> Kitchen {
   Kitchen { batter: Batter(), iron: Iron(), rake: Rake(), current: Current() }
 }
 
-pub fn Kitchen.stage(self) -> Stage {
-  if @batter.ladled < ladleful { :pouring } else { :raking }
-}
+pub fn Kitchen.seconds_in_stage(self) -> F32 { F32(@steps - @stage_began) / F32(steps_per_second) }
 
 pub fn Kitchen.step(edit self, hand: Hand) {
   @hand = hand
-  if not hand.is_pressed {
-    @rake.hover(hand.at)
-  } else if @stage() == :pouring {
-    ladle.pour(edit @batter, hand.at)
-  } else {
-    @rake.drag(edit @batter, hand.at)
-  }
-
-  @current.step(edit @batter)
+  if @stage != :served { @move_batter() }
 
   @steps += 1
   if @steps % steps_per_tick == 0 {
-    @batter.cook(edit @iron)
+    if @stage != :served { @batter.cook(edit @iron) }
     @iron.warm(@flame)
   }
 }
+
+fn Kitchen.move_batter(edit self) {
+  if not @hand.is_pressed {
+    @rake.hover(@hand.at)
+  } else if @stage == :pouring {
+    ladle.pour(edit @batter, @hand.at)
+    if @batter.ladled == ladleful { @begin(:raking) }
+  } else {
+    @rake.drag(edit @batter, @hand.at)
+  }
+
+  @current.step(edit @batter)
+}
+
+// Turns the crepe over onto the plate, if the whole ladle has been poured.
+pub fn Kitchen.flip(edit self) {
+  claim identical(@batter, old @batter)
+  claim if old @stage == :raking { @pile.last()?.cells == @batter.cells }
+
+  if @stage != :raking { return }
+  number = (@pile.last()?.number else 0) + 1
+  if @pile.size == tallest_pile { _ = @pile.remove(0) }
+  @pile.push(Crepe { number, cells: @batter.cells, verdict: judge.judge(@batter) })
+  @rake = Rake()
+  @begin(:served)
+}
+
+// Cleans up and fills the ladle. The iron is still as cool as the last crepe left it.
+pub fn Kitchen.refill(edit self) {
+  (@batter, @current, @rake) = (Batter(), Current(), Rake())
+  @begin(:pouring)
+}
+
+fn Kitchen.begin(edit self, stage: Stage) { (@stage, @stage_began) = (stage, @steps) }

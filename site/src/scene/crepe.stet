@@ -3,7 +3,7 @@ import shading { Rgb, Vec2, mix, noise, saturate, smoothstep, srgb, vec2 }
 import ./paint { Paint, bubbles, clouds, lit }
 import ./surface { Sample }
 
-pub const cream: Rgb = srgb(0xf6e8c0)
+pub const cream: Rgb = srgb(0xf9eac0)
 
 const just_set: Rgb = srgb(0xf5dc9c)
 const gold: Rgb = srgb(0xdd9f44)
@@ -20,15 +20,30 @@ pub fn paint_top(edit paint: Paint, here: Sample) {
   // Steam opens pores as the top dries, and the underside's color shows through where it's thin.
   pore = smoothstep(0.24, 0.1, bubbles(at * 27) + (1 - dryness) * 0.24)
   showing =
-    here.browning * mix(1.1, 0.2, smoothstep(0.2, 1, here.depth())) * (0.5 + clouds(at * 15))
+    here.browning * mix(1.3, 0.22, smoothstep(0.2, 0.7, here.depth())) * (0.5 + clouds(at * 15))
   color = cream.mix(browned(showing + pore * 0.7), dryness)
-    * mix(0.5 + dryness * 0.3, 1, smoothstep(-0.6, 2.2, here.depth()))
+    * mix(0.68 + dryness * 0.15, 1, smoothstep(-0.6, 2.2, here.depth()))
 
   // Gentle slopes are exaggerated, or the rake's marks would be too shallow to see.
   relief = here.slope * (mix(3.2, 1.2, dryness) / (1 + here.slope.length() * 2.6))
   crumb = vec2(clouds(at * 38) - 0.5, clouds(at * 38 + 50) - 0.5) * (dryness * 0.3)
   paint.shadow(0.3 - here.cover, 0.28, darkness: 0.35)
   paint.wash(lit(color, relief + crumb, gloss: 1 - dryness), solidity(paint, here, setness))
+}
+
+// Steam lifts blisters off the iron, so each cell's browning gathers in the veins between them.
+pub fn paint_underside(edit paint: Paint, here: Sample) {
+  if here.cover < 0.02 { return }
+  wobble = vec2(clouds(paint.at * 21) - 0.5, clouds(paint.at * 21 + 50) - 0.5)
+  at = paint.at + wobble * 0.04
+  contact =
+    smoothstep(0.1, 0.62, bubbles(at * 19)) * 0.55 + smoothstep(0.2, 0.85, bubbles(at * 47)) * 0.45
+  mottle = 0.5 + contact * (0.55 + clouds(at * 30) * 0.5)
+  color = browned(max(here.browning, 0).pow(1.1) * mottle)
+  paint.wash(
+    lit(color, wobble * 0.3),
+    solidity(paint, here, here.cooked / max(here.depth(), 0.001)),
+  )
 }
 
 // The color of set batter, for a browning that's 1 when it's golden.

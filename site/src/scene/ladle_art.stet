@@ -21,7 +21,7 @@ const to_stream = vec2(0.25, 0.1)
 pub data LadlePose { at: Vec2 = bowl_center, lift: F32 = 0, tilt: F32 = 0, fullness: F32 = 1 }
 
 pub fn LadlePose.follow(edit self, kitchen: Kitchen, seconds: F32) {
-  is_held = kitchen.stage() == :pouring and ladle.is_over_griddle(kitchen.hand.at)
+  is_held = kitchen.stage == :pouring and ladle.is_over_griddle(kitchen.hand.at)
   easing = 1 - exp(seconds * if is_held { -16 } else { -7 })
   @at = @at.mix(if is_held { kitchen.hand.at - to_stream } else { bowl_center }, easing)
   @lift = smoothstep(0.05, 0.4, (@at - bowl_center).length())

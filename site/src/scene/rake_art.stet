@@ -23,7 +23,7 @@ pub data RakePose {
 
 pub fn RakePose.follow(edit self, kitchen: Kitchen, seconds: F32) {
   is_down = kitchen.rake.is_down
-  is_held = is_down or (kitchen.stage() == :raking and kitchen.hand.at.length() < 1.15)
+  is_held = is_down or (kitchen.stage == :raking and kitchen.hand.at.length() < 1.15)
   goal = if is_held { kitchen.rake.bar } else { at_rest }
   easing = 1 - exp(seconds * -14)
   grip = if is_down and @lift < 0.3 { 1 } else { easing }

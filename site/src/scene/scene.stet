@@ -1,28 +1,39 @@
 // The picture of the kitchen, drawn from the counter up.
 import browser
-import graphics { Frame }
-import shading { Camera2d, Quad, Vec2, black, vec2 }
+import graphics { Frame, RenderPass }
+import shading { Camera2d, Quad, Vec2, black, saturate, smoothstep, vec2 }
 import ../rules/kitchen { Kitchen }
 import ./counter
 import ./griddle
 import ./ladle_art { LadlePose, bowl_center }
 import ./paint { layer }
+import ./plate
 import ./rake_art { RakePose }
+import ./served { Served, flight_seconds }
 import ./surface { Surface }
 
+// `pan` goes from 0 when the view is on the griddle to 1 when it's on the plate.
 pub type Scene {
   surface: Surface,
+  pile: List<Served> = [],
   ladle: LadlePose = LadlePose {},
   rake: RakePose = RakePose {},
+  pan: F32 = 0,
   aspect: F32 = 1,
 }
 
-pub fn Scene.new() -> Scene { Scene { surface: Surface() } }
+pub fn Scene.new() -> Scene {
+  surface = Surface()
+  served.warm_up(surface)
+  Scene { surface }
+}
 
-// The griddle always fits, with room above and below it for the page's words.
+// The griddle always fits, with room above and below it for the page's words. The plate is shown
+// off center, since the verdict goes beside it, or below it in a tall window.
 fn Scene.camera(self) -> Camera2d {
   size = vec2(@aspect, 1) * max(3, 2.45 / @aspect)
-  Camera2d { top_left: size * -0.5, size }
+  by_plate = plate.center + (if @aspect > 1 { vec2(0.4, 0) } else { vec2(0, 0.4) })
+  Camera2d { top_left: by_plate * smoothstep(0, 1, @pan) - size / 2, size }
 }
 
 // The place that's shown at a point of the window, which runs from (0, 0) to (1, 1).
@@ -32,29 +43,55 @@ pub fn Scene.place_at(self, point: Vec2) -> Vec2 { @camera().top_left + point * 
 pub fn Scene.follow(edit self, kitchen: Kitchen, seconds: F32) {
   @ladle.follow(kitchen, seconds)
   @rake.follow(kitchen, seconds)
+  @pan = saturate(@pan + seconds * (if kitchen.stage == :served { 0.7 } else { -2 }))
 }
 
 pub fn Scene.draw(edit self, canvas: HTMLCanvasElement, kitchen: Kitchen) {
   graphics.resize_to_display(canvas, most_pixels: 2_500_000)
   @aspect = F32(max(canvas.width, 1)) / F32(max(canvas.height, 1))
-  @surface.show(kitchen.batter, kitchen.iron)
+  @match_pile(kitchen)
+  @surface.show_tray(kitchen.batter.tray)
+  @surface.show_cells(
+    if kitchen.stage == :served { [] } else { kitchen.batter.cells[..] },
+    kitchen.iron,
+  )
 
-  (camera, surface) = (@camera(), @surface)
   Frame.new(canvas).render_to_screen(black, (edit pass) => {
-    pass.camera = camera
-    everything = Quad.rectangle(camera.top_left + camera.size / 2, camera.size, 0)
-    layer(edit pass, everything, (edit paint) => counter.paint_planks(edit paint))
+    pass.camera = @camera()
+    @draw_counter(edit pass)
     layer(
       edit pass,
       Quad.square(Vec2.zero(), 1.4),
-      (edit paint) => griddle.paint_griddle(edit paint, surface),
-    )
-    layer(
-      edit pass,
-      Quad.square(bowl_center, 0.8),
-      (edit paint) => ladle_art.paint_bowl(edit paint),
+      (edit paint) => griddle.paint_griddle(edit paint, @surface),
     )
     layer(edit pass, @rake.area(), (edit paint) => @rake.paint(edit paint))
     layer(edit pass, @ladle.area(), (edit paint) => @ladle.paint(edit paint))
+    @draw_pile(edit pass, kitchen)
   })
+}
+
+// Paints each crepe that's new to the kitchen's pile, and forgets those that have left it.
+fn Scene.match_pile(edit self, kitchen: Kitchen) {
+  @pile.retain(shown => kitchen.pile.any(crepe => crepe.number == shown.number))
+  for crepe in kitchen.pile[@pile.size..] {
+    @surface.show_cells(crepe.cells, kitchen.iron)
+    @pile.push(Served(crepe, @surface))
+  }
+}
+
+fn Scene.draw_counter(self, edit pass: RenderPass) {
+  everything = Quad.rectangle(@place_at(vec2(0.5, 0.5)), @camera().size, 0)
+  layer(edit pass, everything, (edit paint) => counter.paint_planks(edit paint))
+  layer(edit pass, Quad.square(bowl_center, 0.8), (edit paint) => ladle_art.paint_bowl(edit paint))
+  layer(edit pass, Quad.square(plate.center, 1.4), (edit paint) => plate.paint_plate(edit paint))
+}
+
+fn Scene.draw_pile(self, edit pass: RenderPass, kitchen: Kitchen) {
+  for k, crepe in @pile {
+    is_just_flipped = kitchen.stage == :served and k == @pile.size - 1
+    crepe.draw(
+      edit pass,
+      if is_just_flipped { saturate(kitchen.seconds_in_stage() / flight_seconds) } else { 1 },
+    )
+  }
 }

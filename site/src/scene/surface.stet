@@ -3,8 +3,8 @@ import gpu
 import graphics { Texture }
 import math { tau }
 import shading { Rgba, Vec2, floor, rgba, saturate, vec2 }
-import ../rules/batter { Batter, arc_count, specks_per_ml }
-import ../rules/cell { Cell, film, golden }
+import ../rules/batter { arc_count, specks_per_ml }
+import ../rules/cell { Cell, Specks, film, golden }
 import ../rules/grid { cell_count, cells_per_radius, side }
 import ../rules/iron { Iron }
 
@@ -28,20 +28,20 @@ pub fn Surface.new() -> Surface {
   }
 }
 
-pub fn Surface.show(self, batter: Batter, iron: Iron) {
-  @show_cells(batter.cells, iron)
-  spills = gpu.Buffer.of(batter.tray.map(specks => F32(specks) / F32(specks_per_ml)))
+pub fn Surface.show_tray(self, tray: [Specks]) {
+  spills = gpu.Buffer.of(tray.map(specks => F32(specks) / F32(specks_per_ml)))
   @tray.fill((arc, _) => rgba(spills.items()[arc], 0, 0, 0))
 }
 
-fn Surface.show_cells(self, cells: [Cell], iron: Iron) {
+// With no cells, it shows bare iron.
+pub fn Surface.show_cells(self, cells: [Cell], iron: Iron) {
   // A flat list of numbers is much quicker to send than one of records.
   var numbers = List.filled(cell_count * 4, F32(0))
-  for spot in 0..cell_count {
-    numbers[spot * 4] = F32(cells[spot].raw) / F32(film)
-    numbers[spot * 4 + 1] = F32(cells[spot].cooked) / F32(film)
-    numbers[spot * 4 + 2] = F32(cells[spot].browning) / F32(golden)
-    numbers[spot * 4 + 3] = F32(iron.degrees(spot))
+  for spot in 0..cell_count { numbers[spot * 4 + 3] = F32(iron.degrees(spot)) }
+  for spot, cell in cells {
+    numbers[spot * 4] = F32(cell.raw) / F32(film)
+    numbers[spot * 4 + 1] = F32(cell.cooked) / F32(film)
+    numbers[spot * 4 + 2] = F32(cell.browning) / F32(golden)
   }
 
   sent = gpu.Buffer.of(numbers)

@@ -1,0 +1,42 @@
+import ./grid
+
+fn hold(edit kitchen: Kitchen, hand: Hand, steps: Int) {
+  for _ in 0..steps { kitchen.step(hand) }
+}
+
+fn pour_all(edit kitchen: Kitchen) {
+  hold(edit kitchen, Hand { at: vec2(0, 0), is_pressed: true }, ladle.steps_to_empty)
+}
+
+test "a crepe can be flipped once it's all poured, and only once" {
+  var kitchen = Kitchen()
+  kitchen.flip()
+  expect kitchen.stage == :pouring and kitchen.pile.is_empty()
+  pour_all(edit kitchen)
+  kitchen.flip()
+  kitchen.flip()
+  expect kitchen.stage == :served and kitchen.pile.size == 1
+}
+
+test "a served crepe stops cooking, and the iron recovers from it" {
+  var kitchen = Kitchen()
+  middle = grid.spot_at(vec2(0, 0))
+  pour_all(edit kitchen)
+  hold(edit kitchen, Hand {}, 300)
+  kitchen.flip()
+  expect kitchen.iron.degrees(middle) < 185
+  hold(edit kitchen, Hand {}, 1200)
+  expect kitchen.iron.degrees(middle) > 205
+  expect kitchen.batter.cells == kitchen.pile[0].cells
+}
+
+test "the pile keeps the last five crepes" {
+  var kitchen = Kitchen()
+  for _ in 0..7 {
+    pour_all(edit kitchen)
+    kitchen.flip()
+    kitchen.refill()
+  }
+
+  expect kitchen.pile.map(crepe => crepe.number) == [3, 4, 5, 6, 7]
+}
