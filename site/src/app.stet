@@ -2,7 +2,8 @@
 import browser
 import gpu
 import shading
-import ./rules/kitchen { Hand, Kitchen, steps_per_second }
+import ./rules/kitchen { Hand, steps_per_second }
+import ./rules/shift { Shift }
 import ./scene/scene { Scene }
 
 const step_seconds = 1.0 / F64(steps_per_second)
@@ -36,7 +37,7 @@ task find_gpu {
 task play {
   run while @has_gpu == true and @screen is some(canvas)
 
-  var kitchen = Kitchen(), scene = Scene()
+  var shift = Shift(), scene = Scene()
   var last_frame = await Window.next_frame(), unspent = step_seconds / 4.0
   loop {
     now = await Window.next_frame()
@@ -45,18 +46,18 @@ task play {
     unspent = min(unspent + (now - last_frame) / 1000.0, 4.25 * step_seconds)
     last_frame = now
     if replace(edit @wants_next_stage, false) {
-      if kitchen.stage == :served { kitchen.refill() } else { kitchen.flip() }
+      if shift.kitchen.stage == :served { shift.hand_over(none) } else { shift.flip() }
     }
 
     hand = @pointer.map(seen => Hand { at: scene.place_at(seen.at), is_pressed: seen.is_pressed })
       else Hand {}
     while unspent >= step_seconds {
-      kitchen.step(hand)
-      scene.follow(kitchen, F32(step_seconds))
+      shift.step(hand)
+      scene.follow(shift.kitchen, F32(step_seconds))
       unspent -= step_seconds
     }
 
-    scene.draw(canvas, kitchen)
+    scene.draw(canvas, shift.kitchen)
   }
 }
 

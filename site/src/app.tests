@@ -68,6 +68,7 @@ test "batter lands on the griddle under the pointer" {
 test "the ladle and then the rake come to the pointer, and spills show in the tray" {
   set_time_limit(4m)
   tab = open_kitchen()
+  hold_at(tab, 230, 330, 100ms)  // This takes the griddle from the cook.
   tab.point_at(css("canvas"), 640, 300)
   wait(1s)
   draw(tab)

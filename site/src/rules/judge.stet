@@ -6,6 +6,7 @@ import ./cell { Cell, Percent, film, golden }
 import ./grid { Spot, cells_per_radius }
 
 const griddle_cm = 40
+const sample_spots: List<Spot> = grid.iron_spots.filter(spot => spot % 13 == 0)
 
 pub table Remark | words: Str {
   runny          | "Still wet on top. Wait until the shine has gone."
@@ -31,7 +32,7 @@ pub data Verdict {
 }
 
 pub fn judge(batter: Batter) -> Verdict {
-  spots = crepe_spots(batter)
+  spots = in_crepe(batter, grid.iron_spots)
   if spots.is_empty() { return Verdict {} }
   cells = spots.map(spot => batter.cells[spot])
   var verdict = Verdict {
@@ -50,15 +51,16 @@ pub fn judge(batter: Batter) -> Verdict {
   verdict
 }
 
-// The browning of the crepe's median cell, which is 1 when it's golden.
+// The browning of the crepe's median cell, which is 1 when it's golden. It's asked for often, so it
+// only looks at a sample.
 pub fn doneness(batter: Batter) -> F32 {
-  brownings = crepe_spots(batter).map(spot => batter.cells[spot].browning).sorted()
+  brownings = in_crepe(batter, sample_spots).map(spot => batter.cells[spot].browning).sorted()
   if brownings.is_empty() { 0 } else { F32(brownings[brownings.size / 2]) / F32(golden) }
 }
 
 // The faintest smears are only crumbs, and don't count.
-fn crepe_spots(batter: Batter) -> List<Spot> {
-  grid.iron_spots.filter(spot => batter.cells[spot].cooked >= film / 8)
+fn in_crepe(batter: Batter, spots: [Spot]) -> List<Spot> {
+  spots.filter(spot => batter.cells[spot].cooked >= film / 8)
 }
 
 // The radius of a circle that has the same area.
@@ -70,14 +72,14 @@ fn roundness(spots: [Spot]) -> Percent {
   for spot in spots { total += grid.place_of(spot) }
   (center, radius) = (total / F32(spots.size), radius_of(spots))
   strays = spots.count(spot => (grid.place_of(spot) - center).length() > radius)
-  percent(1.02 - 4.5 * F32(strays) / F32(spots.size))
+  percent(1.06 - 7 * F32(strays) / F32(spots.size))
 }
 
-// Even the best crepe has a spiral and a thin edge, so a little variation is free.
+// Even the best crepe has a spiral and a thin edge, so some variation is free.
 fn evenness(cells: [Cell]) -> Percent {
   in_depth = variation(cells.map(cell => cell.depth()))
   in_color = variation(cells.map(cell => cell.browning + golden))
-  percent(1.3 - 1.6 * in_depth - in_color)
+  percent(1.76 - 2.9 * in_depth - 1.8 * in_color)
 }
 
 // The mean distance from the mean, as a fraction of it.

@@ -33,7 +33,7 @@ test "an even, golden disc gets full marks, even off center" {
 test "a square is even, but isn't round" {
   // About 9% of a square is outside the circle that has its area.
   verdict = cooked(20, place => film_if(place.max_abs_component() < 0.68))
-  expect (verdict.roundness, verdict.evenness, verdict.remark) == (61, 100, :lopsided)
+  expect (verdict.roundness, verdict.evenness, verdict.remark) == (42, 100, :lopsided)
 }
 
 test "a disc with a thick half is round, but isn't even" {
