@@ -1,0 +1,81 @@
+// The figures and the advice that the page shows.
+import ./batter { Tally, specks_per_ml }
+import ./cooks { Cook }
+import ./judge { Verdict }
+import ./kitchen { Kitchen, Stage }
+import ./shift { Shift }
+
+const specks_per_tenth = specks_per_ml / 10
+
+pub table Advice | words: Str {
+  pour           | "Hold over the middle until the ladle is empty."
+  sweep          | "Drag round and round, from the middle outward."
+  setting        | "It's setting. The rake will tear the dull patches."
+  wait           | "Hands off, and let it brown."
+  flip           | "It smells ready. Flip it!"
+  burning        | "It's burning!"
+  admire         | "Every hesitation, browned in."
+}
+
+// `tenths` is in tenths of a milliliter, and `doneness` is 1 when the crepe is golden.
+pub data Readout {
+  stage: Stage,
+  cook: Cook?,
+  tenths: Tally,
+  doneness: F32,
+  advice: Advice,
+  verdict: Verdict?,
+}
+
+pub fn Readout.of(shift: Shift) -> Readout {
+  kitchen = shift.kitchen
+  doneness = judge.doneness(kitchen.batter)
+  Readout {
+    stage: kitchen.stage,
+    cook: shift.cook,
+    tenths: in_tenths(kitchen.batter.tally()),
+    doneness,
+    advice: advise(kitchen, doneness),
+    verdict: if kitchen.stage == :served { kitchen.pile.last()?.verdict } else { none },
+  }
+}
+
+// Rounding the running totals, and not each figure, keeps their sum exact.
+fn in_tenths(tally: Tally) -> Tally {
+  claim if total(tally) == batter.ladleful { total(result) == 1200 }
+  claim is_close(result.in_ladle, tally.in_ladle) and is_close(result.on_griddle, tally.on_griddle)
+  claim is_close(result.on_rake, tally.on_rake) and is_close(result.over_edge, tally.over_edge)
+
+  first = rounded(tally.in_ladle)
+  first_two = rounded(tally.in_ladle + tally.on_griddle)
+  first_three = rounded(tally.in_ladle + tally.on_griddle + tally.on_rake)
+  all = rounded(tally.in_ladle + tally.on_griddle + tally.on_rake + tally.over_edge)
+  Tally {
+    in_ladle: first,
+    on_griddle: first_two - first,
+    on_rake: first_three - first_two,
+    over_edge: all - first_three,
+  }
+}
+
+fn rounded(specks: Int) -> Int { (specks + specks_per_tenth / 2).floor_div(specks_per_tenth) }
+
+spec fn total(tally: Tally) -> Int {
+  tally.in_ladle + tally.on_griddle + tally.on_rake + tally.over_edge
+}
+
+spec fn is_close(tenths: Int, specks: Int) -> Bool {
+  -specks_per_tenth < tenths * specks_per_tenth - specks < specks_per_tenth
+}
+
+fn advise(kitchen: Kitchen, doneness: F32) -> Advice {
+  if kitchen.stage == :served { return :admire }
+  if kitchen.stage == :pouring { return :pour }
+  if doneness > 1.6 { return :burning }
+  if doneness > 0.88 { return :flip }
+  match kitchen.batter.cells.sum(cell => cell.cooked) * 100 / batter.ladleful {
+    0..=49 => :sweep
+    50..=79 => :setting
+    else => :wait
+  }
+}
