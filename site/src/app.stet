@@ -1,77 +1,45 @@
-// The page: it passes input to the world, steps it 60 times a second, and draws it on each frame.
+// The page: the picture, the panels that lie over it, and the controls.
 import browser
-import gpu
-import shading
-import ./rules/kitchen { Hand, steps_per_second }
-import ./rules/shift { Shift }
-import ./scene/scene { Scene }
+import widgets/shortcuts
+import ./controls { Toolbar }
+import ./panels { Caption, Ledger, VerdictCard }
+import ./play
 
-const step_seconds = 1.0 / F64(steps_per_second)
-
-var screen: HTMLCanvasElement? = none
-var has_gpu: Bool? = none
-var wants_next_stage = false
-var pointer: Pointer? = none
-
-// `at` runs from (0, 0) to (1, 1) across the window.
-data Pointer { at: shading.Vec2, is_pressed: Bool }
-
-fn follow(event: PointerEvent, is_pressed: Bool) {
-  at = shading.vec2(F32(event.x / max(event.width, 1.0)), F32(event.y / max(event.height, 1.0)))
-  @pointer = Pointer { at, is_pressed }
-}
-
-// A browser may take its GPU away, as after a long sleep, and then have none for a while.
-task find_gpu {
-  loop {
-    @has_gpu = await gpu.start()
-    if @has_gpu == true {
-      await gpu.lost()
-      @has_gpu = none
-    }
-
-    await sleep(2s)
-  }
-}
-
-task play {
-  run while @has_gpu == true and @screen is some(canvas)
-
-  var shift = Shift(), scene = Scene()
-  var last_frame = await Window.next_frame(), unspent = step_seconds / 4.0
-  loop {
-    now = await Window.next_frame()
-
-    // Steps are all the same length. A hidden tab gets no frames, so the gap is limited.
-    unspent = min(unspent + (now - last_frame) / 1000.0, 4.25 * step_seconds)
-    last_frame = now
-    if replace(edit @wants_next_stage, false) {
-      if shift.kitchen.stage == :served { shift.hand_over(none) } else { shift.flip() }
-    }
-
-    hand = @pointer.map(seen => Hand { at: scene.place_at(seen.at), is_pressed: seen.is_pressed })
-      else Hand {}
-    while unspent >= step_seconds {
-      shift.step(hand)
-      scene.follow(shift.kitchen, F32(step_seconds))
-      unspent -= step_seconds
-    }
-
-    scene.draw(canvas, shift.kitchen)
-  }
-}
+var listener = shortcuts.Listener()
 
 view Page() {
-  <main on.keydown.space={@wants_next_stage = true}>
+  <main
+    class="dark"
+    on.keydown={if @listener.press(event, controls.commands) is some(id) { controls.run(id) }}
+  >
     <canvas
       role="img"
-      aria-label="A hot griddle. Hold to pour batter on it."
-      on.mount={@screen = element}
-      on.pointerdown={follow(event, true)}
-      on.pointermove={follow(event, @pointer?.is_pressed == true)}
-      on.pointerup={follow(event, false)}
-      on.pointercancel={follow(event, false)}
+      aria-label="A hot griddle, seen from above. Hold to pour the batter, and then drag in circles to spread it."
+      on.mount={play.draw_on(element)}
+      on.pointerdown={play.press(event)}
+      on.pointermove={play.move(event)}
+      on.pointerup={play.release(event)}
+      on.pointercancel={play.leave(event)}
+      on.pointerleave={play.leave(event)}
     ></canvas>
-    if @has_gpu == false { <p>"This page needs WebGPU."</p> }
+    <header class="masthead">
+      <h1>"One Ladle " <span>"of Batter"</span></h1>
+      if play.shown is some(readout) {
+        <Ledger tenths={readout.tenths} is_served={readout.stage == :served}/>
+      }
+    </header>
+    if play.has_gpu == false {
+      <p class="caption" role="alert">"This page needs WebGPU."</p>
+    } else if play.shown is some(readout) {
+      <Caption readout={readout}/>
+      if readout.verdict is some(verdict) {
+        <VerdictCard
+          verdict={verdict}
+          maker={readout.cook?.title else "Your crepe"}
+          best_score={play.best_score}
+        />
+      }
+      <Toolbar readout={readout}/>
+    }
   </main>
 }

@@ -83,17 +83,97 @@ test "the ladle and then the rake come to the pointer, and spills show in the tr
   expect is_batter(pixel(tab, 695, 300)) and not is_batter(pixel(tab, 265, 300))
 }
 
-test "a flipped crepe lies on the plate, browned side up" {
-  set_time_limit(4m)
+// How many dark bands lie on the line that runs down from a point.
+fn bands_below(tab: BrowserTab, x: F64, y: F64) -> Int {
+  greens =
+    List.filled_by(40, k => [-4.0, 4.0].sum(offset => pixel(tab, x + offset, y + F64(k) * 4).g) / 2)
+  var bands = 0, was_dark = false
+  for k in 3..37 {
+    is_dark = greens[k] < min(greens[k - 3], greens[k + 3]) - 15
+    if is_dark and not was_dark { bands += 1 }
+    was_dark = is_dark
+  }
+
+  bands
+}
+
+test "four turns of the rake come out as four turns of brown, and the crepe is judged" {
+  set_time_limit(6m)
   tab = open_kitchen()
   hold_at(tab, 480, 300, 1.3s)
   sweep(tab, 4, 150)
   tab.pointer_up()
   wait(18s)
-  tab.press("space")
+  expect tab.texts(css(".caption")) == ["It smells ready. Flip it!"]
+  tab.click("Flip")
   wait(2s)
   draw(tab)
-  expect is_wood_or_copper(pixel(tab, 400, 360))
+  expect bands_below(tab, 393, 307) == 4
+  expect is_iron(pixel(tab, 20, 300))
   glaze = pixel(tab, 400, 501)
   expect min(glaze.r, glaze.b) > 190
+
+  expect tab.texts(css(".ledger dt"))[1] == "On the plate"
+  expect tab.texts(css(".verdict :is(h2, b, small)"))
+    == ["Your crepe", "35 cm across", "93", "95", "90", "100", "Your best so far is 93."]
+  tab.click("Another ladle")
+  wait(1s)
+  draw(tab)
+  expect tab.count(css(".verdict")) == 0
+  expect is_wood_or_copper(pixel(tab, 900, 320)) and is_iron(pixel(tab, 480, 300))
+}
+
+fn ledger(tab: BrowserTab) -> List<Text> { tab.texts(css(".ledger dd")) }
+
+test "the page says whose turn it is, and where the batter has gone" {
+  set_time_limit(4m)
+  tab = open_kitchen()
+  expect tab.texts(css(".caption b")) == ["Madame Soizic"]
+  tab.press("w")
+  wait(200ms)
+  expect tab.texts(css(".caption b")) == ["Yann, who dithers"]
+
+  tab.click("Let me try")
+  wait(200ms)
+  expect tab.is_disabled("Flip") and ledger(tab) == ["120.0 ml", "0.0 ml", "0.0 ml", "0.0 ml"]
+  hold_at(tab, 480, 300, 1s)
+  wait(200ms)
+
+  // The frames in that second hold 59 steps, and each pours 1.6 ml.
+  expect ledger(tab) == ["25.6 ml", "94.4 ml", "0.0 ml", "0.0 ml"]
+
+  tab.pointer_down()
+  wait(400ms)
+  tab.point_at(css("canvas"), 700, 300)
+  wait(1s)
+  ml = ledger(tab).filter_map(text => text.cut(' ').0.to_float())
+  expect ml[0] == 0 and ml[2] == 2 and ml[3] > 10 and (ml[1] + ml[3]).is_near(118, 0.01)
+}
+
+test "the crepes outlast a lost GPU" {
+  set_time_limit(4m)
+  tab = open_kitchen()
+  hold_at(tab, 480, 300, 1.3s)
+  tab.press("f")
+  wait(2s)
+  tab.lose_gpu(missing_for: 3s)
+  wait(2.5s)
+  expect tab.is_visible("This page needs WebGPU.")
+  wait(2.5s)
+  draw(tab)
+  expect is_batter(pixel(tab, 393, 330))
+  expect tab.texts(css(".verdict q")) == ["That's a pancake. Sweep it out much wider."]
+}
+
+test "the controls fit a phone, and the help opens and closes" {
+  set_time_limit(4m)
+  tab = open_kitchen(360, 740)
+  for box in tab.bounding_boxes(css("button")) {
+    expect box.x >= 0 and box.x + box.width <= 360 and 540 < box.y <= 740 - box.height
+  }
+
+  tab.click("How to make a crepe")
+  expect tab.has_text(css("dialog"), "Flip the crepe")
+  tab.click("Back to the griddle")
+  expect tab.count(css("dialog")) == 0
 }

@@ -60,7 +60,7 @@ pub fn doneness(batter: Batter) -> F32 {
 
 // The faintest smears are only crumbs, and don't count.
 fn in_crepe(batter: Batter, spots: [Spot]) -> List<Spot> {
-  spots.filter(spot => batter.cells[spot].cooked >= film / 8)
+  spots.filter(spot => batter.cells[spot].depth() >= film / 8)
 }
 
 // The radius of a circle that has the same area.

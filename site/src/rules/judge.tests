@@ -53,3 +53,8 @@ test "a neat little pancake scores badly, and an empty griddle scores nothing" {
   expect pancake.remark == :pancake and pancake.score < 30
   expect judge(Batter()).score == 0
 }
+
+test "a wide crepe that's flipped at once is runny, and isn't a pancake" {
+  verdict = cooked(0, place => film_if(place.length() < 0.8))
+  expect (verdict.width_cm, verdict.remark) == (32, :runny)
+}

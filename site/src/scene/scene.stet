@@ -31,8 +31,9 @@ pub fn Scene.new() -> Scene {
 // The griddle always fits, with room above and below it for the page's words. The plate is shown
 // off center, since the verdict goes beside it, or below it in a tall window.
 fn Scene.camera(self) -> Camera2d {
-  size = vec2(@aspect, 1) * max(3, 2.45 / @aspect)
-  by_plate = plate.center + (if @aspect > 1 { vec2(0.4, 0) } else { vec2(0, 0.4) })
+  is_wide = @aspect > 1.25  // style.css changes its layout at the same ratio.
+  size = vec2(@aspect, 1) * max(if is_wide { 3 } else { 3.6 }, 2.45 / @aspect)
+  by_plate = plate.center + (if is_wide { vec2(0.4, 0) } else { vec2(0, size.y * 0.15) })
   Camera2d { top_left: by_plate * smoothstep(0, 1, @pan) - size / 2, size }
 }
 

@@ -1,0 +1,99 @@
+// The buttons along the bottom of the window, and their keys.
+import icons { Icon }
+import widgets/dialog
+import widgets/shortcuts { Command }
+import widgets/tooltips
+import ./play
+import ./rules/burner { Flame }
+import ./rules/readout { Readout }
+
+pub type Control = flip | new_ladle | watch | help
+
+pub const commands: List<Command<Control>> = [
+  Command { id: Control.flip, label: "Flip the crepe", keys: "f" },
+  Command { id: Control.new_ladle, label: "Start with a new ladle", keys: "n" },
+  Command { id: Control.watch, label: "Watch the next cook", keys: "w" },
+  Command { id: Control.help, label: "How to make a crepe", keys: "?" },
+]
+
+var shows_help = false
+
+pub fn run(control: Control) {
+  match control {
+    :flip => play.give(:flip)
+    :new_ladle => play.give(:new_ladle)
+    :watch => play.give(:watch)
+    :help => @shows_help = true
+  }
+}
+
+pub view Toolbar(readout: Readout) {
+  <footer class="toolbar">
+    <div class="tray" role="group" aria-label="Flame">
+      <Icon name={icons.flame}/>
+      for flame in Flame.all {
+        <button class="ghost" aria-pressed={play.flame == flame} on.click={play.set_flame(flame)}>
+          {flame.label}
+        </button>
+      }
+    </div>
+    <MainButton readout={readout}/>
+    <div class="tray">
+      <Tool control={:new_ladle} icon={icons.rotate_ccw}/>
+      <Tool control={:watch} icon={icons.chef_hat}/>
+      <Tool control={:help} icon={icons.info}/>
+    </div>
+  </footer>
+  <tooltips.Tooltips/>
+  if @shows_help { <Help/> }
+}
+
+// While a crepe cooks, the button fills up, and is full when the underside is golden.
+view MainButton(readout: Readout) {
+  live can_flip = readout.cook is none and readout.stage != :served
+  live filled = if @can_flip { min(readout.doneness, 1) * 100 } else { 100 }
+
+  <button
+    class="main"
+    class.ready={@can_flip and readout.advice is :flip | :burning}
+    disabled={@can_flip and readout.stage == :pouring}
+    style.background-size="{@filled.to_int_clamped()}% 100%"
+    on.click={run(if @can_flip { :flip } else { :new_ladle })}
+  >
+    if @can_flip { "Flip" } else if readout.cook is none { "Another ladle" } else { "Let me try" }
+  </button>
+}
+
+view Tool(control: Control, icon: icons.Drawing, ...button) {
+  command = commands.first_where(it => it.id == control) else return
+  <button
+    class="ghost icon"
+    aria-label={command.label}
+    data-tip={command.label}
+    data-tip-keys={command.keys.upper_ascii()}
+    on.click={run(control)}
+    ...
+  >
+    <Icon name={icon}/>
+  </button>
+}
+
+view Help() {
+  <dialog.Dialog aria-label="How to make a crepe" on.close={@shows_help = false}>
+    <h2>"How to make a crepe"</h2>
+    <ol>
+      <li>"Hold over the middle of the griddle until the ladle is empty."</li>
+      <li>
+        "Drag in a spiral, from the middle outward. Four turns in five seconds is about right, and a low flame gives you longer."
+      </li>
+      <li>
+        "Keep moving. The rake sinks wherever you slow down, and tears what has begun to set."
+      </li>
+      <li>"Flip when the button has filled with gold."</li>
+    </ol>
+    <shortcuts.Sheet commands={commands}/>
+    <footer>
+      <button class="primary" on.click={@shows_help = false}>"Back to the griddle"</button>
+    </footer>
+  </dialog.Dialog>
+}

@@ -1,0 +1,129 @@
+// The page's state, and the loop that steps the kitchen 60 times a second and draws it.
+import browser
+import gpu
+import shading { Vec2, vec2 }
+import storage
+import ./rules/burner { Flame }
+import ./rules/cooks { Cook }
+import ./rules/kitchen { Hand, steps_per_second }
+import ./rules/readout { Readout }
+import ./rules/shift { Shift }
+import ./scene/scene { Scene }
+
+const step_seconds = 1.0 / F64(steps_per_second)
+const ms_per_readout = 120.0
+
+pub type Order = flip | new_ladle | watch
+
+// `at` runs from (0, 0) to (1, 1) across the window.
+data Pointer { id: Int, at: Vec2, is_pressed: Bool }
+
+pub var has_gpu: Bool? = none
+pub var shown: Readout? = none
+pub var flame = Flame.medium
+pub live best_score = @saved_best.value
+
+live saved_best = storage.slot("best score", 0)
+var screen: HTMLCanvasElement? = none
+var pointer: Pointer? = none
+var orders: List<Order> = []
+
+// A tap can be over between two steps, and still has to count.
+var has_new_press = false
+
+pub fn draw_on(canvas: HTMLCanvasElement) { @screen = canvas }
+
+pub fn give(order: Order) { @orders.push(order) }
+
+pub fn set_flame(chosen: Flame) { @flame = chosen }
+
+pub fn press(event: PointerEvent) {
+  if event.button != 0 or is_second_finger(event) { return }
+  @has_new_press = true
+  point(event, true)
+}
+
+pub fn move(event: PointerEvent) { point(event, @pointer?.is_pressed == true) }
+
+pub fn release(event: PointerEvent) { point(event, false) }
+
+pub fn leave(event: PointerEvent) {
+  if not is_second_finger(event) { @pointer = none }
+}
+
+fn point(event: PointerEvent, is_pressed: Bool) {
+  if is_second_finger(event) { return }
+  at = vec2(F32(event.x / max(event.width, 1.0)), F32(event.y / max(event.height, 1.0)))
+  @pointer = Pointer { id: event.id, at, is_pressed }
+}
+
+fn is_second_finger(event: PointerEvent) -> Bool {
+  @pointer is some(first) and first.is_pressed and first.id != event.id
+}
+
+// A browser may take its GPU away, as after a long sleep, and then have none for a while.
+task find_gpu {
+  loop {
+    @has_gpu = await gpu.start()
+    if @has_gpu == true {
+      await gpu.lost()
+      @has_gpu = none
+    }
+
+    await sleep(2s)
+  }
+}
+
+// Only the scene is on the GPU, so without one the kitchen just waits.
+task animate {
+  run while @screen is some(canvas)
+
+  var shift = Shift(), picture: Scene? = none
+  var last_frame = await Window.next_frame(), next_readout = 0.0, unspent = step_seconds / 4.0
+  loop {
+    now = await Window.next_frame()
+
+    // Steps are all the same length. A hidden tab gets no frames, so the gap is limited.
+    unspent = min(unspent + (now - last_frame) / 1000.0, 4.25 * step_seconds)
+    last_frame = now
+    if @has_gpu != true { picture = none } else if picture is none { picture = Scene() }
+    if edit picture is some(scene) {
+      while unspent >= step_seconds {
+        step(edit shift, edit scene)
+        unspent -= step_seconds
+      }
+
+      scene.draw(canvas, shift.kitchen)
+      if now >= next_readout {
+        @shown = Readout.of(shift)
+        next_readout = now + ms_per_readout
+      }
+    }
+  }
+}
+
+fn step(edit shift: Shift, edit scene: Scene) {
+  while not @orders.is_empty() { obey(edit shift, @orders.remove(0)) }
+  shift.kitchen.flame = @flame
+  shift.step(players_hand(scene))
+  scene.follow(shift.kitchen, F32(step_seconds))
+  @has_new_press = false
+}
+
+fn players_hand(scene: Scene) -> Hand {
+  seen = @pointer else return Hand { is_pressed: @has_new_press }
+  Hand { at: scene.place_at(seen.at), is_pressed: seen.is_pressed or @has_new_press }
+}
+
+fn obey(edit shift: Shift, order: Order) {
+  match order {
+    :new_ladle => shift.hand_over(none)
+    :watch => shift.hand_over(shift.cook.map(cook => cook.next()) else Cook.soizic)
+    :flip => {
+      if shift.cook is not none or shift.kitchen.stage != :raking { return }
+      shift.flip()
+      score = shift.kitchen.pile.last()?.verdict.score else panic("a crepe has just been flipped")
+      if score > @best_score { @saved_best.set(score) }
+    }
+  }
+}
