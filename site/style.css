@@ -24,6 +24,8 @@ h1 span { display: block; font-style: italic; font-weight: 400; color: var(--gol
 .ledger :is(dt, dd) { margin: 0; color: inherit; font: inherit; font-variant-numeric: tabular-nums; white-space: nowrap; }
 .ledger .nothing { opacity: 0.6; }
 
+.legend { display: flex; justify-content: space-between; margin: 0.6rem 0 0; padding-top: 0.6rem; background: linear-gradient(to right in srgb-linear, #14206b, #6a2590, #cc3f58, #f99a1c, #fff7b8) top / 100% 0.5rem no-repeat; font-size: 0.72rem; }
+
 .caption { top: 0.7rem; left: 50%; translate: -50%; width: max-content; max-width: calc(100vw - 28rem); margin: 0; padding: 0.35rem 1.3rem; border-radius: 1.5rem; background: var(--slate); text-align: center; line-height: 1.15; }
 .caption p { margin: 0; font: 1.15rem/1.2 var(--font-heading); }
 .caption small { color: var(--gold); }
@@ -63,6 +65,7 @@ h1 span { display: block; font-style: italic; font-weight: 400; color: var(--gol
   .ledger { grid-template-columns: repeat(4, 1fr); margin-top: 0.3rem; font-size: 0.72rem; line-height: 1.3; }
   .ledger div { display: block; }
   .caption { top: 5.2rem; max-width: 94vw; }
+  .masthead:has(.legend) + .caption { top: 7.4rem; }
   .verdict { inset: auto 0 4.6rem; width: min(22rem, 92vw); margin: auto; padding: 0.7rem 1.1rem; gap: 0.15rem; translate: none; rotate: none; }
   .verdict header { padding-bottom: 0.2rem; }
   .caption:has(+ .verdict) { display: none; }

@@ -2,7 +2,7 @@
 import browser
 import widgets/shortcuts
 import ./controls { Toolbar }
-import ./panels { Caption, Ledger, VerdictCard }
+import ./panels { Caption, HeatLegend, Ledger, VerdictCard }
 import ./play
 
 var listener = shortcuts.Listener()
@@ -27,6 +27,7 @@ view Page() {
       if play.shown is some(readout) {
         <Ledger tenths={readout.tenths} is_served={readout.stage == :served}/>
       }
+      if play.shows_heat { <HeatLegend/> }
     </header>
     if play.has_gpu == false {
       <p class="caption" role="alert">"This page needs WebGPU."</p>

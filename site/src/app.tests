@@ -150,6 +150,28 @@ test "the page says whose turn it is, and where the batter has gone" {
   expect ml[0] == 0 and ml[2] == 2 and ml[3] > 10 and (ml[1] + ml[3]).is_near(118, 0.01)
 }
 
+test "the heat map shows the hot spot, the chill under the batter, and a higher flame" {
+  set_time_limit(4m)
+  tab = open_kitchen()
+  tab.press("h")
+  hold_at(tab, 480, 300, 1.3s)
+  wait(4s)
+  draw(tab)
+  expect tab.texts(css(".legend span")) == ["140 °C", "210 °C", "280 °C"]
+  (chilled, hot_spot, plain) = (pixel(tab, 470, 310), pixel(tab, 575, 215), pixel(tab, 600, 400))
+  expect chilled.b > chilled.r and plain.r > plain.b + 80 and hot_spot.g > plain.g + 30
+
+  tab.click("High")
+  wait(4s)
+  draw(tab)
+  expect pixel(tab, 600, 400).g > plain.g + 20
+
+  tab.click("See the iron's heat")
+  wait(300ms)
+  draw(tab)
+  expect is_iron(pixel(tab, 600, 400)) and tab.count(css(".legend")) == 0
+}
+
 test "the crepes outlast a lost GPU" {
   set_time_limit(4m)
   tab = open_kitchen()

@@ -7,12 +7,13 @@ import ./play
 import ./rules/burner { Flame }
 import ./rules/readout { Readout }
 
-pub type Control = flip | new_ladle | watch | help
+pub type Control = flip | new_ladle | watch | heat | help
 
 pub const commands: List<Command<Control>> = [
   Command { id: Control.flip, label: "Flip the crepe", keys: "f" },
   Command { id: Control.new_ladle, label: "Start with a new ladle", keys: "n" },
   Command { id: Control.watch, label: "Watch the next cook", keys: "w" },
+  Command { id: Control.heat, label: "See the iron's heat", keys: "h" },
   Command { id: Control.help, label: "How to make a crepe", keys: "?" },
 ]
 
@@ -23,6 +24,7 @@ pub fn run(control: Control) {
     :flip => play.give(:flip)
     :new_ladle => play.give(:new_ladle)
     :watch => play.give(:watch)
+    :heat => play.toggle_heat()
     :help => @shows_help = true
   }
 }
@@ -41,6 +43,7 @@ pub view Toolbar(readout: Readout) {
     <div class="tray">
       <Tool control={:new_ladle} icon={icons.rotate_ccw}/>
       <Tool control={:watch} icon={icons.chef_hat}/>
+      <Tool control={:heat} icon={icons.thermometer} aria-pressed={play.shows_heat}/>
       <Tool control={:help} icon={icons.info}/>
     </div>
   </footer>

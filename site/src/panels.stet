@@ -3,6 +3,7 @@ import ./rules/batter { Tally }
 import ./rules/cell { Percent }
 import ./rules/judge { Verdict }
 import ./rules/readout { Readout }
+import ./scene/heat_map { coldest, hottest }
 
 pub view Caption(readout: Readout) {
   <div class="caption" role="status">
@@ -32,6 +33,12 @@ view Amount(label: Str, tenths: Int) {
     <dt>{label}</dt>
     <dd>"{tenths / 10}.{tenths % 10} ml"</dd>
   </div>
+}
+
+pub view HeatLegend() {
+  <p class="legend">
+    for degrees in [coldest, (coldest + hottest) / 2, hottest] { <span>"{degrees} °C"</span> }
+  </p>
 }
 
 pub view VerdictCard(verdict: Verdict, maker: Str, best_score: Int) {

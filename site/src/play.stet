@@ -21,6 +21,7 @@ data Pointer { id: Int, at: Vec2, is_pressed: Bool }
 pub var has_gpu: Bool? = none
 pub var shown: Readout? = none
 pub var flame = Flame.medium
+pub var shows_heat = false
 pub live best_score = @saved_best.value
 
 live saved_best = storage.slot("best score", 0)
@@ -36,6 +37,8 @@ pub fn draw_on(canvas: HTMLCanvasElement) { @screen = canvas }
 pub fn give(order: Order) { @orders.push(order) }
 
 pub fn set_flame(chosen: Flame) { @flame = chosen }
+
+pub fn toggle_heat() { @shows_heat = not @shows_heat }
 
 pub fn press(event: PointerEvent) {
   if event.button != 0 or is_second_finger(event) { return }
@@ -106,6 +109,7 @@ fn step(edit shift: Shift, edit scene: Scene) {
   while not @orders.is_empty() { obey(edit shift, @orders.remove(0)) }
   shift.kitchen.flame = @flame
   shift.step(players_hand(scene))
+  scene.shows_heat = @shows_heat
   scene.follow(shift.kitchen, F32(step_seconds))
   @has_new_press = false
 }

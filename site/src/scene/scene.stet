@@ -5,6 +5,7 @@ import shading { Camera2d, Quad, Vec2, black, saturate, smoothstep, vec2 }
 import ../rules/kitchen { Kitchen }
 import ./counter
 import ./griddle
+import ./heat_map
 import ./ladle_art { LadlePose, bowl_center }
 import ./paint { layer }
 import ./plate
@@ -14,6 +15,8 @@ import ./surface { Surface }
 
 // `pan` goes from 0 when the view is on the griddle to 1 when it's on the plate.
 pub type Scene {
+  pub shows_heat: Bool = false,
+  heat_opacity: F32 = 0,
   surface: Surface,
   pile: List<Served> = [],
   ladle: LadlePose = LadlePose {},
@@ -45,6 +48,7 @@ pub fn Scene.follow(edit self, kitchen: Kitchen, seconds: F32) {
   @ladle.follow(kitchen, seconds)
   @rake.follow(kitchen, seconds)
   @pan = saturate(@pan + seconds * (if kitchen.stage == :served { 0.7 } else { -2 }))
+  @heat_opacity = saturate(@heat_opacity + seconds * (if @shows_heat { 4 } else { -4 }))
 }
 
 pub fn Scene.draw(edit self, canvas: HTMLCanvasElement, kitchen: Kitchen) {
@@ -60,11 +64,7 @@ pub fn Scene.draw(edit self, canvas: HTMLCanvasElement, kitchen: Kitchen) {
   Frame.new(canvas).render_to_screen(black, (edit pass) => {
     pass.camera = @camera()
     @draw_counter(edit pass)
-    layer(
-      edit pass,
-      Quad.square(Vec2.zero(), 1.4),
-      (edit paint) => griddle.paint_griddle(edit paint, @surface),
-    )
+    @draw_griddle(edit pass)
     layer(edit pass, @rake.area(), (edit paint) => @rake.paint(edit paint))
     layer(edit pass, @ladle.area(), (edit paint) => @ladle.paint(edit paint))
     @draw_pile(edit pass, kitchen)
@@ -85,6 +85,15 @@ fn Scene.draw_counter(self, edit pass: RenderPass) {
   layer(edit pass, everything, (edit paint) => counter.paint_planks(edit paint))
   layer(edit pass, Quad.square(bowl_center, 0.8), (edit paint) => ladle_art.paint_bowl(edit paint))
   layer(edit pass, Quad.square(plate.center, 1.4), (edit paint) => plate.paint_plate(edit paint))
+}
+
+fn Scene.draw_griddle(self, edit pass: RenderPass) {
+  area = Quad.square(Vec2.zero(), 1.4)
+  layer(edit pass, area, (edit paint) => griddle.paint_griddle(edit paint, @surface))
+  if @heat_opacity == 0 { return }
+  layer(edit pass, area, (edit paint) => {
+    heat_map.paint_heat(edit paint, @surface.sample(paint.at), @heat_opacity)
+  })
 }
 
 fn Scene.draw_pile(self, edit pass: RenderPass, kitchen: Kitchen) {
