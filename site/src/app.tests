@@ -150,6 +150,41 @@ test "the page says whose turn it is, and where the batter has gone" {
   expect ml[0] == 0 and ml[2] == 2 and ml[3] > 10 and (ml[1] + ml[3]).is_near(118, 0.01)
 }
 
+// The colors at 60 points round the griddle's center.
+fn ring(tab: BrowserTab, radius: F64) -> List<TestColor> {
+  List.filled_by(60, k => {
+    angle = F64(k) / 60 * tau
+    pixel(tab, 480 + radius * angle.cos(), 300 + radius * angle.sin())
+  })
+}
+
+fn spread_on_a_high_flame(tab: BrowserTab) {
+  tab.click("High")
+  hold_at(tab, 480, 300, 1.3s)
+  sweep(tab, 4, 150)
+  tab.pointer_up()
+  tab.point_at(css("canvas"), 100, 250)
+  wait(500ms)
+}
+
+test "a crepe steams while it sets, and then turns yellow, and at last smokes" {
+  set_time_limit(6m)
+  tab = open_kitchen()
+  spread_on_a_high_flame(tab)
+  draw(tab)
+  expect ring(tab, 194).count(over_iron => over_iron.b > 90) > 4
+  expect ring(tab, 100).all(over_crepe => over_crepe.r > 210 and over_crepe.b > 150)
+
+  wait(20s)
+  draw(tab)
+  expect tab.texts(css(".caption")) == ["It's burning!"]
+  expect ring(tab, 194).count(over_iron => over_iron.b > 90) == 0
+  expect ring(tab, 100).all(over_crepe => over_crepe.b < 140)
+
+  // The smoke begins at the hot spots, which are this far out.
+  expect ring(tab, 135).count(over_crepe => over_crepe.r < 195 and over_crepe.b > 80) > 4
+}
+
 test "the heat map shows the hot spot, the chill under the batter, and a higher flame" {
   set_time_limit(4m)
   tab = open_kitchen()

@@ -33,6 +33,10 @@ pub fn Cell.depth(self) -> Specks { @raw + @cooked }
 // Mostly cooked, but not yet through. It's too stiff to smooth, and too weak to be pulled on.
 pub fn Cell.is_half_set(self) -> Bool { @raw > 0 and @cooked >= 3 * @raw }
 
+pub fn Cell.is_steaming(self) -> Bool { @raw > 0 and @cooked > 0 }
+
+pub fn Cell.is_smoking(self) -> Bool { @browning > 5 * golden / 2 }
+
 // The heat that it would draw from the iron in one tick. Deep, cold batter draws the most, the
 // cooked layer insulates, and lace barely touches the iron.
 pub fn Cell.thirst(self, degrees: Int) -> Heat {

@@ -43,7 +43,7 @@ fn iron_color(at: Vec2, here: Sample) -> Rgb {
   turned = noise(vec2(radius * 240, 0.5)) * 0.6 + noise(at * 210) * 0.4
   bloom = smoothstep(222, 256, here.degrees + (turned - 0.5) * 12)
   seasoned =
-    rgb(0.016, 0.017, 0.02).mix(rgb(0.085, 0.032, 0.011), bloom) * (0.7 + clouds(at * 4) * 0.6)
+    rgb(0.016, 0.017, 0.02).mix(rgb(0.058, 0.022, 0.011), bloom) * (0.7 + clouds(at * 4) * 0.6)
   oiled = seasoned
     + rgb(0.03, 0.031, 0.034) * ((sheen(at) * smoothstep(0, 0.7, radius) + 0.15) * (0.3 + turned))
   lit(oiled, at * (smoothstep(0.995, 1.025, radius) * -1.2), gloss: 0.3)

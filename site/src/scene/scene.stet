@@ -11,6 +11,7 @@ import ./paint { layer }
 import ./plate
 import ./rake_art { RakePose }
 import ./served { Served, flight_seconds }
+import ./steam { Steam }
 import ./surface { Surface }
 
 // `pan` goes from 0 when the view is on the griddle to 1 when it's on the plate.
@@ -18,6 +19,7 @@ pub type Scene {
   pub shows_heat: Bool = false,
   heat_opacity: F32 = 0,
   surface: Surface,
+  steam: Steam,
   pile: List<Served> = [],
   ladle: LadlePose = LadlePose {},
   rake: RakePose = RakePose {},
@@ -28,7 +30,7 @@ pub type Scene {
 pub fn Scene.new() -> Scene {
   surface = Surface()
   served.warm_up(surface)
-  Scene { surface }
+  Scene { surface, steam: Steam() }
 }
 
 // The griddle always fits, with room above and below it for the page's words. The plate is shown
@@ -47,6 +49,7 @@ pub fn Scene.place_at(self, point: Vec2) -> Vec2 { @camera().top_left + point * 
 pub fn Scene.follow(edit self, kitchen: Kitchen, seconds: F32) {
   @ladle.follow(kitchen, seconds)
   @rake.follow(kitchen, seconds)
+  @steam.follow(kitchen, seconds)
   @pan = saturate(@pan + seconds * (if kitchen.stage == :served { 0.7 } else { -2 }))
   @heat_opacity = saturate(@heat_opacity + seconds * (if @shows_heat { 4 } else { -4 }))
 }
@@ -68,6 +71,7 @@ pub fn Scene.draw(edit self, canvas: HTMLCanvasElement, kitchen: Kitchen) {
     layer(edit pass, @rake.area(), (edit paint) => @rake.paint(edit paint))
     layer(edit pass, @ladle.area(), (edit paint) => @ladle.paint(edit paint))
     @draw_pile(edit pass, kitchen)
+    @steam.draw(edit pass)
   })
 }
 
