@@ -65,6 +65,15 @@ test "batter lands on the griddle under the pointer" {
   expect counter.b > counter.g > counter.r + 20
 }
 
+test "the towel, the eggs and the fruit lie on the counter" {
+  set_time_limit(4m)
+  tab = open_kitchen()
+  draw(tab)
+  (linen, lemon, berry) = (pixel(tab, 30, 230), pixel(tab, 276, 26), pixel(tab, 722, 503))
+  expect linen.r > linen.b > 150 and is_wood_or_copper(pixel(tab, 204, 156))
+  expect lemon.g > 180 and lemon.b < 110 and berry.r > berry.g + 80
+}
+
 test "the ladle and then the rake come to the pointer, and spills show in the tray" {
   set_time_limit(4m)
   tab = open_kitchen()

@@ -12,6 +12,7 @@ import ./plate
 import ./rake_art { RakePose }
 import ./served { Served, flight_seconds }
 import ./steam { Steam }
+import ./still_life
 import ./surface { Surface }
 
 // `pan` goes from 0 when the view is on the griddle to 1 when it's on the plate.
@@ -87,6 +88,7 @@ fn Scene.match_pile(edit self, kitchen: Kitchen) {
 fn Scene.draw_counter(self, edit pass: RenderPass) {
   everything = Quad.rectangle(@place_at(vec2(0.5, 0.5)), @camera().size, 0)
   layer(edit pass, everything, (edit paint) => counter.paint_planks(edit paint))
+  still_life.draw(edit pass)
   layer(edit pass, Quad.square(bowl_center, 0.8), (edit paint) => ladle_art.paint_bowl(edit paint))
   layer(edit pass, Quad.square(plate.center, 1.4), (edit paint) => plate.paint_plate(edit paint))
 }
