@@ -75,6 +75,6 @@ h1 span { display: block; font-style: italic; font-weight: 400; color: var(--gol
   .toolbar { display: flex; flex-wrap: wrap; justify-content: center; gap: 0.4rem 0.25rem; }
   .main { order: -1; margin: 0 25%; }
   .tray button { min-width: 0; padding: 0 0.45rem; font-size: 0.8rem; }
-  .tray .icon { width: 2.1rem; }
+  .tray .icon { width: 1.95rem; }
   .verdict { bottom: 7.8rem; }
 }

@@ -216,6 +216,17 @@ test "the heat map shows the hot spot, the chill under the batter, and a higher 
   expect is_iron(pixel(tab, 600, 400)) and tab.count(css(".legend")) == 0
 }
 
+test "the sound is off until it's asked for" {
+  set_time_limit(4m)
+  tab = open_kitchen()
+  expect tab.attribute("Hear the sizzle", "aria-pressed") == "false"
+  tab.click("Hear the sizzle")
+  wait(1s)
+  expect tab.attribute("Hear the sizzle", "aria-pressed") == "true"
+  tab.press("s")
+  expect tab.attribute("Hear the sizzle", "aria-pressed") == "false"
+}
+
 test "the crepes outlast a lost GPU" {
   set_time_limit(4m)
   tab = open_kitchen()

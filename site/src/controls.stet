@@ -6,14 +6,16 @@ import widgets/tooltips
 import ./play
 import ./rules/burner { Flame }
 import ./rules/readout { Readout }
+import ./sizzle
 
-pub type Control = flip | new_ladle | watch | heat | help
+pub type Control = flip | new_ladle | watch | heat | sound | help
 
 pub const commands: List<Command<Control>> = [
   Command { id: Control.flip, label: "Flip the crepe", keys: "f" },
   Command { id: Control.new_ladle, label: "Start with a new ladle", keys: "n" },
   Command { id: Control.watch, label: "Watch the next cook", keys: "w" },
   Command { id: Control.heat, label: "See the iron's heat", keys: "h" },
+  Command { id: Control.sound, label: "Hear the sizzle", keys: "s" },
   Command { id: Control.help, label: "How to make a crepe", keys: "?" },
 ]
 
@@ -25,6 +27,7 @@ pub fn run(control: Control) {
     :new_ladle => play.give(:new_ladle)
     :watch => play.give(:watch)
     :heat => play.toggle_heat()
+    :sound => sizzle.toggle()
     :help => @shows_help = true
   }
 }
@@ -44,6 +47,7 @@ pub view Toolbar(readout: Readout) {
       <Tool control={:new_ladle} icon={icons.rotate_ccw}/>
       <Tool control={:watch} icon={icons.chef_hat}/>
       <Tool control={:heat} icon={icons.thermometer} aria-pressed={play.shows_heat}/>
+      <Tool control={:sound} icon={icons.volume_2} aria-pressed={sizzle.is_on}/>
       <Tool control={:help} icon={icons.info}/>
     </div>
   </footer>

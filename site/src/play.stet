@@ -9,6 +9,7 @@ import ./rules/kitchen { Hand, steps_per_second }
 import ./rules/readout { Readout }
 import ./rules/shift { Shift }
 import ./scene/scene { Scene }
+import ./sizzle
 
 const step_seconds = 1.0 / F64(steps_per_second)
 const ms_per_readout = 120.0
@@ -98,7 +99,9 @@ task animate {
 
       scene.draw(canvas, shift.kitchen)
       if now >= next_readout {
-        @shown = Readout.of(shift)
+        readout = Readout.of(shift)
+        sizzle.sustain(readout.steaming.sqrt())
+        @shown = readout
         next_readout = now + ms_per_readout
       }
     }

@@ -1,6 +1,7 @@
 // The figures and the advice that the page shows.
 import ./batter { Tally, specks_per_ml }
 import ./cooks { Cook }
+import ./grid
 import ./judge { Verdict }
 import ./kitchen { Kitchen, Stage }
 import ./shift { Shift }
@@ -18,11 +19,13 @@ pub table Advice | words: Str {
 }
 
 // `tenths` is in tenths of a milliliter, and `doneness` is 1 when the crepe is golden.
+// `steaming` is the part of the griddle, from 0 to 1, that has wet batter on it.
 pub data Readout {
   stage: Stage,
   cook: Cook?,
   tenths: Tally,
   doneness: F32,
+  steaming: F64,
   advice: Advice,
   verdict: Verdict?,
 }
@@ -35,6 +38,7 @@ pub fn Readout.of(shift: Shift) -> Readout {
     cook: shift.cook,
     tenths: in_tenths(kitchen.batter.tally()),
     doneness,
+    steaming: steaming_part(kitchen),
     advice: advise(kitchen, doneness),
     verdict: if kitchen.stage == :served { kitchen.pile.last()?.verdict } else { none },
   }
@@ -66,6 +70,11 @@ spec fn total(tally: Tally) -> Int {
 
 spec fn is_close(tenths: Int, specks: Int) -> Bool {
   -specks_per_tenth < tenths * specks_per_tenth - specks < specks_per_tenth
+}
+
+fn steaming_part(kitchen: Kitchen) -> F64 {
+  if kitchen.stage == :served { return 0 }
+  F64(kitchen.batter.cells.count(cell => cell.is_steaming())) / F64(grid.iron_spots.size)
 }
 
 fn advise(kitchen: Kitchen, doneness: F32) -> Advice {

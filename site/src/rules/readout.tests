@@ -1,3 +1,4 @@
+import shading { vec2 }
 import ./kitchen { Hand }
 
 test "the advice follows a crepe from the ladle to the plate" {
@@ -9,4 +10,13 @@ test "the advice follows a crepe from the ladle to the plate" {
   }
 
   expect heard == [:pour, :sweep, :setting, :wait, :flip, :admire]
+}
+
+test "the griddle sizzles only while there's wet batter on it" {
+  var shift = Shift()
+  expect Readout.of(shift).steaming == 0
+  for _ in 0..80 { shift.step(Hand { at: vec2(0, 0), is_pressed: true }) }
+  expect 0.05 < Readout.of(shift).steaming < 0.3
+  shift.flip()
+  expect Readout.of(shift).steaming == 0
 }
