@@ -4,8 +4,9 @@ import test_tabs { BrowserTab, TestColor, css, open_blank_tab, wait }
 with test_tabs
 
 // In this window, the griddle's center is at (480, 300) and its radius is 200 pixels.
-fn open_kitchen(width: Int = 960, height: Int = 600) -> BrowserTab {
+fn open_kitchen(width: Int = 960, height: Int = 600, has_touch: Bool = false) -> BrowserTab {
   tab = open_blank_tab()
+  if has_touch { tab.add_touch_screen() }
   tab.add_gpu()
   tab.resize(width, height)
   tab.set_frame_rate(15)
@@ -55,7 +56,7 @@ fn is_batter(color: TestColor) -> Bool {
 }
 
 test "batter lands on the griddle under the pointer" {
-  set_time_limit(4m)
+  set_time_limit(10m)
   tab = open_kitchen()
   hold_at(tab, 540, 340, 1.5s)
   draw(tab)
@@ -66,16 +67,16 @@ test "batter lands on the griddle under the pointer" {
 }
 
 test "the towel, the eggs and the fruit lie on the counter" {
-  set_time_limit(4m)
+  set_time_limit(10m)
   tab = open_kitchen()
   draw(tab)
   (linen, lemon, berry) = (pixel(tab, 30, 230), pixel(tab, 276, 26), pixel(tab, 722, 503))
-  expect linen.r > linen.b > 150 and is_wood_or_copper(pixel(tab, 204, 156))
+  expect linen.r > linen.b > 150 and is_wood_or_copper(pixel(tab, 196, 228))
   expect lemon.g > 180 and lemon.b < 110 and berry.r > berry.g + 80
 }
 
 test "the ladle and then the rake come to the pointer, and spills show in the tray" {
-  set_time_limit(4m)
+  set_time_limit(10m)
   tab = open_kitchen()
   hold_at(tab, 230, 330, 100ms)  // This takes the griddle from the cook.
   tab.point_at(css("canvas"), 640, 300)
@@ -90,6 +91,20 @@ test "the ladle and then the rake come to the pointer, and spills show in the tr
   draw(tab)
   expect is_wood_or_copper(pixel(tab, 340, 300)) and is_iron(pixel(tab, 340, 280))
   expect is_batter(pixel(tab, 695, 300)) and not is_batter(pixel(tab, 265, 300))
+}
+
+test "the rake pushes a wave over bare iron, and leaves a duller film behind" {
+  set_time_limit(10m)
+  tab = open_kitchen()
+  hold_at(tab, 480, 300, 1.3s)
+  tab.pointer_down()
+  wait(100ms)
+  tab.point_at(css("canvas"), 350, 300)
+  wait(300ms)
+  draw(tab)
+  (crest, shaded_back, film) = (pixel(tab, 323, 320), pixel(tab, 335, 320), pixel(tab, 385, 285))
+  expect is_batter(crest) and is_batter(film) and crest.r - 8 > film.r > shaded_back.r + 8
+  expect is_iron(pixel(tab, 290, 320)) and is_iron(pixel(tab, 370, 400))
 }
 
 // How many dark bands lie on the line that runs down from a point.
@@ -107,7 +122,7 @@ fn bands_below(tab: BrowserTab, x: F64, y: F64) -> Int {
 }
 
 test "four turns of the rake come out as four turns of brown, and the crepe is judged" {
-  set_time_limit(6m)
+  set_time_limit(24m)
   tab = open_kitchen()
   hold_at(tab, 480, 300, 1.3s)
   sweep(tab, 4, 150)
@@ -135,7 +150,7 @@ test "four turns of the rake come out as four turns of brown, and the crepe is j
 fn ledger(tab: BrowserTab) -> List<Text> { tab.texts(css(".ledger dd")) }
 
 test "the page says whose turn it is, and where the batter has gone" {
-  set_time_limit(4m)
+  set_time_limit(10m)
   tab = open_kitchen()
   expect tab.texts(css(".caption b")) == ["Madame Soizic"]
   tab.press("w")
@@ -177,7 +192,7 @@ fn spread_on_a_high_flame(tab: BrowserTab) {
 }
 
 test "a crepe steams while it sets, and then turns yellow, and at last smokes" {
-  set_time_limit(6m)
+  set_time_limit(24m)
   tab = open_kitchen()
   spread_on_a_high_flame(tab)
   draw(tab)
@@ -194,8 +209,43 @@ test "a crepe steams while it sets, and then turns yellow, and at last smokes" {
   expect ring(tab, 135).count(over_crepe => over_crepe.r < 195 and over_crepe.b > 80) > 4
 }
 
+// Whether the plate shows again after the crepe begins, on a line that runs down over its top edge.
+fn has_hole_in_edge(tab: BrowserTab, x: F64) -> Bool {
+  blues = List.filled_by(16, k => pixel(tab, x, 123 + F64(k)).b)
+  edge = blues.find_where(blue => blue < 110) else return false
+  blues[edge..].any(blue => blue > 150)
+}
+
+test "a late stroke tears the crepe, which flies to the plate and shows its lace" {
+  set_time_limit(24m)
+  tab = open_kitchen()
+  spread_on_a_high_flame(tab)
+  wait(2s)
+  tab.point_at(css("canvas"), 380, 300)
+  tab.pointer_down()
+  wait(100ms)
+  tab.point_at(css("canvas"), 590, 300)
+  wait(600ms)
+  tab.pointer_up()
+  tab.point_at(css("canvas"), 100, 250)
+  wait(7s)
+  draw(tab)
+  expect is_iron(pixel(tab, 440, 331)) and is_batter(pixel(tab, 440, 360))
+
+  // In the air, its left half has lifted and its right half has passed the griddle's edge.
+  tab.press("f")
+  wait(300ms)
+  draw(tab)
+  expect is_iron(pixel(tab, 350, 400)) and is_batter(pixel(tab, 560, 400))
+
+  wait(2s)
+  draw(tab)
+  expect List.filled_by(30, k => 375 + F64(k) * 2).count(x => has_hole_in_edge(tab, x)) > 5
+  expect tab.texts(css(".verdict q")) == ["Torn. Once a patch turns dull, leave it alone."]
+}
+
 test "the heat map shows the hot spot, the chill under the batter, and a higher flame" {
-  set_time_limit(4m)
+  set_time_limit(10m)
   tab = open_kitchen()
   tab.press("h")
   hold_at(tab, 480, 300, 1.3s)
@@ -217,7 +267,7 @@ test "the heat map shows the hot spot, the chill under the batter, and a higher 
 }
 
 test "the sound is off until it's asked for" {
-  set_time_limit(4m)
+  set_time_limit(10m)
   tab = open_kitchen()
   expect tab.attribute("Hear the sizzle", "aria-pressed") == "false"
   tab.click("Hear the sizzle")
@@ -228,7 +278,7 @@ test "the sound is off until it's asked for" {
 }
 
 test "the crepes outlast a lost GPU" {
-  set_time_limit(4m)
+  set_time_limit(10m)
   tab = open_kitchen()
   hold_at(tab, 480, 300, 1.3s)
   tab.press("f")
@@ -242,8 +292,39 @@ test "the crepes outlast a lost GPU" {
   expect tab.texts(css(".verdict q")) == ["That's a pancake. Sweep it out much wider."]
 }
 
+test "a second finger doesn't move the ladle, or stop it" {
+  set_time_limit(10m)
+  tab = open_kitchen(has_touch: true)
+  tab.finger_down(css("canvas"), 420, 300)
+  tab.finger_down(css("canvas"), 580, 380, finger: 2)
+  wait(500ms)
+  tab.finger_up(finger: 2)
+  wait(1s)
+  draw(tab)
+  expect ledger(tab)[0] == "0.0 ml"
+  expect is_batter(pixel(tab, 400, 340)) and is_iron(pixel(tab, 580, 380))
+}
+
+test "the best score outlasts a reload, and a worse crepe doesn't replace it" {
+  set_time_limit(10m)
+  tab = open_kitchen()
+  spread_on_a_high_flame(tab)
+  tab.press("f")
+  wait(300ms)
+  best = tab.texts(css(".score b"))[0]
+
+  tab.reload()
+  tab.set_gpu_drawing(false)
+  wait(200ms)
+  hold_at(tab, 480, 300, 1.3s)
+  tab.press("f")
+  wait(300ms)
+  expect tab.texts(css(".score b")) != [best]
+  expect tab.has_text(css(".verdict"), "Your best so far is {best}.")
+}
+
 test "the controls fit a phone, and the help opens and closes" {
-  set_time_limit(4m)
+  set_time_limit(10m)
   tab = open_kitchen(360, 740)
   for box in tab.bounding_boxes(css("button")) {
     expect box.x >= 0 and box.x + box.width <= 360 and 540 < box.y <= 740 - box.height

@@ -18,7 +18,7 @@ const towel_center = vec2(-2.06, 0.62)
 const towel_size = vec2(1.2, 2.3)
 const towel_angle: F32 = -0.2
 
-const eggs = [vec2(-2.2, -0.04), vec2(-1.9, -0.24), vec2(-1.38, -0.72)]
+const eggs = [vec2(-2.2, -0.04), vec2(-1.9, -0.24), vec2(-1.42, -0.36)]
 const lemons = [vec2(4.02, -0.92), vec2(4.47, -1.12), vec2(-1.02, -1.2)]
 
 const strawberries = [
