@@ -42,9 +42,9 @@ pub fn Batter.tally(self) -> Tally {
   }
 }
 
-// Every cell is as it was, apart from how much raw batter it has.
+// Every cell is as it was, apart from how much raw batter it has, and so are the scraps.
 pub spec fn only_raw_moved(before: Batter, after: Batter) -> Bool {
-  every spot in 0..cell_count {
+  after.scraps_on_rake == before.scraps_on_rake and every spot in 0..cell_count {
     after.cells[spot] == Cell { ..before.cells[spot], raw: after.cells[spot].raw }
   }
 }

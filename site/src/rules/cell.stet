@@ -31,7 +31,11 @@ pub data Cell { raw: Specks = 0, cooked: Specks = 0, received: Heat = 0, brownin
 pub fn Cell.depth(self) -> Specks { @raw + @cooked }
 
 // Mostly cooked, but not yet through. It's too stiff to smooth, and too weak to be pulled on.
-pub fn Cell.is_half_set(self) -> Bool { @raw > 0 and @cooked >= 3 * @raw }
+pub fn Cell.is_half_set(self) -> Bool {
+  claim if result { @cooked > @raw > 0 }
+
+  @raw > 0 and @cooked >= 3 * @raw
+}
 
 pub fn Cell.is_steaming(self) -> Bool { @raw > 0 and @cooked > 0 }
 

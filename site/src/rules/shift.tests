@@ -1,4 +1,7 @@
 import shading { vec2 }
+import ./burner { Flame }
+import ./grid
+import ./readout { Readout }
 import ./judge { Verdict }
 
 const press = Hand { at: vec2(0, 0), is_pressed: true }
@@ -35,4 +38,40 @@ test "only a new press leaves a served crepe, and it pours nothing" {
   shift.step(Hand {})
   for _ in 0..10 { shift.step(press) }
   expect shift.kitchen.stage == :pouring and shift.kitchen.batter.ladled == 0
+}
+
+// A player's hand may be anywhere from the middle of the griddle to well beyond it.
+type Hundredths = Int where -130 <= it <= 130
+
+type Move = press(Hundredths, Hundredths) | lift | turn_flame(Flame) | flip
+
+fn play(edit shift: Shift, move: Move) {
+  match move {
+    :press(x, y) => {
+      for _ in 0..6 {
+        shift.step(Hand { at: vec2(F32(x), F32(y)) / 100, is_pressed: true })
+      }
+    }
+    :lift => shift.step(Hand {})
+    :turn_flame(flame) => shift.kitchen.flame = flame
+    :flip => shift.flip()
+  }
+}
+
+test "whatever a player does, the page accounts for 120 ml, and none lies beside the iron" (
+  poured_at: Hundredths,
+  moves: [Move; 10],
+) {
+  set_time_limit(10m)
+  var shift = Shift()
+  while shift.kitchen.stage == :pouring { play(edit shift, :press(poured_at * 2 / 3, 0)) }
+  for move in moves {
+    play(edit shift, move)
+    shown = Readout.of(shift).tenths
+    figures = [shown.in_ladle, shown.on_griddle, shown.on_rake, shown.over_edge]
+    expect figures.sum() == 1200 and figures.all(tenths => tenths >= 0)
+    expect every spot in 0..grid.cell_count {
+      grid.is_on_iron(spot) or shift.kitchen.batter.cells[spot].depth() == 0
+    }
+  }
 }
