@@ -1,6 +1,6 @@
 // Where every speck of one ladle of batter is. Other modules say how much they'd like to move, and
 // these methods move as much of that as the rules allow. Nothing else can change a Batter.
-import ./cell { Cell, Specks }
+import ./cell { Cell, Specks, browning_degrees }
 import ./grid { Spot, cell_count }
 import ./iron { Iron }
 
@@ -115,6 +115,11 @@ pub fn Batter.tear(edit self, spot: Spot) {
 pub fn Batter.cook(edit self, edit iron: Iron) {
   claim every spot in 0..cell_count {
     is_cooked_by((old iron).heat[spot] - iron.heat[spot], (old @cells)[spot], @cells[spot])
+  }
+
+  claim every spot in 0..cell_count {
+    (old iron).degrees(spot) > browning_degrees
+      or @cells[spot].browning == (old @cells)[spot].browning
   }
 
   for spot in grid.iron_spots {

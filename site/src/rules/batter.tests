@@ -38,3 +38,16 @@ test "cold batter cools the iron under it, and deep batter cools it more" {
   expect chill_at(0, 6 * film) > chill_at(0, film) + 10 > 20
   expect chill_at(0.7, 6 * film) == 0
 }
+
+test "an even film browns most over the hot spot, and least over the cool one" {
+  var batter = Batter(), iron = Iron()
+  places = [vec2(0.42, -0.36), vec2(0.4, 0.4), vec2(-0.3, -0.55)]
+  for spot in places.flat_map(place => grid.spots_within(place, 0.2)) { batter.pour(spot, film) }
+  for _ in 0..400 {
+    batter.cook(edit iron)
+    iron.warm(:medium)
+  }
+
+  brownings = places.map(place => batter.cells[grid.spot_at(place)].browning)
+  expect brownings[0] > brownings[1] * 5 / 4 and brownings[1] > brownings[2] > 0
+}

@@ -15,7 +15,7 @@ pub const golden = 30_000
 // Batter draws no heat from iron that's cooler than the first of these, and doesn't brown below
 // the second. From the third on, a dry crust browns with all the heat that it gets.
 const setting_degrees = 60
-const browning_degrees = 130
+pub const browning_degrees = 130
 const searing_degrees = 280
 
 // Only this much of the cooked layer ever dries out.
