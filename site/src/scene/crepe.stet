@@ -1,5 +1,5 @@
 // How batter looks, from wet cream to burnt lace.
-import shading { Rgb, Vec2, mix, noise, saturate, smoothstep, srgb, vec2 }
+import shading { Rgb, mix, noise, saturate, smoothstep, srgb, vec2 }
 import ./paint { Paint, bubbles, clouds, lit }
 import ./surface { Sample }
 

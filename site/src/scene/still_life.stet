@@ -1,9 +1,7 @@
 // The things that lie about on the counter: a tea towel, eggs, lemons and strawberries.
 import graphics { RenderPass }
 import math { tau }
-import shading {
-  Quad, Rgb, Vec2, abs, cos, direction, floor, fract, noise, sin, smoothstep, srgb, vec2,
-}
+import shading { Quad, Rgb, Vec2, abs, cos, direction, floor, fract, noise, smoothstep, srgb, vec2 }
 import ./paint { Paint, clouds, dome, layer, lit, relative, shadow_slant }
 
 const linen: Rgb = srgb(0xddd6c4)
