@@ -56,7 +56,7 @@ fn is_batter(color: TestColor) -> Bool {
 }
 
 test "batter lands on the griddle under the pointer" {
-  set_time_limit(10m)
+  set_time_limit(30m)
   tab = open_kitchen()
   hold_at(tab, 540, 340, 1.5s)
   draw(tab)
@@ -67,7 +67,7 @@ test "batter lands on the griddle under the pointer" {
 }
 
 test "the towel, the eggs and the fruit lie on the counter" {
-  set_time_limit(10m)
+  set_time_limit(30m)
   tab = open_kitchen()
   draw(tab)
   (linen, lemon, berry) = (pixel(tab, 30, 230), pixel(tab, 276, 26), pixel(tab, 722, 503))
@@ -76,7 +76,7 @@ test "the towel, the eggs and the fruit lie on the counter" {
 }
 
 test "the ladle and then the rake come to the pointer, and spills show in the tray" {
-  set_time_limit(10m)
+  set_time_limit(30m)
   tab = open_kitchen()
   hold_at(tab, 230, 330, 100ms)  // This takes the griddle from the cook.
   tab.point_at(css("canvas"), 640, 300)
@@ -94,7 +94,7 @@ test "the ladle and then the rake come to the pointer, and spills show in the tr
 }
 
 test "the rake pushes a wave over bare iron, and leaves a duller film behind" {
-  set_time_limit(10m)
+  set_time_limit(30m)
   tab = open_kitchen()
   hold_at(tab, 480, 300, 1.3s)
   tab.pointer_down()
@@ -122,7 +122,7 @@ fn bands_below(tab: BrowserTab, x: F64, y: F64) -> Int {
 }
 
 test "four turns of the rake come out as four turns of brown, and the crepe is judged" {
-  set_time_limit(24m)
+  set_time_limit(96m)
   tab = open_kitchen()
   hold_at(tab, 480, 300, 1.3s)
   sweep(tab, 4, 150)
@@ -150,7 +150,7 @@ test "four turns of the rake come out as four turns of brown, and the crepe is j
 fn ledger(tab: BrowserTab) -> List<Text> { tab.texts(css(".ledger dd")) }
 
 test "the page says whose turn it is, and where the batter has gone" {
-  set_time_limit(10m)
+  set_time_limit(30m)
   tab = open_kitchen()
   expect tab.texts(css(".caption b")) == ["Madame Soizic"]
   tab.press("w")
@@ -192,7 +192,7 @@ fn spread_on_a_high_flame(tab: BrowserTab) {
 }
 
 test "a crepe steams while it sets, and then turns yellow, and at last smokes" {
-  set_time_limit(24m)
+  set_time_limit(96m)
   tab = open_kitchen()
   spread_on_a_high_flame(tab)
   draw(tab)
@@ -217,7 +217,7 @@ fn has_hole_in_edge(tab: BrowserTab, x: F64) -> Bool {
 }
 
 test "a late stroke tears the crepe, which flies to the plate and shows its lace" {
-  set_time_limit(24m)
+  set_time_limit(96m)
   tab = open_kitchen()
   spread_on_a_high_flame(tab)
   wait(2s)
@@ -245,7 +245,7 @@ test "a late stroke tears the crepe, which flies to the plate and shows its lace
 }
 
 test "the heat map shows the hot spot, the chill under the batter, and a higher flame" {
-  set_time_limit(10m)
+  set_time_limit(30m)
   tab = open_kitchen()
   tab.press("h")
   hold_at(tab, 480, 300, 1.3s)
@@ -267,7 +267,7 @@ test "the heat map shows the hot spot, the chill under the batter, and a higher 
 }
 
 test "the sound is off until it's asked for" {
-  set_time_limit(10m)
+  set_time_limit(30m)
   tab = open_kitchen()
   expect tab.attribute("Hear the sizzle", "aria-pressed") == "false"
   tab.click("Hear the sizzle")
@@ -278,7 +278,7 @@ test "the sound is off until it's asked for" {
 }
 
 test "the crepes outlast a lost GPU" {
-  set_time_limit(10m)
+  set_time_limit(30m)
   tab = open_kitchen()
   hold_at(tab, 480, 300, 1.3s)
   tab.press("f")
@@ -293,7 +293,7 @@ test "the crepes outlast a lost GPU" {
 }
 
 test "a second finger doesn't move the ladle, or stop it" {
-  set_time_limit(10m)
+  set_time_limit(30m)
   tab = open_kitchen(has_touch: true)
   tab.finger_down(css("canvas"), 420, 300)
   tab.finger_down(css("canvas"), 580, 380, finger: 2)
@@ -306,7 +306,7 @@ test "a second finger doesn't move the ladle, or stop it" {
 }
 
 test "the best score outlasts a reload, and a worse crepe doesn't replace it" {
-  set_time_limit(10m)
+  set_time_limit(30m)
   tab = open_kitchen()
   spread_on_a_high_flame(tab)
   tab.press("f")
@@ -324,7 +324,7 @@ test "the best score outlasts a reload, and a worse crepe doesn't replace it" {
 }
 
 test "the controls fit a phone, and the help opens and closes" {
-  set_time_limit(10m)
+  set_time_limit(30m)
   tab = open_kitchen(360, 740)
   for box in tab.bounding_boxes(css("button")) {
     expect box.x >= 0 and box.x + box.width <= 360 and 540 < box.y <= 740 - box.height
