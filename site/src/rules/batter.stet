@@ -2,7 +2,7 @@
 // these methods move as much of that as the rules allow. Nothing else can change a Batter.
 import ./cell { Cell, Specks, browning_degrees }
 import ./grid { Spot, cell_count }
-import ./iron { Iron }
+import ./iron { Heat, Iron }
 
 pub const specks_per_ml = 10_000_000
 pub const ladleful = 120 * specks_per_ml
@@ -17,14 +17,22 @@ pub type Batter {
   pub readonly wet_on_rake: Specks = 0,
   pub readonly scraps_on_rake: Specks = 0,
   pub readonly tray: List<Specks>,
+  // What the scraps had received by the time that they were torn off.
+  pub readonly heat_in_scraps: Heat = 0,
 } where cells.size == cell_count and tray.size == arc_count and ladled <= ladleful
   claim @cells.sum(cell => cell.raw + cell.cooked) + @wet_on_rake + @scraps_on_rake + @tray.sum()
     == @ladled
   // No batter is cooked or browned beyond what its own heat can account for.
   claim every cell in @cells { cell.cooked + cell.browning <= cell.received }
+  claim every method except [cook, cook_cell] { @heat_received() == old @heat_received() }
 
 pub fn Batter.new() -> Batter {
   Batter { cells: List.filled(cell_count, Cell {}), tray: List.filled(arc_count, 0) }
+}
+
+// All the heat that this ladle of batter has had from the iron.
+pub spec fn Batter.heat_received(self) -> Int {
+  @cells.sum(cell => cell.received) + @heat_in_scraps
 }
 
 // The figures that the page shows.
@@ -108,6 +116,7 @@ pub fn Batter.tear(edit self, spot: Spot) {
   claim every other in 0..cell_count { other == spot or @cells[other] == (old @cells)[other] }
 
   @scraps_on_rake += @cells[spot].depth()
+  @heat_in_scraps += @cells[spot].received
   @cells[spot] = Cell {}
 }
 
@@ -121,6 +130,12 @@ pub fn Batter.cook(edit self, edit iron: Iron) {
     (old iron).degrees(spot) > browning_degrees
       or @cells[spot].browning == (old @cells)[spot].browning
   }
+
+  claim every spot in 0..cell_count {
+    iron.to_batter[spot] - (old iron).to_batter[spot] == (old iron).heat[spot] - iron.heat[spot]
+  }
+
+  claim @heat_received() - old @heat_received() == iron.to_batter.sum() - (old iron).to_batter.sum()
 
   for spot in grid.iron_spots {
     if @cells[spot].depth() > 0 { @cook_cell(spot, edit iron) }

@@ -4,7 +4,7 @@ import ./batter { Batter, ladleful }
 import ./burner { Flame }
 import ./cell { Cell }
 import ./current { Current }
-import ./iron { Iron }
+import ./iron { Heat, Iron }
 import ./judge { Verdict }
 import ./ladle
 import ./rake { Rake }
@@ -37,7 +37,10 @@ pub type Kitchen {
   current: Current,
   steps: Int = 0,
   stage_began: Int = 0,
+  heat_in_earlier_ladles: Heat = 0,
 }
+  // The batter has received just what this kitchen's own iron has given.
+  claim @iron.to_batter.sum() == @heat_in_earlier_ladles + @batter.heat_received()
 
 pub fn Kitchen.new() -> Kitchen {
   Kitchen { batter: Batter(), iron: Iron(), rake: Rake(), current: Current() }
@@ -84,6 +87,7 @@ pub fn Kitchen.flip(edit self) {
 
 // Cleans up and fills the ladle. The iron is still as cool as the last crepe left it.
 pub fn Kitchen.refill(edit self) {
+  @heat_in_earlier_ladles += @batter.cells.sum(cell => cell.received) + @batter.heat_in_scraps
   (@batter, @current, @rake) = (Batter(), Current(), Rake())
   @begin(:pouring)
 }
