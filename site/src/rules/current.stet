@@ -1,7 +1,7 @@
 // Raw batter running downhill. Deep batter sloshes like a liquid, and a thin film barely creeps.
 import math { tau }
 import shading { Vec2, noise }
-import ./batter { Arc, Batter, arc_count }
+import ./batter { Arc, Batter, arc_count, only_raw_moved }
 import ./cell { Cell, film }
 import ./grid { Spot, cell_count, side }
 
@@ -34,6 +34,8 @@ pub fn Current.new() -> Current {
 
 // All of the speeds are worked out before any batter moves, so that no direction is favored.
 pub fn Current.step(edit self, edit batter: Batter) {
+  claim only_raw_moved(old batter, batter) and batter.ladled == old batter.ladled
+
   for spot in grid.iron_spots {
     @rightward[spot] = next_speed(@rightward[spot], batter.cells, spot, spot + 1)
     @downward[spot] = next_speed(@downward[spot], batter.cells, spot, spot + side)

@@ -27,6 +27,10 @@ pub fn spot_at(place: Vec2) -> Spot { line_at(place.y) * side + line_at(place.x)
 
 // The cells whose centers are in a circle.
 pub fn spots_within(center: Vec2, radius: F32) -> List<Spot> {
+  claim every later in 0..result.size {
+    every earlier in 0..later { result[earlier] < result[later] }
+  }
+
   var spots = List<Spot>()
   for row in line_at(center.y - radius)..=line_at(center.y + radius) {
     for column in line_at(center.x - radius)..=line_at(center.x + radius) {

@@ -1,6 +1,6 @@
 // The stream of batter that falls from the ladle.
 import shading { Vec2 }
-import ./batter { Batter, ladleful }
+import ./batter { Batter, ladleful, only_raw_moved }
 import ./grid
 
 // It takes a second and a quarter to empty the ladle.
@@ -10,6 +10,8 @@ const splash_radius: F32 = 0.11
 
 // Pours for one step. If any of the stream would miss the griddle, the cook holds it back.
 pub fn pour(edit batter: Batter, at: Vec2) {
+  claim only_raw_moved(old batter, batter)
+
   if not is_over_griddle(at) { return }
   spots = grid.spots_within(at, splash_radius)
   for spot in spots {

@@ -4,6 +4,7 @@ import ./bar { Bar, half_length }
 import ./batter { Batter, specks_per_ml }
 import ./cell { Specks, film }
 import ./grid { Spot }
+import ./laws { only_raked }
 import ./wave { Wave }
 
 // The furthest that it can be dragged in one step.
@@ -37,6 +38,8 @@ pub fn Rake.hover(edit self, over: Vec2) {
 
 // One step with the rake held down. It stays on the griddle, wherever the hand goes.
 pub fn Rake.drag(edit self, edit batter: Batter, toward: Vec2) {
+  claim only_raked(old batter, batter) and batter.ladled == old batter.ladled
+
   goal = toward / max(toward.length(), 1)
   if not @is_down { @hover(goal) }
   @is_down = true
@@ -51,22 +54,38 @@ pub fn Rake.drag(edit self, edit batter: Batter, toward: Vec2) {
 }
 
 fn Rake.sweep(self, edit batter: Batter, before: Bar) {
+  claim only_raked(old batter, batter) and batter.ladled == old batter.ladled
+
   var wave = Wave()
   slip =
     @bar.facing.cross(@bar.center.normalize_or_zero()) * outward_slip * (1 - @bar.center.length())
-  for spot in grid.spots_within(@bar.center, half_length + top_speed) {
+  spots = grid.spots_within(@bar.center, half_length + top_speed)
+  proof laws.nothing_is_torn_yet(batter)
+  for k, spot in spots {
+    invariant only_raked(old batter, batter) and batter.ladled == old batter.ladled
+
+    // A cell is met only once, so one that tears was already half set when the step began.
+    invariant every later in k..spots.size {
+      batter.cells[spots[later]] == (old batter).cells[spots[later]]
+    }
+
+    spec so_far = batter
     place = @bar.locate(grid.place_of(spot))
     if place.x > 0 or place.y.abs() > half_length or not grid.is_on_iron(spot) { continue }
     was_ahead_by = before.locate(grid.place_of(spot)).x
     if was_ahead_by > 0 and batter.cells[spot].is_half_set() and @snags(place.y) {
       batter.tear(spot)
+      proof laws.then_tore(old batter, so_far, batter, spot)
     } else if was_ahead_by > -footprint {
       wave.add(place.y + slip, level(edit batter, spot, @gap(place.y)))
+      proof laws.then_flowed(old batter, so_far, batter)
     }
   }
 
   clinging = min(wave.total / 50, max(full_coat - (batter.wet_on_rake - wave.total), 0))
+  spec swept = batter
   wave.heap_up(edit batter, @bar, wave.total - clinging)
+  proof laws.then_flowed(old batter, swept, batter)
 }
 
 // Scrapes a cell down to the gap under the bar, and returns what came off it.

@@ -1,7 +1,7 @@
 // The wave of batter that the rake gathers in one step, and heaps up again in front of its bar.
 import shading { Vec2, floor, mix, vec2 }
 import ./bar { Bar, half_length }
-import ./batter { Batter }
+import ./batter { Batter, only_raw_moved }
 import ./cell { Specks }
 import ./current
 import ./grid
@@ -28,6 +28,8 @@ pub fn Wave.add(edit self, along: F32, amount: Specks) {
 
 // Moves up to `amount` from the rake to the griddle, in this wave's shape.
 pub fn Wave.heap_up(self, edit batter: Batter, bar: Bar, amount: Specks) {
+  claim only_raw_moved(old batter, batter) and batter.ladled == old batter.ladled
+
   if @total == 0 { return }
   spots =
     grid.spots_within(bar.center + bar.facing * (reach / 2), vec2(reach / 2, half_width).length())
