@@ -52,9 +52,11 @@ pub fn Batter.tally(self) -> Tally {
 
 // Every cell is as it was, apart from how much raw batter it has, and so are the scraps.
 pub spec fn only_raw_moved(before: Batter, after: Batter) -> Bool {
-  after.scraps_on_rake == before.scraps_on_rake and every spot in 0..cell_count {
-    after.cells[spot] == Cell { ..before.cells[spot], raw: after.cells[spot].raw }
-  }
+  after.scraps_on_rake == before.scraps_on_rake
+    and after.heat_received() == before.heat_received()
+    and every spot in 0..cell_count {
+      after.cells[spot] == Cell { ..before.cells[spot], raw: after.cells[spot].raw }
+    }
 }
 
 // From the ladle to a cell.
@@ -135,6 +137,7 @@ pub fn Batter.cook(edit self, edit iron: Iron) {
     iron.to_batter[spot] - (old iron).to_batter[spot] == (old iron).heat[spot] - iron.heat[spot]
   }
 
+  claim @scraps_on_rake == old @scraps_on_rake and @ladled == old @ladled
   claim @heat_received() - old @heat_received() == iron.to_batter.sum() - (old iron).to_batter.sum()
 
   for spot in grid.iron_spots {
@@ -147,7 +150,8 @@ pub spec fn is_cooked_by(heat: Int, before: Cell, after: Cell) -> Bool {
   after.received == before.received + heat
     and after.raw + after.cooked == before.raw + before.cooked
     and after.cooked >= before.cooked
-    and before.browning <= after.browning <= before.browning + heat
+    and after.browning >= before.browning
+    and after.cooked + after.browning <= before.cooked + before.browning + heat
 }
 
 fn Batter.cook_cell(edit self, spot: Spot, edit iron: Iron) {

@@ -7,6 +7,7 @@ import ./current { Current }
 import ./iron { Heat, Iron }
 import ./judge { Verdict }
 import ./ladle
+import ./laws { is_fair_step, only_raked }
 import ./rake { Rake }
 
 pub const steps_per_second = 60
@@ -49,6 +50,15 @@ pub fn Kitchen.new() -> Kitchen {
 pub fn Kitchen.seconds_in_stage(self) -> F32 { F32(@steps - @stage_began) / F32(steps_per_second) }
 
 pub fn Kitchen.step(edit self, hand: Hand) {
+  claim is_fair_step(old @batter, old @iron, @batter, @iron)
+
+  // Only a rake that's held down tears, and only a ladle that's tipped pours.
+  claim (hand.is_pressed and old @stage == :raking)
+    or @batter.scraps_on_rake == old @batter.scraps_on_rake
+  claim (hand.is_pressed and old @stage == :pouring) or @batter.ladled == old @batter.ladled
+  claim @batter.ladled >= old @batter.ladled
+  claim if old @stage == :served { identical(@batter, old @batter) }
+
   @hand = hand
   if @stage != :served { @move_batter() }
 
@@ -60,6 +70,13 @@ pub fn Kitchen.step(edit self, hand: Hand) {
 }
 
 fn Kitchen.move_batter(edit self) {
+  proved require @stage != :served
+  claim only_raked(old @batter, @batter) and identical(@iron, old @iron)
+  claim (@hand.is_pressed and old @stage == :raking)
+    or @batter.scraps_on_rake == old @batter.scraps_on_rake
+  claim (@hand.is_pressed and old @stage == :pouring) or @batter.ladled == old @batter.ladled
+  claim @batter.ladled >= old @batter.ladled
+
   if not @hand.is_pressed {
     @rake.hover(@hand.at)
   } else if @stage == :pouring {

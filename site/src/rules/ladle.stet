@@ -10,7 +10,7 @@ const splash_radius: F32 = 0.11
 
 // Pours for one step. If any of the stream would miss the griddle, the cook holds it back.
 pub fn pour(edit batter: Batter, at: Vec2) {
-  claim only_raw_moved(old batter, batter)
+  claim only_raw_moved(old batter, batter) and batter.ladled >= old batter.ladled
 
   if not is_over_griddle(at) { return }
   spots = grid.spots_within(at, splash_radius)

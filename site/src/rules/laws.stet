@@ -3,6 +3,44 @@
 import ./batter { Batter, only_raw_moved }
 import ./cell { Cell }
 import ./grid { Spot, cell_count }
+import ./iron { Iron }
+
+// The law of a whole step, in which batter moves and cooks at once.
+pub spec fn is_fair_step(before: Batter, iron: Iron, after: Batter, iron_after: Iron) -> Bool {
+  after.scraps_on_rake == before.scraps_on_rake + torn_in_step(before, iron, after, iron_after)
+    and every spot in 0..cell_count {
+      (was, now, heat) = (before.cells[spot], after.cells[spot], given(iron, iron_after, spot))
+      heat <= iron.heat[spot]
+        and if is_torn(was, now, heat) {
+          was.cooked > was.raw > 0 and has_only_cooked(Cell {}, now, heat, iron.degrees(spot))
+        } else {
+          has_only_cooked(was, now, heat, iron.degrees(spot))
+        }
+    }
+}
+
+spec fn given(iron: Iron, iron_after: Iron, spot: Spot) -> Int {
+  iron_after.to_batter[spot] - iron.to_batter[spot]
+}
+
+// A torn cell starts again from nothing, though raw batter may run into the hole in the same step.
+spec fn is_torn(was: Cell, now: Cell, heat: Int) -> Bool { now.received < was.received + heat }
+
+// Its raw layer may have come or gone. The rest has only grown, and by no more than this heat.
+spec fn has_only_cooked(was: Cell, now: Cell, heat: Int, degrees: Int) -> Bool {
+  now.received == was.received + heat
+    and now.cooked >= was.cooked
+    and now.browning >= was.browning
+    and now.cooked + now.browning <= was.cooked + was.browning + heat
+    and (degrees > 130 or now.browning == was.browning)
+}
+
+spec fn torn_in_step(before: Batter, iron: Iron, after: Batter, iron_after: Iron) -> Int {
+  range_list(0, cell_count).sum(spot => {
+    (was, now) = (before.cells[spot], after.cells[spot])
+    if is_torn(was, now, given(iron, iron_after, spot)) { was.raw + was.cooked } else { 0 }
+  })
+}
 
 // Raw batter has moved, and some half-set cells may have been torn off whole and stuck to the rake.
 pub spec fn only_raked(before: Batter, after: Batter) -> Bool {

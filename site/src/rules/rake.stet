@@ -39,6 +39,7 @@ pub fn Rake.hover(edit self, over: Vec2) {
 // One step with the rake held down. It stays on the griddle, wherever the hand goes.
 pub fn Rake.drag(edit self, edit batter: Batter, toward: Vec2) {
   claim only_raked(old batter, batter) and batter.ladled == old batter.ladled
+  claim batter.heat_received() == old batter.heat_received()
 
   goal = toward / max(toward.length(), 1)
   if not @is_down { @hover(goal) }
@@ -55,6 +56,7 @@ pub fn Rake.drag(edit self, edit batter: Batter, toward: Vec2) {
 
 fn Rake.sweep(self, edit batter: Batter, before: Bar) {
   claim only_raked(old batter, batter) and batter.ladled == old batter.ladled
+  claim batter.heat_received() == old batter.heat_received()
 
   var wave = Wave()
   slip =
