@@ -7,7 +7,7 @@ import ./current { Current }
 import ./iron { Heat, Iron }
 import ./judge { Verdict }
 import ./ladle
-import ./laws { is_fair_step, only_raked }
+import ./laws { is_clean, is_fair_step, only_raked }
 import ./rake { Rake }
 
 pub const steps_per_second = 60
@@ -42,6 +42,13 @@ pub type Kitchen {
 }
   // The batter has received just what this kitchen's own iron has given.
   claim @iron.to_batter.sum() == @heat_in_earlier_ladles + @batter.heat_received()
+  claim (@stage == :pouring) == (@batter.ladled < ladleful)
+  claim if @stage == :served { @pile.last()?.cells == @batter.cells }
+  claim @pile.size <= 5
+  // So the iron stays as cool as it was left, whatever else is done, and a served crepe is safe.
+  claim every pub method except [step] { identical(@iron, old @iron) }
+  claim every pub method except [step, refill] { identical(@batter, old @batter) }
+  claim every pub method except [flip] { identical(@pile, old @pile) }
 
 pub fn Kitchen.new() -> Kitchen {
   Kitchen { batter: Batter(), iron: Iron(), rake: Rake(), current: Current() }
@@ -58,6 +65,7 @@ pub fn Kitchen.step(edit self, hand: Hand) {
   claim (hand.is_pressed and old @stage == :pouring) or @batter.ladled == old @batter.ladled
   claim @batter.ladled >= old @batter.ladled
   claim if old @stage == :served { identical(@batter, old @batter) }
+  claim (@stage == :served) == (old @stage == :served)
 
   @hand = hand
   if @stage != :served { @move_batter() }
@@ -81,7 +89,7 @@ fn Kitchen.move_batter(edit self) {
     @rake.hover(@hand.at)
   } else if @stage == :pouring {
     ladle.pour(edit @batter, @hand.at)
-    if @batter.ladled == ladleful { @begin(:raking) }
+    if @batter.ladled == ladleful { (@stage, @stage_began) = (:raking, @steps) }
   } else {
     @rake.drag(edit @batter, @hand.at)
   }
@@ -91,22 +99,30 @@ fn Kitchen.move_batter(edit self) {
 
 // Turns the crepe over onto the plate, if the whole ladle has been poured.
 pub fn Kitchen.flip(edit self) {
-  claim identical(@batter, old @batter)
+  claim if old @stage != :raking { identical(self, old self) }
   claim if old @stage == :raking { @pile.last()?.cells == @batter.cells }
+  claim if old @stage == :raking {
+    @stage == :served and @pile.last()?.verdict == judge.judge(@batter)
+  }
+
+  // It goes on top of the last four.
+  claim if old @stage == :raking {
+    @pile[..@pile.size - 1] == (old @pile)[max(old @pile.size - 4, 0)..]
+  }
 
   if @stage != :raking { return }
   number = (@pile.last()?.number else 0) + 1
   if @pile.size == tallest_pile { _ = @pile.remove(0) }
   @pile.push(Crepe { number, cells: @batter.cells, verdict: judge.judge(@batter) })
   @rake = Rake()
-  @begin(:served)
+  (@stage, @stage_began) = (:served, @steps)
 }
 
 // Cleans up and fills the ladle. The iron is still as cool as the last crepe left it.
 pub fn Kitchen.refill(edit self) {
+  claim @stage == :pouring and is_clean(@batter) and @flame == old @flame
+
   @heat_in_earlier_ladles += @batter.cells.sum(cell => cell.received) + @batter.heat_in_scraps
   (@batter, @current, @rake) = (Batter(), Current(), Rake())
-  @begin(:pouring)
+  (@stage, @stage_began) = (:pouring, @steps)
 }
-
-fn Kitchen.begin(edit self, stage: Stage) { (@stage, @stage_began) = (stage, @steps) }

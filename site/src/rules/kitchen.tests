@@ -40,3 +40,17 @@ test "the pile keeps the last five crepes" {
 
   expect kitchen.pile.map(crepe => crepe.number) == [3, 4, 5, 6, 7]
 }
+
+test "a new ladle cleans up, but the iron stays as cool as it was left" {
+  var kitchen = Kitchen()
+  hold(edit kitchen, Hand { at: vec2(0, 0.8), is_pressed: true }, ladle.steps_to_empty)
+  hold(edit kitchen, Hand { at: vec2(0, 0.5), is_pressed: true }, 30)
+  hold(edit kitchen, Hand {}, 200)
+  (left, under_puddle) = (kitchen.batter.tally(), grid.spot_at(vec2(0, 0.8)))
+  expect left.on_griddle > 0 and left.on_rake > 0 and left.over_edge > 0
+  degrees = kitchen.iron.degrees(under_puddle)
+  expect degrees < Iron().degrees(under_puddle) - 15
+
+  kitchen.refill()
+  expect kitchen.batter == Batter() and kitchen.iron.degrees(under_puddle) == degrees
+}

@@ -5,6 +5,15 @@ import ./cell { Cell }
 import ./grid { Spot, cell_count }
 import ./iron { Iron }
 
+// Nothing has been ladled, and no trace is left of any batter before.
+pub spec fn is_clean(batter: Batter) -> Bool {
+  batter.ladled == 0
+    and batter.wet_on_rake == 0
+    and batter.scraps_on_rake == 0
+    and batter.tray.all(specks => specks == 0)
+    and batter.cells.all(cell => cell == Cell {})
+}
+
 // The law of a whole step, in which batter moves and cooks at once.
 pub spec fn is_fair_step(before: Batter, iron: Iron, after: Batter, iron_after: Iron) -> Bool {
   after.scraps_on_rake == before.scraps_on_rake + torn_in_step(before, iron, after, iron_after)
