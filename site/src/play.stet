@@ -4,17 +4,14 @@ import gpu
 import shading { Vec2, vec2 }
 import storage
 import ./rules/burner { Flame }
-import ./rules/cooks { Cook }
 import ./rules/kitchen { Hand, steps_per_second }
 import ./rules/readout { Readout }
-import ./rules/shift { Shift }
+import ./rules/shift { Order, Shift }
 import ./scene/scene { Scene }
 import ./sizzle
 
 const step_seconds = 1.0 / F64(steps_per_second)
 const ms_per_readout = 120.0
-
-pub type Order = flip | new_ladle | watch
 
 // `at` runs from (0, 0) to (1, 1) across the window.
 data Pointer { id: Int, at: Vec2, is_pressed: Bool }
@@ -109,8 +106,12 @@ task animate {
 }
 
 fn step(edit shift: Shift, edit scene: Scene) {
-  while not @orders.is_empty() { obey(edit shift, @orders.remove(0)) }
-  shift.kitchen.flame = @flame
+  while not @orders.is_empty() {
+    verdict = shift.obey(@orders.remove(0)) else continue
+    if verdict.score > @best_score { @saved_best.set(verdict.score) }
+  }
+
+  shift.set_flame(@flame)
   shift.step(players_hand(scene))
   scene.shows_heat = @shows_heat
   scene.follow(shift.kitchen, F32(step_seconds))
@@ -120,17 +121,4 @@ fn step(edit shift: Shift, edit scene: Scene) {
 fn players_hand(scene: Scene) -> Hand {
   seen = @pointer else return Hand { is_pressed: @has_new_press }
   Hand { at: scene.place_at(seen.at), is_pressed: seen.is_pressed or @has_new_press }
-}
-
-fn obey(edit shift: Shift, order: Order) {
-  match order {
-    :new_ladle => shift.hand_over(none)
-    :watch => shift.hand_over(shift.cook.map(cook => cook.next()) else Cook.soizic)
-    :flip => {
-      if shift.cook is not none or shift.kitchen.stage != :raking { return }
-      shift.flip()
-      score = shift.kitchen.pile.last()?.verdict.score else panic("a crepe has just been flipped")
-      if score > @best_score { @saved_best.set(score) }
-    }
-  }
 }

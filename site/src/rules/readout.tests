@@ -17,6 +17,6 @@ test "the griddle sizzles only while there's wet batter on it" {
   expect Readout.of(shift).steaming == 0
   for _ in 0..80 { shift.step(Hand { at: vec2(0, 0), is_pressed: true }) }
   expect 0.05 < Readout.of(shift).steaming < 0.3
-  shift.flip()
+  _ = shift.obey(:flip)
   expect Readout.of(shift).steaming == 0
 }

@@ -1,7 +1,10 @@
 // Who has the griddle: the player, or one of the cooks.
+import ./batter { Batter }
+import ./burner { Flame }
 import ./cooks { Cook }
-import ./judge
+import ./judge { Verdict }
 import ./kitchen { Hand, Kitchen }
+import ./laws { is_clean, is_fair_step }
 
 // How long a cook's crepe is admired before the next cook begins.
 const admiring_seconds: F32 = 8
@@ -9,29 +12,79 @@ const admiring_seconds: F32 = 8
 // A cook looks under the crepe once in this many steps.
 const steps_per_peek = 30
 
+// What the player can ask for, by a button or a key.
+pub type Order = flip | new_ladle | watch
+
 pub type Shift {
-  pub kitchen: Kitchen,
+  pub readonly kitchen: Kitchen,
   pub readonly cook: Cook? = Cook.soizic,
   // A press that asked for the next ladle shouldn't also pour it.
   is_press_spent: Bool = false,
   steps: Int = 0,
 }
+  claim every pub method except [step] { identical(@kitchen.iron, old @kitchen.iron) }
 
 pub fn Shift.new() -> Shift { Shift { kitchen: Kitchen() } }
 
+pub fn Shift.set_flame(edit self, flame: Flame) {
+  claim @kitchen.flame == flame and identical(@kitchen.batter, old @kitchen.batter)
+
+  @kitchen.flame = flame
+}
+
+// Returns the verdict if the player has just served a crepe of their own.
+pub fn Shift.obey(edit self, order: Order) -> Verdict? {
+  claim (result is not none)
+    == (order == :flip and old @cook is none and old @kitchen.stage == :raking)
+  claim if result is some(verdict) { verdict == judge.judge(old @kitchen.batter) }
+  claim if order == :flip { identical(@kitchen.batter, old @kitchen.batter) }
+  claim if order == :flip and result is none { identical(self, old self) }
+  claim if order != :flip {
+    is_clean(@kitchen.batter) and (@cook is none) == (order == :new_ladle)
+  }
+
+  match order {
+    :new_ladle => @hand_over(none)
+    :watch => @hand_over(@cook.map(cook => cook.next()) else Cook.soizic)
+    :flip => if @cook is none and @kitchen.stage == :raking {
+      @is_press_spent = true  // The rake may still be held down.
+      @kitchen.flip()
+      return @kitchen.pile.last()?.verdict
+    }
+  }
+
+  none
+}
+
 // Gives a fresh ladle to a cook, or to the player if that's none.
-pub fn Shift.hand_over(edit self, cook: Cook?) {
+fn Shift.hand_over(edit self, cook: Cook?) {
   @cook = cook
   @kitchen.refill()
 }
 
-// The player's flip. It may come while the rake is still held down.
-pub fn Shift.flip(edit self) {
-  @is_press_spent = true
-  @kitchen.flip()
-}
-
 pub fn Shift.step(edit self, player: Hand) {
+  spec was = old @kitchen
+
+  // Until it's served, a crepe is never thrown away, unless the player takes over from a cook.
+  claim if was.stage != :served {
+    is_fair_step(
+      if @cook != old @cook { Batter() } else { was.batter },
+      was.iron,
+      @kitchen.batter,
+      @kitchen.iron,
+    )
+  }
+
+  claim if was.stage != :served and @cook != old @cook { player.is_pressed and @cook is none }
+
+  // The press that asks for the next ladle pours none of it.
+  claim if was.stage == :served {
+    identical(@kitchen.batter, was.batter) or @kitchen.batter.ladled == 0
+  }
+
+  // Nobody else touches the player's crepe, or flips it for them.
+  claim if old @cook is none { @cook is none and identical(@kitchen.pile, was.pile) }
+
   @steps += 1
   if not player.is_pressed {
     @is_press_spent = false

@@ -31,13 +31,37 @@ test "a press takes the griddle from a cook, and starts to pour" {
 test "only a new press leaves a served crepe, and it pours nothing" {
   var shift = Shift()
   for _ in 0..100 { shift.step(press) }
-  shift.flip()
+  _ = shift.obey(:flip)
   shift.step(press)
   expect shift.kitchen.stage == :served
 
   shift.step(Hand {})
   for _ in 0..10 { shift.step(press) }
   expect shift.kitchen.stage == :pouring and shift.kitchen.batter.ladled == 0
+}
+
+test "the player can't flip a cook's crepe, or half a ladle, or the same crepe twice" {
+  var shift = Shift()
+  for _ in 0..200 { shift.step(Hand {}) }
+  expect shift.obey(:flip) is none and shift.kitchen.stage == :raking
+  for _ in 0..40 { shift.step(press) }
+  expect shift.obey(:flip) is none and shift.kitchen.stage == :pouring
+  for _ in 0..40 { shift.step(press) }
+  expect shift.obey(:flip)?.remark == :pancake
+  expect shift.obey(:flip) is none and shift.kitchen.pile.size == 1
+}
+
+test "watching brings each cook in turn, and begins again after the player's turn" {
+  var shift = Shift()
+  for cook in [Cook.yann, :lou, :gaspard, :soizic, :yann] {
+    _ = shift.obey(:watch)
+    expect shift.cook == cook
+  }
+
+  _ = shift.obey(:new_ladle)
+  expect shift.cook is none
+  _ = shift.obey(:watch)
+  expect shift.cook == Cook.soizic
 }
 
 // A player's hand may be anywhere from the middle of the griddle to well beyond it.
@@ -53,8 +77,8 @@ fn play(edit shift: Shift, move: Move) {
       }
     }
     :lift => shift.step(Hand {})
-    :turn_flame(flame) => shift.kitchen.flame = flame
-    :flip => shift.flip()
+    :turn_flame(flame) => shift.set_flame(flame)
+    :flip => _ = shift.obey(:flip)
   }
 }
 
