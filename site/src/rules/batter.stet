@@ -41,6 +41,7 @@ pub data Tally { in_ladle: Int, on_griddle: Int, on_rake: Int, over_edge: Int }
 pub fn Batter.tally(self) -> Tally {
   claim result.on_griddle + result.on_rake + result.over_edge == @ladled
   claim result.in_ladle + @ladled == ladleful
+  claim result.on_rake == @wet_on_rake + @scraps_on_rake and result.over_edge == @tray.sum()
 
   Tally {
     in_ladle: ladleful - @ladled,

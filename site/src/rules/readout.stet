@@ -31,6 +31,17 @@ pub data Readout {
 }
 
 pub fn Readout.of(shift: Shift) -> Readout {
+  spec poured = shift.kitchen.batter
+  claim total(result.tenths) == 1200
+  claim min(result.tenths.in_ladle, result.tenths.on_griddle) >= 0
+    and min(result.tenths.on_rake, result.tenths.over_edge) >= 0
+  claim is_close(result.tenths.in_ladle, batter.ladleful - poured.ladled)
+  claim is_close(result.tenths.on_griddle, poured.cells.sum(cell => cell.raw + cell.cooked))
+  claim is_close(result.tenths.on_rake, poured.wet_on_rake + poured.scraps_on_rake)
+  claim is_close(result.tenths.over_edge, poured.tray.sum())
+  claim (result.verdict is not none) == (shift.kitchen.stage == :served)
+  claim if result.verdict is some(verdict) { verdict == shift.kitchen.pile.last()?.verdict }
+
   kitchen = shift.kitchen
   doneness = judge.doneness(kitchen.batter)
   Readout {
