@@ -4,6 +4,7 @@ import shading { Vec2, noise }
 import ./batter { Arc, Batter, arc_count, only_raw_moved }
 import ./cell { Cell, film }
 import ./grid { Spot, cell_count, side }
+import ./laws { is_all_on_iron }
 
 // How much of a difference in level is turned into speed at each step.
 const gravity = 0.2
@@ -35,13 +36,23 @@ pub fn Current.new() -> Current {
 // All of the speeds are worked out before any batter moves, so that no direction is favored.
 pub fn Current.step(edit self, edit batter: Batter) {
   claim only_raw_moved(old batter, batter) and batter.ladled == old batter.ladled
+  claim if is_all_on_iron(old batter) { is_all_on_iron(batter) }
 
-  for spot in grid.iron_spots {
+  for k, spot in grid.iron_spots {
+    invariant if is_all_on_iron(old batter) {
+      every done in grid.iron_spots[..k] {
+        stays_on_iron(@rightward[done], done, done + 1)
+          and stays_on_iron(@downward[done], done, done + side)
+      }
+    }
+
     @rightward[spot] = next_speed(@rightward[spot], batter.cells, spot, spot + 1)
     @downward[spot] = next_speed(@downward[spot], batter.cells, spot, spot + side)
   }
 
   for spot in grid.iron_spots {
+    invariant if is_all_on_iron(old batter) { is_all_on_iron(batter) }
+
     carry(edit batter, spot, spot + 1, @rightward[spot])
     carry(edit batter, spot, spot + side, @downward[spot])
   }
@@ -58,6 +69,14 @@ pub fn arc_below(place: Vec2) -> Arc {
 }
 
 fn next_speed(speed: Int, cells: [Cell], here: Spot, there: Spot) -> Int {
+  claim if result > 0 {
+    grid.is_on_iron(there) or cells[there].raw + cells[there].cooked > 0
+  }
+
+  claim if result < 0 {
+    grid.is_on_iron(here) or cells[here].raw + cells[here].cooked > 0
+  }
+
   if cells[here].raw == 0 and cells[there].raw == 0 { return 0 }
   pushed = F64(speed) + gravity * F64(cells[here].depth() - cells[there].depth())
   from = if pushed > 0 { here } else { there }
@@ -67,6 +86,11 @@ fn next_speed(speed: Int, cells: [Cell], here: Spot, there: Spot) -> Int {
   depth = F64(cells[from].raw) / drag_depth
   freedom = depth * depth * depth * depth
   (pushed * 0.97 * freedom / (1 + freedom)).to_int_clamped()
+}
+
+spec fn stays_on_iron(speed: Int, here: Int, there: Int) -> Bool {
+  speed == 0
+    or (0 <= here < there < cell_count and grid.is_on_iron(if speed > 0 { there } else { here }))
 }
 
 fn can_wet(source: Cell, target: Cell, spot: Spot) -> Bool {

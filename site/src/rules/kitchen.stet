@@ -7,7 +7,7 @@ import ./current { Current }
 import ./iron { Heat, Iron }
 import ./judge { Verdict }
 import ./ladle
-import ./laws { is_clean, is_fair_step, only_raked }
+import ./laws { is_all_on_iron, is_clean, is_fair_step, only_raked }
 import ./rake { Rake }
 
 pub const steps_per_second = 60
@@ -42,6 +42,7 @@ pub type Kitchen {
 }
   // The batter has received just what this kitchen's own iron has given.
   claim @iron.to_batter.sum() == @heat_in_earlier_ladles + @batter.heat_received()
+  claim is_all_on_iron(@batter)
   claim (@stage == :pouring) == (@batter.ladled < ladleful)
   claim if @stage == :served { @pile.last()?.cells == @batter.cells }
   claim @pile.size <= 5

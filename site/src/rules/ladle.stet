@@ -2,6 +2,7 @@
 import shading { Vec2 }
 import ./batter { Batter, ladleful, only_raw_moved }
 import ./grid
+import ./laws { is_all_on_iron }
 
 // It takes a second and a quarter to empty the ladle.
 pub const steps_to_empty = 75
@@ -11,9 +12,12 @@ const splash_radius: F32 = 0.11
 // Pours for one step. If any of the stream would miss the griddle, the cook holds it back.
 pub fn pour(edit batter: Batter, at: Vec2) {
   claim only_raw_moved(old batter, batter) and batter.ladled >= old batter.ladled
+  claim if is_all_on_iron(old batter) { is_all_on_iron(batter) }
 
   if not is_over_griddle(at) { return }
-  spots = grid.spots_within(at, splash_radius)
+
+  // Only rounding could put one of these cells off the iron.
+  spots = grid.spots_within(at, splash_radius).filter(grid.is_on_iron)
   for spot in spots {
     batter.pour(spot, ladleful.ceil_div(steps_to_empty * spots.size))
   }

@@ -14,6 +14,13 @@ pub spec fn is_clean(batter: Batter) -> Bool {
     and batter.cells.all(cell => cell == Cell {})
 }
 
+// What's counted as on the griddle really is, and none of it hangs in the air beside the iron.
+pub spec fn is_all_on_iron(batter: Batter) -> Bool {
+  every spot in 0..cell_count {
+    grid.is_on_iron(spot) or batter.cells[spot].raw + batter.cells[spot].cooked == 0
+  }
+}
+
 // The law of a whole step, in which batter moves and cooks at once.
 pub spec fn is_fair_step(before: Batter, iron: Iron, after: Batter, iron_after: Iron) -> Bool {
   after.scraps_on_rake == before.scraps_on_rake + torn_in_step(before, iron, after, iron_after)

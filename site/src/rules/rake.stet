@@ -4,7 +4,7 @@ import ./bar { Bar, half_length }
 import ./batter { Batter, specks_per_ml }
 import ./cell { Specks, film }
 import ./grid { Spot }
-import ./laws { only_raked }
+import ./laws { is_all_on_iron, only_raked }
 import ./wave { Wave }
 
 // The furthest that it can be dragged in one step.
@@ -40,6 +40,7 @@ pub fn Rake.hover(edit self, over: Vec2) {
 pub fn Rake.drag(edit self, edit batter: Batter, toward: Vec2) {
   claim only_raked(old batter, batter) and batter.ladled == old batter.ladled
   claim batter.heat_received() == old batter.heat_received()
+  claim if is_all_on_iron(old batter) { is_all_on_iron(batter) }
 
   goal = toward / max(toward.length(), 1)
   if not @is_down { @hover(goal) }
@@ -57,6 +58,7 @@ pub fn Rake.drag(edit self, edit batter: Batter, toward: Vec2) {
 fn Rake.sweep(self, edit batter: Batter, before: Bar) {
   claim only_raked(old batter, batter) and batter.ladled == old batter.ladled
   claim batter.heat_received() == old batter.heat_received()
+  claim if is_all_on_iron(old batter) { is_all_on_iron(batter) }
 
   var wave = Wave()
   slip =

@@ -5,6 +5,7 @@ import ./batter { Batter, only_raw_moved }
 import ./cell { Specks }
 import ./current
 import ./grid
+import ./laws { is_all_on_iron }
 
 // The wave is divided into lanes, side by side. There are a few beyond each end of the bar, and
 // what slips into those is left behind as a ridge.
@@ -29,6 +30,7 @@ pub fn Wave.add(edit self, along: F32, amount: Specks) {
 // Moves up to `amount` from the rake to the griddle, in this wave's shape.
 pub fn Wave.heap_up(self, edit batter: Batter, bar: Bar, amount: Specks) {
   claim only_raw_moved(old batter, batter) and batter.ladled == old batter.ladled
+  claim if is_all_on_iron(old batter) { is_all_on_iron(batter) }
 
   if @total == 0 { return }
   spots =
