@@ -38,7 +38,7 @@ pub fn judge(batter: Batter) -> Verdict {
   var verdict = Verdict {
     roundness: roundness(spots),
     evenness: evenness(cells),
-    color: percent(1.1 - (doneness(batter) - 1).abs()),
+    color: min(percent(1.1 - (doneness(batter) - 1).abs()), fitness(cells)),
     width_cm: (radius_of(spots) * griddle_cm).round().to_int_clamped(),
   }
 
@@ -80,6 +80,13 @@ fn evenness(cells: [Cell]) -> Percent {
   in_depth = variation(cells.map(cell => cell.depth()))
   in_color = variation(cells.map(cell => cell.browning + golden))
   percent(1.76 - 2.9 * in_depth - 1.8 * in_color)
+}
+
+// The median cell can be golden while much of the crepe is raw or burnt, so the mark for color is
+// never higher than this. A tenth is free, for the ridges and the lace.
+fn fitness(cells: [Cell]) -> Percent {
+  unfit = cells.sum(cell => if cell.is_smoking() { cell.depth() } else { cell.raw })
+  percent(1.1 - F32(unfit) / F32(cells.sum(cell => cell.depth())))
 }
 
 // The mean distance from the mean, as a fraction of it.

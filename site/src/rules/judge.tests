@@ -2,15 +2,19 @@ import shading { vec2 }
 import ./cell { Specks }
 import ./iron { Iron }
 
-// Batter that's laid on the griddle by a formula, and cooked.
-fn cooked(seconds: Int, depth_at: fn(Vec2) -> Specks) -> Verdict {
-  var batter = Batter(), iron = Iron()
+// Lays batter on the griddle by a formula, and cooks it along with what was there.
+fn fry(edit batter: Batter, seconds: Int, depth_at: fn(Vec2) -> Specks) {
+  var iron = Iron()
   for spot in grid.iron_spots { batter.pour(spot, depth_at(grid.place_of(spot))) }
   for _ in 0..seconds * 20 {
     batter.cook(edit iron)
     iron.warm(:medium)
   }
+}
 
+fn cooked(seconds: Int, depth_at: fn(Vec2) -> Specks) -> Verdict {
+  var batter = Batter()
+  fry(edit batter, seconds, depth_at)
   judge(batter)
 }
 
@@ -57,4 +61,100 @@ test "a neat little pancake scores badly, and an empty griddle scores nothing" {
 test "a wide crepe that's flipped at once is runny, and isn't a pancake" {
   verdict = cooked(0, place => film_if(place.length() < 0.8))
   expect (verdict.width_cm, verdict.remark) == (32, :runny)
+}
+
+// A disc that's wide enough for full marks, and thin enough to leave 40 ml in the ladle.
+fn thin_disc(place: Vec2) -> Specks {
+  if place.length() < 0.84 { film * 62 / 100 } else { 0 }
+}
+
+const seconds_to_golden = 13
+
+fn perfect() -> Batter {
+  var batter = Batter()
+  fry(edit batter, seconds_to_golden, thin_disc)
+  batter
+}
+
+// The score and the remark of a crepe that has full marks for its shape.
+fn marks(batter: Batter) -> (Int, Remark) {
+  verdict = judge(batter)
+  expect verdict.roundness == 100 and verdict.evenness == 100
+  (verdict.score, verdict.remark)
+}
+
+test "a raw or a burnt crepe loses most of its marks, however round and even it is" {
+  var raw = Batter(), burnt = Batter()
+  fry(edit raw, 0, thin_disc)
+  fry(edit burnt, 30, thin_disc)
+  expect marks(perfect()) == (100, :superb)
+  expect marks(raw) == (37, :runny)
+  expect marks(burnt) == (30, :burnt)
+}
+
+test "a crepe that's golden below but wet on top loses marks" {
+  var batter = perfect()
+  fry(edit batter, 0, place => thin_disc(place) / 2)
+
+  // A third of it is raw, so its color is marked 77.
+  expect marks(batter) == (84, :runny)
+}
+
+test "a crepe that's mostly golden loses marks for the part that's burnt" {
+  var batter = Batter()
+  fry(edit batter, 16, place => if place.x > 0.3 { thin_disc(place) } else { 0 })
+  fry(edit batter, seconds_to_golden, place => if place.x > 0.3 { 0 } else { thin_disc(place) })
+
+  // That part is 28% of the disc, so its color is marked 82.
+  expect marks(batter).0 == 87
+}
+
+// A perfect crepe, which was made after this much batter had been torn off the middle.
+fn after_tearing(ml: Int) -> Batter {
+  var batter = Batter(), iron = Iron()
+  spots = grid.spots_within(vec2(0, 0), 0.5)[..ml * 100].list()
+  for spot in spots { batter.pour(spot, film) }
+  while batter.cells.any(cell => cell.raw > 0) {
+    batter.cook(edit iron)
+    iron.warm(:medium)
+    for spot in spots {
+      if batter.cells[spot].is_half_set() { batter.tear(spot) }
+    }
+  }
+
+  fry(edit batter, seconds_to_golden, thin_disc)
+  batter
+}
+
+test "each milliliter that's torn off costs two marks, and more than two are remarked on" {
+  expect marks(after_tearing(2)) == (96, :superb)
+  expect marks(after_tearing(3)) == (94, :torn)
+  expect marks(after_tearing(25)) == (50, :torn)
+}
+
+fn after_spilling(ml: Int) -> Batter {
+  var batter = perfect()
+  spot = grid.spot_at(vec2(0.99, 0))
+  batter.pour(spot, ml * specks_per_ml)
+  batter.spill(spot, 48, ml * specks_per_ml)
+  batter
+}
+
+test "a spill of more than 6 ml is remarked on" {
+  expect marks(after_spilling(6)) == (100, :superb)
+  expect marks(after_spilling(7)) == (100, :spilled)
+}
+
+test "a golden disc loses marks for being small" {
+  verdicts = [0.5, 0.6, 0.625, 0.75].map(radius => {
+    cooked(seconds_to_golden, place => if F64(place.length()) < radius {
+      thin_disc(place)
+    } else {
+      0
+    })
+  })
+
+  // The smallest lies on the cooler middle of the iron, and loses one more for being pale.
+  expect verdicts.map(verdict => (verdict.width_cm, verdict.score, verdict.remark))
+    == [(20, 46, :pancake), (24, 70, :pancake), (25, 76, :good), (30, 96, :superb)]
 }
