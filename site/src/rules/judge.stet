@@ -2,7 +2,7 @@
 import math { pi }
 import shading { Vec2, smoothstep, sqrt }
 import ./batter { Batter, specks_per_ml }
-import ./cell { Cell, Percent, film, golden }
+import ./cell { Cell, Percent, Specks, film, golden }
 import ./grid { Spot, cells_per_radius }
 
 const griddle_cm = 40
@@ -32,23 +32,36 @@ pub data Verdict {
 }
 
 pub fn judge(batter: Batter) -> Verdict {
+  // However round and even it is, a crepe that's small, torn, raw or burnt loses marks.
+  claim if result.width_cm < 25 { result.score <= 70 }
+  claim if batter.scraps_on_rake >= 5 * specks_per_ml { result.score <= 90 }
+  claim if is_a_quarter_raw_or_burnt(batter) { result.score <= 90 }
+
   spots = in_crepe(batter, grid.iron_spots)
   if spots.is_empty() { return Verdict {} }
   cells = spots.map(spot => batter.cells[spot])
   var verdict = Verdict {
     roundness: roundness(spots),
     evenness: evenness(cells),
-    color: min(percent(1.1 - (doneness(batter) - 1).abs()), fitness(cells)),
+    color: min(percent(1.1 - (doneness(batter) - 1).abs()), fitness(batter)),
     width_cm: (radius_of(spots) * griddle_cm).round().to_int_clamped(),
   }
 
-  // Marks for shape count for little if it's small, torn, raw or burnt.
-  shape = F32(verdict.roundness + verdict.evenness) / 200
-  spread = smoothstep(8, 33, F32(verdict.width_cm))
-  wholeness = 1 - F32(batter.scraps_on_rake) / F32(50 * specks_per_ml)
-  verdict.score = percent(shape * spread * wholeness * (0.3 + F32(verdict.color) * 0.007))
+  verdict.score = score(verdict, batter.scraps_on_rake)
   verdict.remark = remark_on(verdict, batter)
   verdict
+}
+
+// Marks for shape count for little if it's small, torn, raw or burnt.
+fn score(marks: Verdict, scraps: Specks) -> Percent {
+  claim if scraps >= 5 * specks_per_ml { result <= 90 }
+  claim if marks.color <= 85 { result <= 90 }
+  claim if marks.width_cm < 25 { result <= 70 }
+
+  shape = F32(marks.roundness + marks.evenness) / 200
+  spread = smoothstep(8, 33, F32(marks.width_cm))
+  wholeness = 1 - F32(scraps) / F32(50 * specks_per_ml)
+  percent(shape * spread * wholeness * (0.3 + F32(marks.color) * 0.007))
 }
 
 // The browning of the crepe's median cell, which is 1 when it's golden. It's asked for often, so it
@@ -84,9 +97,21 @@ fn evenness(cells: [Cell]) -> Percent {
 
 // The median cell can be golden while much of the crepe is raw or burnt, so the mark for color is
 // never higher than this. A tenth is free, for the ridges and the lace.
-fn fitness(cells: [Cell]) -> Percent {
-  unfit = cells.sum(cell => if cell.is_smoking() { cell.depth() } else { cell.raw })
-  percent(1.1 - F32(unfit) / F32(cells.sum(cell => cell.depth())))
+fn fitness(batter: Batter) -> Percent {
+  claim if is_a_quarter_raw_or_burnt(batter) { result <= 85 }
+
+  all = batter.cells.sum(cell => cell.raw + cell.cooked)
+  unfit =
+    batter.cells.sum(cell => if cell.is_smoking() { cell.raw + cell.cooked } else { cell.raw })
+  min(110 - (100 * unfit + all / 2) / all, 100)
+}
+
+// Burnt is two and a half times as brown as golden.
+spec fn is_a_quarter_raw_or_burnt(batter: Batter) -> Bool {
+  raw_or_burnt = batter.cells.sum(
+    cell => cell.raw + (if 2 * cell.browning > 5 * golden { cell.cooked } else { 0 })
+  )
+  4 * raw_or_burnt >= batter.cells.sum(cell => cell.raw + cell.cooked)
 }
 
 // The mean distance from the mean, as a fraction of it.
