@@ -1,8 +1,7 @@
-import shading { vec2 }
-import ./burner { Flame }
+import math { tau }
+import shading { Vec2, direction, vec2 }
 import ./grid
 import ./readout { Readout }
-import ./judge { Verdict }
 
 const press = Hand { at: vec2(0, 0), is_pressed: true }
 
@@ -67,18 +66,34 @@ test "watching brings each cook in turn, and begins again after the player's tur
 // A player's hand may be anywhere from the middle of the griddle to well beyond it.
 type Hundredths = Int where -130 <= it <= 130
 
-type Move = press(Hundredths, Hundredths) | lift | turn_flame(Flame) | flip
+type Seconds = Int where 1 <= it <= 3
+
+type Move = press(Hundredths, Hundredths) | lift | wait(Seconds) | turn_flame(Flame) | order(Order)
+
+fn place(x: Hundredths, y: Hundredths) -> Vec2 { vec2(F32(x), F32(y)) / 100 }
+
+fn rest(edit shift: Shift, steps: Int) {
+  for _ in 0..steps { shift.step(Hand {}) }
+}
 
 fn play(edit shift: Shift, move: Move) {
   match move {
     :press(x, y) => {
-      for _ in 0..6 {
-        shift.step(Hand { at: vec2(F32(x), F32(y)) / 100, is_pressed: true })
-      }
+      for _ in 0..6 { shift.step(Hand { at: place(x, y), is_pressed: true }) }
     }
-    :lift => shift.step(Hand {})
+    :lift => rest(edit shift, 1)
+    :wait(seconds) => rest(edit shift, seconds * 60)
     :turn_flame(flame) => shift.set_flame(flame)
-    :flip => _ = shift.obey(:flip)
+    :order(order) => _ = shift.obey(order)
+  }
+}
+
+fn expect_all_accounted_for(shift: Shift) {
+  shown = Readout.of(shift).tenths
+  figures = [shown.in_ladle, shown.on_griddle, shown.on_rake, shown.over_edge]
+  expect figures.sum() == 1200 and figures.all(tenths => tenths >= 0)
+  expect every spot in 0..grid.cell_count {
+    grid.is_on_iron(spot) or shift.kitchen.batter.cells[spot].depth() == 0
   }
 }
 
@@ -91,11 +106,63 @@ test "whatever a player does, the page accounts for 120 ml, and none lies beside
   while shift.kitchen.stage == :pouring { play(edit shift, :press(poured_at * 2 / 3, 0)) }
   for move in moves {
     play(edit shift, move)
-    shown = Readout.of(shift).tenths
-    figures = [shown.in_ladle, shown.on_griddle, shown.on_rake, shown.over_edge]
-    expect figures.sum() == 1200 and figures.all(tenths => tenths >= 0)
-    expect every spot in 0..grid.cell_count {
-      grid.is_on_iron(spot) or shift.kitchen.batter.cells[spot].depth() == 0
-    }
+    expect_all_accounted_for(shift)
+  }
+}
+
+// The player's own crepe, spread in four turns on a high flame, at the moment that it's half set.
+fn half_set_crepe() -> Shift {
+  var shift = Shift()
+  shift.set_flame(:high)
+  while shift.kitchen.stage == :pouring { shift.step(press) }
+  for step in 0..240 {
+    progress = F32(step) / 240
+    shift.step(Hand {
+      at: direction(progress * 4 * tau) * (0.1 + progress * 0.65),
+      is_pressed: true,
+    })
+  }
+
+  rest(edit shift, 150)
+  shift
+}
+
+// One step with the rake down. Returns how many cells it tore.
+fn rake_toward(edit shift: Shift, goal: Vec2) -> Int {
+  before = copy shift.kitchen.batter
+  shift.step(Hand { at: goal, is_pressed: true })
+  (after, bar) = (shift.kitchen.batter, shift.kitchen.rake.bar)
+  torn = grid.iron_spots.filter(spot => after.cells[spot].cooked < before.cells[spot].cooked)
+  for spot in torn {
+    (was, from_bar) = (before.cells[spot], bar.locate(grid.place_of(spot)))
+    expect was.raw > 0 and was.cooked >= 3 * was.raw
+
+    // The bar can swing a quarter turn in one step, so it reaches half its length plus a step's
+    // drag.
+    expect from_bar.x <= 0 and from_bar.y.abs() <= 0.25 and from_bar.length() < 0.326
+  }
+
+  expect after.scraps_on_rake - before.scraps_on_rake
+    == torn.sum(spot => before.cells[spot].depth())
+  torn.size
+}
+
+test "a half-set crepe tears only just behind the rake, and play goes on from there" (
+  strokes: [(Hundredths, Hundredths); 3],
+  moves: [Move; 4],
+) {
+  set_time_limit(10m)
+  var shift = half_set_crepe(), torn = 0
+
+  // The last two cross the whole crepe, so that every run meets a tear.
+  for (x, y) in strokes.list() + [(-70, 0), (70, 0)] {
+    for _ in 0..20 { torn += rake_toward(edit shift, place(x, y)) }
+    expect_all_accounted_for(shift)
+  }
+
+  expect torn > 0
+  for move in moves {
+    play(edit shift, move)
+    expect_all_accounted_for(shift)
   }
 }
