@@ -323,6 +323,29 @@ test "the best score outlasts a reload, and a worse crepe doesn't replace it" {
   expect tab.has_text(css(".verdict"), "Your best so far is {best}.")
 }
 
+test "F leaves a cook's crepe alone, and a flip counts though a new ladle comes in the same frame" {
+  set_time_limit(30m)
+  tab = open_kitchen()
+  wait(2.5s)
+  expect ledger(tab)[0] == "0.0 ml"
+  tab.press("f")
+  wait(300ms)
+  expect tab.count(css(".verdict")) == 0 and tab.texts(css(".caption b")) == ["Madame Soizic"]
+
+  spread_on_a_high_flame(tab)
+  tab.press("f")
+  tab.press("n")
+  wait(300ms)
+  expect tab.count(css(".verdict")) == 0 and ledger(tab)[0] == "120.0 ml"
+
+  hold_at(tab, 480, 300, 1.3s)
+  tab.press("f")
+  wait(300ms)
+  score = tab.texts(css(".score b"))[0]
+  expect tab.has_text(css(".verdict"), "Your best so far is")
+  expect not tab.has_text(css(".verdict"), "Your best so far is {score}.")
+}
+
 test "the controls fit a phone, and the help opens and closes" {
   set_time_limit(30m)
   tab = open_kitchen(360, 740)

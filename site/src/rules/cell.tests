@@ -17,3 +17,8 @@ test "thin batter browns sooner than thick, and hot iron browns it sooner than c
   expect fried(film / 2, 20).browning > usual > fried(film * 2, 20).browning
   expect fried(film, 20, degrees: 230).browning > usual > fried(film, 20, degrees: 190).browning
 }
+
+test "lace barely touches the iron, and draws less heat than a whole film" {
+  (lace, whole) = (Cell { raw: film / 20 }, Cell { raw: film })
+  expect 0 < lace.thirst(210) < whole.thirst(210) / 2
+}

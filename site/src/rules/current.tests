@@ -1,4 +1,5 @@
 import shading { direction, vec2 }
+import ./iron { Iron }
 import ./ladle
 
 // A whole ladle that's poured at one place on a cold griddle, and left for some seconds.
@@ -32,3 +33,25 @@ test "batter that's poured by the edge runs into the tray on that side" {
 }
 
 test "nothing is poured beside the griddle" { expect puddle(vec2(1.5, 0), 1).ladled == 0 }
+
+// What runs off a tall cell in one step, onto a neighbor that's barely wet.
+fn run_off(cooked: Int, raw: Int) -> Int {
+  var batter = Batter(), iron = Iron(), current = Current()
+  spot = grid.spot_at(vec2(0, 0))
+  batter.pour(spot, cooked)
+  while batter.cells[spot].raw > 0 {
+    batter.cook(edit iron)
+    iron.warm(:high)
+  }
+
+  batter.pour(spot, raw)
+  batter.pour(spot + 1, 1)
+  current.step(edit batter)
+  batter.cells[spot + 1].raw - 1
+}
+
+test "it's the depth of the raw layer that lets batter run, and not that of the whole cell" {
+  expect run_off(0, 4 * film) > film / 4
+  expect 0 < run_off(3 * film, film) < film / 50
+  expect run_off(4 * film, 0) == 0
+}

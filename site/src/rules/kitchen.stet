@@ -122,7 +122,7 @@ pub fn Kitchen.flip(edit self) {
 // Cleans up and fills the ladle. The iron is still as cool as the last crepe left it.
 pub fn Kitchen.refill(edit self) {
   claim @stage == :pouring and is_clean(@batter) and @flame == old @flame
-  claim identical(@batter, Batter())
+  claim identical(@batter, Batter()) and identical(@current, Current()) and not @rake.is_down
 
   @heat_in_earlier_ladles += @batter.cells.sum(cell => cell.received) + @batter.heat_in_scraps
   (@batter, @current, @rake) = (Batter(), Current(), Rake())

@@ -54,3 +54,14 @@ test "a new ladle cleans up, but the iron stays as cool as it was left" {
   kitchen.refill()
   expect kitchen.batter == Batter() and kitchen.iron.degrees(under_puddle) == degrees
 }
+
+test "the kitchen's flame is the one that heats its iron" {
+  degrees = Flame.all.map(flame => {
+    var kitchen = Kitchen()
+    kitchen.flame = flame
+    hold(edit kitchen, Hand {}, 300)
+    kitchen.iron.degrees(grid.spot_at(vec2(0, 0)))
+  })
+
+  expect degrees[0] + 10 < degrees[1] < degrees[2] - 10
+}

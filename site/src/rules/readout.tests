@@ -20,3 +20,19 @@ test "the griddle sizzles only while there's wet batter on it" {
   _ = shift.obey(:flip)
   expect Readout.of(shift).steaming == 0
 }
+
+test "a crepe that's left alone is said to be ready, and then burning, and is judged only once served" {
+  var shift = Shift(), heard = List<Advice>()
+  shift.set_flame(:high)
+  for _ in 0..75 { shift.step(Hand { at: vec2(0, 0), is_pressed: true }) }
+  for _ in 0..60 {
+    for _ in 0..60 { shift.step(Hand {}) }
+    readout = Readout.of(shift)
+    expect readout.verdict is none
+    if heard.last() != readout.advice { heard.push(readout.advice) }
+  }
+
+  expect heard[heard.size - 2..] == [:flip, :burning]
+  verdict = shift.obey(:flip)
+  expect verdict is not none and Readout.of(shift).verdict == verdict
+}
