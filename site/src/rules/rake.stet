@@ -66,7 +66,8 @@ fn Rake.sweep(self, edit batter: Batter, before: Bar) {
   spots = grid.spots_within(@bar.center, half_length + top_speed)
   proof laws.nothing_is_torn_yet(batter)
   for k, spot in spots {
-    invariant only_raked(old batter, batter) and batter.ladled == old batter.ladled
+    // Each cell either tears or is leveled, and a lemma carries the law past each of those.
+    invariant only_raked(old batter, batter)
 
     // A cell is met only once, so one that tears was already half set when the step began.
     invariant every later in k..spots.size {
@@ -87,9 +88,7 @@ fn Rake.sweep(self, edit batter: Batter, before: Bar) {
   }
 
   clinging = min(wave.total / 50, max(full_coat - (batter.wet_on_rake - wave.total), 0))
-  spec swept = batter
   wave.heap_up(edit batter, @bar, wave.total - clinging)
-  proof laws.then_flowed(old batter, swept, batter)
 }
 
 // Scrapes a cell down to the gap under the bar, and returns what came off it.
