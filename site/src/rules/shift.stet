@@ -2,6 +2,7 @@
 import ./batter { Batter }
 import ./burner { Flame }
 import ./cooks { Cook }
+import ./grid { cell_count }
 import ./judge { Verdict }
 import ./kitchen { Hand, Kitchen }
 import ./laws { is_clean, is_fair_step }
@@ -22,7 +23,16 @@ pub type Shift {
   is_press_spent: Bool = false,
   steps: Int = 0,
 }
-  claim every pub method except [step] { identical(@kitchen.iron, old @kitchen.iron) }
+  claim every method except [step, let_cook_work] { identical(@kitchen.iron, old @kitchen.iron) }
+  // Nothing swaps the iron for a fresh one, not even between crepes.
+  claim every method {
+    every spot in 0..cell_count {
+      @kitchen.iron.to_batter[spot] >= (old @kitchen).iron.to_batter[spot]
+    }
+  }
+  claim every method except [step, let_cook_work, obey] {
+    identical(@kitchen.pile, old @kitchen.pile)
+  }
 
 pub fn Shift.new() -> Shift { Shift { kitchen: Kitchen() } }
 
@@ -42,6 +52,8 @@ pub fn Shift.obey(edit self, order: Order) -> Verdict? {
   claim if order != :flip {
     is_clean(@kitchen.batter) and (@cook is none) == (order == :new_ladle)
   }
+
+  claim if result is none { identical(@kitchen.pile, old @kitchen.pile) }
 
   match order {
     :new_ladle => @hand_over(none)

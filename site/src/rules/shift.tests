@@ -1,6 +1,5 @@
 import math { tau }
 import shading { Vec2, direction, vec2 }
-import ./grid
 import ./readout { Readout }
 
 const press = Hand { at: vec2(0, 0), is_pressed: true }
@@ -151,7 +150,7 @@ test "a half-set crepe tears only just behind the rake, and play goes on from th
   strokes: [(Hundredths, Hundredths); 3],
   moves: [Move; 4],
 ) {
-  set_time_limit(10m)
+  set_time_limit(30m)
   var shift = half_set_crepe(), torn = 0
 
   // The last two cross the whole crepe, so that every run meets a tear.
