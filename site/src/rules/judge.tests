@@ -100,13 +100,19 @@ test "a crepe that's golden below but wet on top loses marks" {
   expect marks(batter) == (84, :runny)
 }
 
-test "a crepe that's mostly golden loses marks for the part that's burnt" {
+// A golden disc, of which the part to the right of this line is charcoal.
+fn burnt_beyond(x: F32) -> Batter {
   var batter = Batter()
-  fry(edit batter, 16, place => if place.x > 0.3 { thin_disc(place) } else { 0 })
-  fry(edit batter, seconds_to_golden, place => if place.x > 0.3 { 0 } else { thin_disc(place) })
+  fry(edit batter, 16, place => if place.x > x { thin_disc(place) } else { 0 })
+  fry(edit batter, seconds_to_golden, place => if place.x > x { 0 } else { thin_disc(place) })
+  batter
+}
 
-  // That part is 28% of the disc, so its color is marked 82.
-  expect marks(batter).0 == 87
+test "a crepe that's mostly golden loses marks for the part that's burnt, and is told of it" {
+  // That part is 28% of the first disc, so its color is marked 82. It's 21% of the second, and 7%
+  // of the third.
+  expect [0.3, 0.4, 0.63].map(x => marks(burnt_beyond(F32(x))))
+    == [(87, :burnt), (92, :dark), (100, :superb)]
 }
 
 // A perfect crepe, which was made after this much batter had been torn off the middle.
