@@ -37,6 +37,10 @@ pub fn judge(batter: Batter) -> Verdict {
   claim if batter.scraps_on_rake >= 5 * specks_per_ml { result.score <= 90 }
   claim if is_a_quarter_raw_or_burnt(batter) { result.score <= 90 }
 
+  // However golden the rest is, charcoal doesn't go unmentioned.
+  claim if result.width_cm > 0 and is_burnt_over(25, batter) { result.remark == :burnt }
+  claim if is_burnt_over(10, batter) { result.remark is not :good | :superb }
+
   spots = in_crepe(batter, grid.iron_spots)
   if spots.is_empty() { return Verdict {} }
   cells = spots.map(spot => batter.cells[spot])
@@ -112,6 +116,16 @@ spec fn is_a_quarter_raw_or_burnt(batter: Batter) -> Bool {
     cell => cell.raw + (if 2 * cell.browning > 5 * golden { cell.cooked } else { 0 })
   )
   4 * raw_or_burnt >= batter.cells.sum(cell => cell.raw + cell.cooked)
+}
+
+spec fn is_burnt_over(percent_burnt: Int, batter: Batter) -> Bool {
+  burnt = batter.cells.sum(cell => if 2 * cell.browning > 5 * golden {
+    cell.raw + cell.cooked
+  } else {
+    0
+  })
+
+  100 * burnt > percent_burnt * batter.cells.sum(cell => cell.raw + cell.cooked)
 }
 
 // The mean distance from the mean, as a fraction of it.
