@@ -137,15 +137,17 @@ fn variation(amounts: [Int]) -> F32 {
 // The judge names the worst fault.
 fn remark_on(verdict: Verdict, batter: Batter) -> Remark {
   browning = doneness(batter)
-  if browning > 2.5 { return :burnt }
+  all = batter.cells.sum(cell => cell.raw + cell.cooked)
+  burnt = batter.cells.sum(cell => if cell.is_smoking() { cell.raw + cell.cooked } else { 0 })
+  if browning > 2.5 or 4 * burnt > all { return :burnt }
   if verdict.width_cm < 25 { return :pancake }
   if batter.cells.sum(cell => cell.raw) > 20 * specks_per_ml { return :runny }
   if batter.scraps_on_rake > 2 * specks_per_ml { return :torn }
   if batter.tray.sum() > 6 * specks_per_ml { return :spilled }
   if verdict.roundness < min(verdict.evenness, 80) { return :lopsided }
   if verdict.evenness < 80 { return :lumpy }
+  if browning > 1.4 or 10 * burnt > all { return :dark }
   if browning < 0.7 { return :pale }
-  if browning > 1.4 { return :dark }
   if verdict.score < 90 { :good } else { :superb }
 }
 
