@@ -1,4 +1,5 @@
-import shading { vec2 }
+import math { tau }
+import shading { direction, vec2 }
 import ./kitchen { Hand }
 
 test "the advice follows a crepe from the ladle to the plate" {
@@ -35,4 +36,26 @@ test "a crepe that's left alone is said to be ready, and then burning, and is ju
   expect heard[heard.size - 2..] == [:flip, :burning]
   verdict = shift.obey(:flip)
   expect verdict is not none and Readout.of(shift).verdict == verdict
+}
+
+test "a player who flips when they're told to isn't then told to wait" {
+  var shift = Shift()
+  shift.set_flame(:high)
+  for _ in 0..75 { shift.step(Hand { at: vec2(0, 0), is_pressed: true }) }
+
+  // One slow turn leaves a thick ridge, which is still wet when the rest is golden.
+  for step in 0..380 {
+    progress = F32(step) / 380
+    shift.step(Hand {
+      at: direction(progress * 1.2 * tau) * (0.1 + progress * 0.4),
+      is_pressed: true,
+    })
+  }
+
+  while Readout.of(shift).advice != :flip {
+    for _ in 0..15 { shift.step(Hand {}) }
+  }
+
+  expect shift.kitchen.batter.cells.sum(cell => cell.raw) > 30 * specks_per_ml
+  expect shift.obey(:flip)?.remark != :runny
 }
