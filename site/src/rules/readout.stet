@@ -42,6 +42,9 @@ pub fn Readout.of(shift: Shift) -> Readout {
   claim (result.verdict is not none) == (shift.kitchen.stage == :served)
   claim if result.verdict is some(verdict) { verdict == shift.kitchen.pile.last()?.verdict }
 
+  // Whoever flips when they're told to isn't then told that they should have waited.
+  claim if result.advice is :flip | :burning { judge.judge(poured).remark is not :runny | :pale }
+
   kitchen = shift.kitchen
   doneness = judge.doneness(kitchen.batter)
   Readout {
