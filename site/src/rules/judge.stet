@@ -5,11 +5,15 @@ import ./batter { Batter, specks_per_ml }
 import ./cell { Cell, Percent, Specks, film, golden }
 import ./grid { Spot, cells_per_radius }
 
+// A crepe is ready to be flipped once its `doneness` is over this.
+pub const ready: F32 = 0.88
+
 const griddle_cm = 40
 const sample_spots: List<Spot> = grid.iron_spots.filter(spot => spot % 13 == 0)
 
 pub table Remark | words: Str {
   runny          | "Still wet on top. Wait until the shine has gone."
+  soggy          | "Done below, but wet on top. Spread it thinner."
   burnt          | "Charcoal. Flip it when the steam dies down."
   pancake        | "That's a pancake. Sweep it out much wider."
   torn           | "Torn. Once a patch turns dull, leave it alone."
@@ -28,7 +32,7 @@ pub data Verdict {
   color: Percent = 0,
   score: Percent = 0,
   width_cm: Int = 0,
-  remark: Remark = :runny,
+  remark: Remark = :pancake,
 }
 
 pub fn judge(batter: Batter) -> Verdict {
@@ -141,7 +145,10 @@ fn remark_on(verdict: Verdict, batter: Batter) -> Remark {
   burnt = batter.cells.sum(cell => if cell.is_smoking() { cell.raw + cell.cooked } else { 0 })
   if browning > 2.5 or 4 * burnt > all { return :burnt }
   if verdict.width_cm < 25 { return :pancake }
-  if batter.cells.sum(cell => cell.raw) > 20 * specks_per_ml { return :runny }
+  if batter.cells.sum(cell => cell.raw) > 20 * specks_per_ml {
+    return if browning > ready { :soggy } else { :runny }
+  }
+
   if batter.scraps_on_rake > 2 * specks_per_ml { return :torn }
   if batter.tray.sum() > 6 * specks_per_ml { return :spilled }
   if verdict.roundness < min(verdict.evenness, 80) { return :lopsided }

@@ -97,7 +97,7 @@ test "a crepe that's golden below but wet on top loses marks" {
   fry(edit batter, 0, place => thin_disc(place) / 2)
 
   // A third of it is raw, so its color is marked 77.
-  expect marks(batter) == (84, :runny)
+  expect marks(batter) == (84, :soggy)
 }
 
 // A golden disc, of which the part to the right of this line is charcoal.

@@ -43,7 +43,9 @@ pub fn Readout.of(shift: Shift) -> Readout {
   claim if result.verdict is some(verdict) { verdict == shift.kitchen.pile.last()?.verdict }
 
   // Whoever flips when they're told to isn't then told that they should have waited.
-  claim if result.advice is :flip | :burning { judge.judge(poured).remark is not :runny | :pale }
+  claim if judge.judge(poured) returns verdict {
+    result.advice is not :flip | :burning or verdict.remark is not :runny | :pale
+  }
 
   kitchen = shift.kitchen
   doneness = judge.doneness(kitchen.batter)
@@ -95,7 +97,7 @@ fn advise(kitchen: Kitchen, doneness: F32) -> Advice {
   if kitchen.stage == :served { return :admire }
   if kitchen.stage == :pouring { return :pour }
   if doneness > 1.6 { return :burning }
-  if doneness > 0.88 { return :flip }
+  if doneness > judge.ready { return :flip }
   match kitchen.batter.cells.sum(cell => cell.cooked) * 100 / batter.ladleful {
     0..=49 => :sweep
     50..=79 => :setting

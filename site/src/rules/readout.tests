@@ -57,5 +57,5 @@ test "a player who flips when they're told to isn't then told to wait" {
   }
 
   expect shift.kitchen.batter.cells.sum(cell => cell.raw) > 30 * specks_per_ml
-  expect shift.obey(:flip)?.remark != :runny
+  expect shift.obey(:flip)?.remark == :soggy
 }
