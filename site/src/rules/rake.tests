@@ -1,3 +1,4 @@
+import shading { direction }
 import ./cell { Cell }
 import ./iron { Iron }
 
@@ -52,4 +53,20 @@ test "a wave that's pushed off the griddle lands in the tray" {
   batter = stroked(strip(2 * film), 5)
   expect batter.tray[48] > 0 and batter.tray[0] == 0
   for spot in 0..grid.cell_count { expect grid.is_on_iron(spot) or batter.cells[spot].raw == 0 }
+}
+
+test "a bar that swings round in the middle tears nothing beyond its tips" {
+  var batter = strip(film, seconds: 11), rake = Rake()
+  rake.drag(edit batter, vec2(-0.04, -0.1))
+  for _ in 0..12 {
+    (before, from) = (copy batter, rake.bar.center)
+    rake.drag(edit batter, direction(rake.traveled * 20))
+    for spot in grid.iron_spots {
+      if batter.cells[spot].cooked == before.cells[spot].cooked { continue }
+      place = grid.place_of(spot)
+      expect min((place - from).length(), (place - rake.bar.center).length()) < 0.265
+    }
+  }
+
+  expect batter.scraps_on_rake > 0
 }
