@@ -70,3 +70,49 @@ test "a bar that swings round in the middle tears nothing beyond its tips" {
 
   expect batter.scraps_on_rake > 0
 }
+
+// How near the strip that the bar rests on comes to a place, if the bar slides and turns steadily.
+fn nearest_pass(from: Bar, to: Bar, place: Vec2) -> F32 {
+  is_reversed = from.facing.dot(to.center - from.center) < 0
+  front = from.facing * (if is_reversed { -1 } else { 1 })
+  turn = front.cross(to.facing).atan2(front.dot(to.facing))
+  distances = List.filled_by(41, k => {
+    progress = F32(k) / 40
+    facing = front.rotate(direction(turn * progress))
+    offset = place - from.center.mix(to.center, progress)
+    vec2(
+      max((facing.dot(offset) + 0.02).abs() - 0.02, 0),
+      max(facing.cross(offset).abs() - 0.25, 0),
+    ).length()
+  })
+
+  distances.min() else panic("there are 41")
+}
+
+type Tenths = Int where -9 <= it <= 9
+
+test "the rake scrapes and tears only within a cell of where its bar has been" (
+  is_half_set: Bool,
+  pulls: [(Tenths, Tenths); 6],
+) {
+  set_time_limit(10m)
+  var batter = if is_half_set { strip(film, seconds: 11) } else { strip(2 * film) }, rake = Rake()
+  var taken = 0
+  rake.drag(edit batter, vec2(-0.04, -0.1))
+
+  // The last pull crosses the middle, so that every run takes some batter.
+  for (x, y) in pulls.list() + [(9, 1)] {
+    for _ in 0..4 {
+      (before, from) = (copy batter, copy rake.bar)
+      rake.drag(edit batter, vec2(F32(x), F32(y)) / 10)
+      for spot in grid.iron_spots {
+        (was, now) = (before.cells[spot], batter.cells[spot])
+        if now.raw >= was.raw and now.cooked >= was.cooked { continue }
+        expect nearest_pass(from, rake.bar, grid.place_of(spot)) * F32(grid.cells_per_radius) < 1
+        taken += 1
+      }
+    }
+  }
+
+  expect taken > 0
+}
