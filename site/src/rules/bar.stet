@@ -20,6 +20,14 @@ pub fn Bar.locate(self, place: Vec2) -> Vec2 {
   vec2(@facing.dot(offset), @facing.cross(offset))
 }
 
+// Whether the bar reached a place that's now behind it, on its way here from `before`. One that
+// swings far in a step also leaves behind some places that its tips fell short of.
+pub fn Bar.has_reached(self, before: Bar, place: Vec2) -> Bool {
+  ahead = max(before.locate(place).x, 0)
+  as_it_passed = before.center.mix(@center, ahead / (ahead - @locate(place).x))
+  (place - as_it_passed).length() <= half_length
+}
+
 // Either side of the bar can push, so its front is whichever side leads.
 pub fn Bar.leading(self, motion: Vec2) -> Bar {
   Bar { center: @center, facing: if @facing.dot(motion) < 0 { @facing * -1 } else { @facing } }

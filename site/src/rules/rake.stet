@@ -77,6 +77,7 @@ fn Rake.sweep(self, edit batter: Batter, before: Bar) {
     spec so_far = batter
     place = @bar.locate(grid.place_of(spot))
     if place.x > 0 or place.y.abs() > half_length or not grid.is_on_iron(spot) { continue }
+    if place.x < -footprint and not @bar.has_reached(before, grid.place_of(spot)) { continue }
     was_ahead_by = before.locate(grid.place_of(spot)).x
     if was_ahead_by > 0 and batter.cells[spot].is_half_set() and @snags(place.y) {
       batter.tear(spot)

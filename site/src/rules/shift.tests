@@ -136,8 +136,7 @@ fn rake_toward(edit shift: Shift, goal: Vec2) -> Int {
     (was, from_bar) = (before.cells[spot], bar.locate(grid.place_of(spot)))
     expect was.raw > 0 and was.cooked >= 3 * was.raw
 
-    // The bar can swing a quarter turn in one step, so it reaches half its length plus a step's
-    // drag.
+    // It's been dragged on by up to 0.075 since it passed. rake.tests follows it within the step.
     expect from_bar.x <= 0 and from_bar.y.abs() <= 0.25 and from_bar.length() < 0.326
   }
 
