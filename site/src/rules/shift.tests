@@ -38,6 +38,26 @@ test "only a new press leaves a served crepe, and it pours nothing" {
   expect shift.kitchen.stage == :pouring and shift.kitchen.batter.ladled == 0
 }
 
+test "a rake that's still held down doesn't send the cook away, or pour the new ladle" {
+  order = each(Order.watch, Order.new_ladle)
+  var shift = Shift()
+  for _ in 0..100 { shift.step(press) }
+  _ = shift.obey(order)
+  for _ in 0..10 { shift.step(press) }
+  expect (shift.cook is none) == (order == :new_ladle) and shift.kitchen.batter.ladled == 0
+
+  shift.step(Hand {})
+  shift.step(press)
+  expect shift.cook is none and shift.kitchen.batter.ladled > 0
+}
+
+test "a press that comes straight after a new ladle pours it" {
+  var shift = Shift()
+  _ = shift.obey(:new_ladle)
+  shift.step(press)
+  expect shift.kitchen.batter.ladled > 0
+}
+
 test "the player can't flip a cook's crepe, or half a ladle, or the same crepe twice" {
   var shift = Shift()
   for _ in 0..200 { shift.step(Hand {}) }
