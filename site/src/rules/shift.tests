@@ -82,6 +82,36 @@ test "watching brings each cook in turn, and begins again after the player's tur
   expect shift.cook == Cook.soizic
 }
 
+type Gesture = hold | lift | order(Order)
+
+// No ladle is emptied in so few steps, so nothing is flipped, and the cooks haven't begun to pour.
+test "a press counts just when it began after the last ladle was asked for" (
+  gestures: [Gesture; 12],
+) {
+  var shift = Shift(), is_down = false, is_stale = false, is_players = false, pours = 0
+  for gesture in gestures {
+    match gesture {
+      :hold => {
+        shift.step(press)
+        is_down = true
+        if not is_stale { (is_players, pours) = (true, pours + 1) }
+      }
+      :lift => {
+        shift.step(Hand {})
+        (is_down, is_stale) = (false, false)
+      }
+      :order(order) => {
+        _ = shift.obey(order)
+        if order != :flip {
+          (is_stale, is_players, pours) = (is_down, order == :new_ladle, 0)
+        }
+      }
+    }
+
+    expect (shift.cook is none) == is_players and shift.kitchen.batter.ladled / 16_000_000 == pours
+  }
+}
+
 // A player's hand may be anywhere from the middle of the griddle to well beyond it.
 type Hundredths = Int where -130 <= it <= 130
 
