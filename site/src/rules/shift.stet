@@ -16,11 +16,14 @@ const steps_per_peek = 30
 // What the player can ask for, by a button or a key.
 pub type Order = flip | new_ladle | watch
 
+// A press is spent once its crepe has left the griddle, or if it asked for the next ladle. It does
+// nothing more until it's lifted.
+type Press = lifted | held | spent
+
 pub type Shift {
   pub readonly kitchen: Kitchen,
   pub readonly cook: Cook? = Cook.soizic,
-  // A press that asked for the next ladle shouldn't also pour it.
-  is_press_spent: Bool = false,
+  press: Press = :lifted,
   steps: Int = 0,
 }
   claim every method except [step, let_cook_work] { identical(@kitchen.iron, old @kitchen.iron) }
@@ -55,11 +58,12 @@ pub fn Shift.obey(edit self, order: Order) -> Verdict? {
 
   claim if result is none { identical(@kitchen.pile, old @kitchen.pile) }
 
+  if order != :flip and @press == :held { @press = :spent }
   match order {
     :new_ladle => @hand_over(none)
     :watch => @hand_over(@cook.map(cook => cook.next()) else Cook.soizic)
     :flip => if @cook is none and @kitchen.stage == :raking {
-      @is_press_spent = true  // The rake may still be held down.
+      @press = :spent  // The rake may still be held down.
       @kitchen.flip()
       return @kitchen.pile.last()?.verdict
     }
@@ -99,16 +103,16 @@ pub fn Shift.step(edit self, player: Hand) {
 
   @steps += 1
   if not player.is_pressed {
-    @is_press_spent = false
-  } else if not @is_press_spent and (@cook is not none or @kitchen.stage == :served) {
-    @is_press_spent = @kitchen.stage == :served
-    @hand_over(none)
+    @press = :lifted
+  } else if @press == :lifted {
+    @press = if @kitchen.stage == :served { :spent } else { :held }
+    if @cook is not none or @kitchen.stage == :served { @hand_over(none) }
   }
 
   if @cook is some(cook) {
     @let_cook_work(cook)
   } else {
-    @kitchen.step(Hand { ..player, is_pressed: player.is_pressed and not @is_press_spent })
+    @kitchen.step(Hand { ..player, is_pressed: @press == :held })
   }
 }
 
