@@ -50,6 +50,10 @@ pub fn Shift.obey(edit self, order: Order) -> Verdict? {
   claim (result is not none)
     == (order == :flip and old @cook is none and old @kitchen.stage == :raking)
   claim if result is some(verdict) { verdict == judge.judge(old @kitchen.batter) }
+  claim if result is some(verdict) {
+    @kitchen.stage == :served and @kitchen.pile.last()?.verdict == verdict and @cook is none
+  }
+
   claim if order == :flip { identical(@kitchen.batter, old @kitchen.batter) }
   claim if order == :flip and result is none { identical(self, old self) }
   claim if order != :flip {
@@ -100,6 +104,13 @@ pub fn Shift.step(edit self, player: Hand) {
 
   // Nobody else touches the player's crepe, or flips it for them.
   claim if old @cook is none { @cook is none and identical(@kitchen.pile, was.pile) }
+
+  // While the player's hand is lifted, nothing of theirs is poured, torn or cleared away.
+  claim if old @cook is none and not player.is_pressed {
+    @kitchen.stage == was.stage
+      and @kitchen.batter.ladled == was.batter.ladled
+      and @kitchen.batter.scraps_on_rake == was.batter.scraps_on_rake
+  }
 
   @steps += 1
   if not player.is_pressed {
