@@ -346,6 +346,19 @@ test "F leaves a cook's crepe alone, and a flip counts though a new ladle comes 
   expect not tab.has_text(css(".verdict"), "Your best so far is {score}.")
 }
 
+test "a double click on Flip doesn't clear the crepe away before it's been judged" {
+  set_time_limit(30m)
+  tab = open_kitchen()
+  hold_at(tab, 480, 300, 1.3s)
+  wait(200ms)
+  tab.click("Flip")
+  wait(300ms)
+  tab.pointer_down()
+  tab.pointer_up()
+  wait(1.2s)
+  expect tab.texts(css(".verdict h2")) == ["Your crepe"] and tab.is_enabled("Another ladle")
+}
+
 test "the controls fit a phone, and the help opens and closes" {
   set_time_limit(30m)
   tab = open_kitchen(360, 740)
