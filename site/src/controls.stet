@@ -57,17 +57,17 @@ pub view Toolbar(readout: Readout) {
 
 // While a crepe cooks, the button fills up, and is full when the underside is golden.
 view MainButton(readout: Readout) {
-  live can_flip = readout.cook is none and readout.stage != :served
-  live filled = if @can_flip { min(readout.doneness, 1) * 100 } else { 100 }
+  live says_flip = readout.offer != :new_ladle
+  live filled = if @says_flip { min(readout.doneness, 1) * 100 } else { 100 }
 
   <button
     class="main"
-    class.ready={@can_flip and readout.advice is :flip | :burning}
-    disabled={@can_flip and readout.stage == :pouring}
+    class.ready={@says_flip and readout.advice is :flip | :burning}
+    disabled={readout.offer is none}
     style.background-size="{@filled.to_int_clamped()}% 100%"
-    on.click={run(if @can_flip { :flip } else { :new_ladle })}
+    on.click={if readout.offer is some(order) { play.give(order) }}
   >
-    if @can_flip { "Flip" } else if readout.cook is none { "Another ladle" } else { "Let me try" }
+    if @says_flip { "Flip" } else if readout.cook is none { "Another ladle" } else { "Let me try" }
   </button>
 }
 

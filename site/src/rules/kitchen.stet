@@ -15,6 +15,9 @@ pub const steps_per_second = 60
 // Heat moves far more slowly than batter, so it's worked out less often.
 const steps_per_tick = 3
 
+// How long a flipped crepe is in the air. style.css holds back the verdict for as long.
+pub const flight_seconds: F32 = 1.2
+
 // Someone eats the rest.
 const tallest_pile = 5
 

@@ -3,8 +3,8 @@ import ./batter { Tally, specks_per_ml }
 import ./cooks { Cook }
 import ./grid
 import ./judge { Verdict }
-import ./kitchen { Kitchen, Stage }
-import ./shift { Shift }
+import ./kitchen { Kitchen, Stage, flight_seconds }
+import ./shift { Order, Shift }
 
 const specks_per_tenth = specks_per_ml / 10
 
@@ -19,7 +19,8 @@ pub table Advice | words: Str {
 }
 
 // `tenths` is in tenths of a milliliter, and `doneness` is 1 when the crepe is golden.
-// `steaming` is the part of the griddle, from 0 to 1, that has wet batter on it.
+// `steaming` is the part of the griddle, from 0 to 1, that has wet batter on it. `offer` is
+// what the main button does, if anything.
 pub data Readout {
   stage: Stage,
   cook: Cook?,
@@ -28,6 +29,7 @@ pub data Readout {
   steaming: F64,
   advice: Advice,
   verdict: Verdict?,
+  offer: Order?,
 }
 
 pub fn Readout.of(shift: Shift) -> Readout {
@@ -47,6 +49,12 @@ pub fn Readout.of(shift: Shift) -> Readout {
     result.advice is not :flip | :burning or verdict.remark is not :runny | :pale
   }
 
+  // The main button never clears away a crepe of the player's that hasn't landed on the plate.
+  claim (result.offer == :flip) == (shift.cook is none and shift.kitchen.stage == :raking)
+  claim (result.offer == :new_ladle)
+    == (shift.cook is not none
+      or (shift.kitchen.stage == :served and shift.kitchen.seconds_in_stage() >= flight_seconds))
+
   kitchen = shift.kitchen
   doneness = judge.doneness(kitchen.batter)
   Readout {
@@ -57,6 +65,16 @@ pub fn Readout.of(shift: Shift) -> Readout {
     steaming: steaming_part(kitchen),
     advice: advise(kitchen, doneness),
     verdict: if kitchen.stage == :served { kitchen.pile.last()?.verdict } else { none },
+    offer: offer(shift),
+  }
+}
+
+fn offer(shift: Shift) -> Order? {
+  if shift.cook is not none { return :new_ladle }
+  match shift.kitchen.stage {
+    :pouring => none
+    :raking => :flip
+    :served => :new_ladle
   }
 }
 

@@ -2,7 +2,7 @@
 import browser
 import graphics { Frame, RenderPass }
 import shading { Camera2d, Quad, Vec2, black, saturate, smoothstep, vec2 }
-import ../rules/kitchen { Kitchen }
+import ../rules/kitchen { Kitchen, flight_seconds }
 import ./counter
 import ./griddle
 import ./heat_map
@@ -10,7 +10,7 @@ import ./ladle_art { LadlePose, bowl_center }
 import ./paint { layer }
 import ./plate
 import ./rake_art { RakePose }
-import ./served { Served, flight_seconds }
+import ./served { Served }
 import ./steam { Steam }
 import ./still_life
 import ./surface { Surface }

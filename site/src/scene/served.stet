@@ -8,8 +8,6 @@ import ./paint { Paint, shadow_slant }
 import ./plate
 import ./surface { Surface }
 
-pub const flight_seconds: F32 = 1.2
-
 // Each picture reaches this far from the griddle's center.
 const reach: F32 = 1.03
 
