@@ -74,7 +74,8 @@ fn offer(shift: Shift) -> Order? {
   match shift.kitchen.stage {
     :pouring => none
     :raking => :flip
-    :served => :new_ladle
+    :served if shift.kitchen.seconds_in_stage() >= flight_seconds => :new_ladle
+    :served => none
   }
 }
 
