@@ -323,6 +323,17 @@ test "the best score outlasts a reload, and a worse crepe doesn't replace it" {
   expect tab.has_text(css(".verdict"), "Your best so far is {best}.")
 }
 
+test "a tab that missed a better score doesn't save a worse one over it" {
+  set_time_limit(30m)
+  tab = open_kitchen()
+  tab.store(:local, "best score", "96", is_heard: false)
+  hold_at(tab, 480, 300, 1.3s)
+  tab.press("f")
+  wait(300ms)
+  expect tab.stored(:local, "best score") == "96"
+  expect tab.has_text(css(".verdict"), "Your best so far is 96.")
+}
+
 test "F leaves a cook's crepe alone, and a flip counts though a new ladle comes in the same frame" {
   set_time_limit(30m)
   tab = open_kitchen()
