@@ -108,7 +108,7 @@ task animate {
 fn step(edit shift: Shift, edit scene: Scene) {
   while not @orders.is_empty() {
     verdict = shift.obey(@orders.remove(0)) else continue
-    if verdict.score > @best_score { @saved_best.set(verdict.score) }
+    @saved_best.change((edit best) => best = max(best, verdict.score))
   }
 
   shift.set_flame(@flame)
