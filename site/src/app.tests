@@ -305,6 +305,39 @@ test "a second finger doesn't move the ladle, or stop it" {
   expect is_batter(pixel(tab, 400, 340)) and is_iron(pixel(tab, 580, 380))
 }
 
+test "a tap between two frames lands where the finger did" {
+  set_time_limit(30m)
+  tab = open_kitchen(has_touch: true)
+  tab.finger_down(css("canvas"), 480, 300)
+  tab.finger_up()
+  wait(200ms)
+  expect ledger(tab) == ["118.4 ml", "1.6 ml", "0.0 ml", "0.0 ml"]
+}
+
+test "a rake that's lifted and put down between two frames isn't dragged over the crepe" {
+  set_time_limit(30m)
+  tab = open_kitchen()
+  hold_at(tab, 480, 300, 1.3s)
+  wait(200ms)
+  before = ledger(tab)
+  hold_at(tab, 320, 300, 200ms)
+  hold_at(tab, 640, 300, 600ms)
+  expect ledger(tab) == before
+}
+
+test "a click while the GPU is gone doesn't clear the crepe away when it comes back" {
+  set_time_limit(30m)
+  tab = open_kitchen()
+  hold_at(tab, 480, 300, 1.3s)
+  tab.press("f")
+  wait(200ms)
+  tab.lose_gpu(missing_for: 1s)
+  wait(500ms)
+  hold_at(tab, 480, 300, 100ms)
+  wait(2s)
+  expect tab.texts(css(".verdict h2")) == ["Your crepe"]
+}
+
 test "the best score outlasts a reload, and a worse crepe doesn't replace it" {
   set_time_limit(30m)
   tab = open_kitchen()
