@@ -3,6 +3,7 @@ import browser
 import gpu
 import shading { Vec2, vec2 }
 import storage
+import ./pointer { Pointer }
 import ./rules/burner { Flame }
 import ./rules/kitchen { Hand, steps_per_second }
 import ./rules/readout { Readout }
@@ -13,9 +14,6 @@ import ./sizzle
 const step_seconds = 1.0 / F64(steps_per_second)
 const ms_per_readout = 120.0
 
-// `at` runs from (0, 0) to (1, 1) across the window.
-data Pointer { id: Int, at: Vec2, is_pressed: Bool }
-
 pub var has_gpu: Bool? = none
 pub var shown: Readout? = none
 pub var flame = Flame.medium
@@ -24,11 +22,8 @@ pub live best_score = @saved_best.value
 
 live saved_best = storage.slot("best score", 0)
 var screen: HTMLCanvasElement? = none
-var pointer: Pointer? = none
+var pointer = Pointer()
 var orders: List<Order> = []
-
-// A tap can be over between two steps, and still has to count.
-var has_new_press = false
 
 pub fn draw_on(canvas: HTMLCanvasElement) { @screen = canvas }
 
@@ -39,27 +34,17 @@ pub fn set_flame(chosen: Flame) { @flame = chosen }
 pub fn toggle_heat() { @shows_heat = not @shows_heat }
 
 pub fn press(event: PointerEvent) {
-  if event.button != 0 or is_second_finger(event) { return }
-  @has_new_press = true
-  point(event, true)
+  if event.button == 0 { @pointer.press(event.id, point_of(event)) }
 }
 
-pub fn move(event: PointerEvent) { point(event, @pointer?.is_pressed == true) }
+pub fn move(event: PointerEvent) { @pointer.move(event.id, point_of(event)) }
 
-pub fn release(event: PointerEvent) { point(event, false) }
+pub fn release(event: PointerEvent) { @pointer.release(event.id, point_of(event)) }
 
-pub fn leave(event: PointerEvent) {
-  if not is_second_finger(event) { @pointer = none }
-}
+pub fn leave(event: PointerEvent) { @pointer.leave(event.id) }
 
-fn point(event: PointerEvent, is_pressed: Bool) {
-  if is_second_finger(event) { return }
-  at = vec2(F32(event.x / max(event.width, 1.0)), F32(event.y / max(event.height, 1.0)))
-  @pointer = Pointer { id: event.id, at, is_pressed }
-}
-
-fn is_second_finger(event: PointerEvent) -> Bool {
-  @pointer is some(first) and first.is_pressed and first.id != event.id
+fn point_of(event: PointerEvent) -> Vec2 {
+  vec2(F32(event.x / max(event.width, 1.0)), F32(event.y / max(event.height, 1.0)))
 }
 
 // A browser may take its GPU away, as after a long sleep, and then have none for a while.
@@ -115,10 +100,9 @@ fn step(edit shift: Shift, edit scene: Scene) {
   shift.step(players_hand(scene))
   scene.shows_heat = @shows_heat
   scene.follow(shift.kitchen, F32(step_seconds))
-  @has_new_press = false
 }
 
 fn players_hand(scene: Scene) -> Hand {
-  seen = @pointer else return Hand { is_pressed: @has_new_press }
-  Hand { at: scene.place_at(seen.at), is_pressed: seen.is_pressed or @has_new_press }
+  touch = @pointer.next() else return Hand {}
+  Hand { at: scene.place_at(touch.at), is_pressed: touch.is_pressed }
 }
