@@ -32,13 +32,15 @@ fn hold_at(tab: BrowserTab, x: F64, y: F64, time: Duration) {
   tab.pointer_up()
 }
 
-// Spirals out from the middle at one turn a second, and leaves the rake down.
-fn sweep(tab: BrowserTab, turns: Int, to_radius: F64) {
+// Pours in the middle, spirals out at one turn a second without lifting, and leaves the rake down.
+fn pour_and_sweep(tab: BrowserTab, turns: Int, to_radius: F64) {
+  tab.point_at(css("canvas"), 480, 300)
+  tab.pointer_down()
+  wait(1.3s)
   for frame in 0..=turns * 15 {
     angle = F64(frame) / 15 * tau
     radius = 20 + (to_radius - 20) * F64(frame) / F64(turns * 15)
     tab.point_at(css("canvas"), 480 + radius * angle.cos(), 300 + radius * angle.sin())
-    if frame == 0 { tab.pointer_down() }
     wait(1s / 15)
   }
 }
@@ -124,8 +126,7 @@ fn bands_below(tab: BrowserTab, x: F64, y: F64) -> Int {
 test "four turns of the rake come out as four turns of brown, and the crepe is judged" {
   set_time_limit(96m)
   tab = open_kitchen()
-  hold_at(tab, 480, 300, 1.3s)
-  sweep(tab, 4, 150)
+  pour_and_sweep(tab, 4, 150)
   tab.pointer_up()
   wait(18s)
   expect tab.texts(css(".caption")) == ["It smells ready. Flip it!"]
@@ -184,8 +185,7 @@ fn ring(tab: BrowserTab, radius: F64) -> List<TestColor> {
 
 fn spread_on_a_high_flame(tab: BrowserTab) {
   tab.click("High")
-  hold_at(tab, 480, 300, 1.3s)
-  sweep(tab, 4, 150)
+  pour_and_sweep(tab, 4, 150)
   tab.pointer_up()
   tab.point_at(css("canvas"), 100, 250)
   wait(500ms)

@@ -72,7 +72,13 @@ task animate {
     // Steps are all the same length. A hidden tab gets no frames, so the gap is limited.
     unspent = min(unspent + (now - last_frame) / 1000.0, 4.25 * step_seconds)
     last_frame = now
-    if @has_gpu != true { picture = none } else if picture is none { picture = Scene() }
+    if @has_gpu != true {
+      picture = none
+      @pointer.forget_unseen()  // There was no picture to press on.
+    } else if picture is none {
+      picture = Scene()
+    }
+
     if edit picture is some(scene) {
       while unspent >= step_seconds {
         step(edit shift, edit scene)
