@@ -292,6 +292,21 @@ test "the crepes outlast a lost GPU" {
   expect tab.texts(css(".verdict q")) == ["That's a pancake. Sweep it out much wider."]
 }
 
+test "a ladle that's held beside the griddle doesn't pour when the GPU comes back" {
+  set_time_limit(30m)
+  tab = open_kitchen()
+  tab.point_at(css("canvas"), 700, 300)
+  tab.pointer_down()
+  wait(200ms)
+  tab.lose_gpu(missing_for: 1s)
+  wait(2.5s)
+  expect ledger(tab)[0] == "120.0 ml"
+
+  tab.point_at(css("canvas"), 480, 300)
+  wait(300ms)
+  expect ledger(tab)[0] != "120.0 ml"
+}
+
 test "a second finger doesn't move the ladle, or stop it" {
   set_time_limit(30m)
   tab = open_kitchen(has_touch: true)
