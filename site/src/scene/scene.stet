@@ -25,7 +25,7 @@ pub type Scene {
   ladle: LadlePose = LadlePose {},
   rake: RakePose = RakePose {},
   pan: F32 = 0,
-  aspect: F32 = 1,
+  aspect: F32,
 }
 
 pub fn Scene.new() -> Scene {
