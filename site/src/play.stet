@@ -76,7 +76,7 @@ task animate {
       picture = none
       @pointer.forget_unseen()  // There was no picture to press on.
     } else if picture is none {
-      picture = Scene()
+      picture = Scene(canvas)
     }
 
     if edit picture is some(scene) {

@@ -28,10 +28,16 @@ pub type Scene {
   aspect: F32,
 }
 
-pub fn Scene.new() -> Scene {
+pub fn Scene.new(canvas: HTMLCanvasElement) -> Scene {
   surface = Surface()
   served.warm_up(surface)
-  Scene { surface, steam: Steam() }
+  Scene { surface, steam: Steam(), aspect: fit(canvas) }
+}
+
+// Sizes the canvas to the window, and returns its aspect ratio.
+fn fit(canvas: HTMLCanvasElement) -> F32 {
+  graphics.resize_to_display(canvas, most_pixels: 2_500_000)
+  F32(max(canvas.width, 1)) / F32(max(canvas.height, 1))
 }
 
 // The griddle always fits, with room above and below it for the page's words. The plate is shown
@@ -56,8 +62,7 @@ pub fn Scene.follow(edit self, kitchen: Kitchen, seconds: F32) {
 }
 
 pub fn Scene.draw(edit self, canvas: HTMLCanvasElement, kitchen: Kitchen) {
-  graphics.resize_to_display(canvas, most_pixels: 2_500_000)
-  @aspect = F32(max(canvas.width, 1)) / F32(max(canvas.height, 1))
+  @aspect = fit(canvas)
   @match_pile(kitchen)
   @surface.show_tray(kitchen.batter.tray)
   @surface.show_cells(
