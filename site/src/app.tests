@@ -277,6 +277,20 @@ test "the sound is off until it's asked for" {
   expect tab.attribute("Hear the sizzle", "aria-pressed") == "false"
 }
 
+test "a key that's held down counts once" {
+  set_time_limit(30m)
+  tab = open_kitchen()
+  for key in ["h", "s", "w"] {
+    tab.key_down(key)
+    tab.key_repeat(key)
+    tab.key_up(key)
+  }
+
+  wait(200ms)
+  expect tab.texts(css(".caption b")) == ["Yann, who dithers"] and tab.count(css(".legend")) == 1
+  expect tab.attribute("Hear the sizzle", "aria-pressed") == "true"
+}
+
 test "the crepes outlast a lost GPU" {
   set_time_limit(30m)
   tab = open_kitchen()
