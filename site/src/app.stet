@@ -10,7 +10,10 @@ var listener = shortcuts.Listener()
 view Page() {
   <main
     class="dark"
-    on.keydown={if @listener.press(event, controls.commands) is some(id) { controls.run(id) }}
+    on.keydown={
+      if event.repeat { return }
+      if @listener.press(event, controls.commands) is some(id) { controls.run(id) }
+    }
   >
     <canvas
       role="img"
