@@ -444,3 +444,13 @@ test "the controls fit a phone, and the help opens and closes" {
   tab.click("Back to the griddle")
   expect tab.count(css("dialog")) == 0
 }
+
+test "on a phone that's held sideways, the buttons don't cover the verdict" {
+  set_time_limit(30m)
+  tab = open_kitchen(740, 360)
+  hold_at(tab, 370, 180, 1.3s)
+  tab.press("f")
+  wait(2s)
+  verdict = tab.bounding_box(css(".verdict"))
+  expect not tab.bounding_boxes(css("button")).any(box => box.overlaps(verdict))
+}
