@@ -74,7 +74,28 @@ h1 span { display: block; font-style: italic; font-weight: 400; color: var(--gol
 @media (max-width: 44rem) and (max-aspect-ratio: 5/4) {
   .toolbar { display: flex; flex-wrap: wrap; justify-content: center; gap: 0.4rem 0.25rem; }
   .main { order: -1; margin: 0 25%; }
+  .verdict { bottom: 7.8rem; }
+}
+
+@media (max-width: 44rem) {
   .tray button { min-width: 0; padding: 0 0.45rem; font-size: 0.8rem; }
   .tray .icon { width: 1.95rem; }
-  .verdict { bottom: 7.8rem; }
+}
+
+/* Without the flame's icon, the two trays still fit side by side. */
+@media (max-width: 22.4rem) {
+  .tray > svg { display: none; }
+}
+
+/* On a phone that's held sideways, the verdict takes the caption's place above the buttons. */
+@media (max-height: 28rem) and (aspect-ratio > 5/4) {
+  .verdict { top: 0.7rem; padding: 0.7rem 1.1rem; gap: 0.15rem; translate: none; rotate: none; }
+  .verdict header { padding-bottom: 0.2rem; }
+  .caption:has(+ .verdict) { display: none; }
+}
+
+/* If it were centered there, the caption would wrap into a column over the griddle. */
+@media (max-width: 44rem) and (aspect-ratio > 5/4) {
+  .caption { left: 13.7rem; max-width: calc(100vw - 14.7rem); translate: none; }
+  .caption p { font-size: 0.9rem; }
 }
