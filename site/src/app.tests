@@ -277,6 +277,30 @@ test "the sound is off until it's asked for" {
   expect tab.attribute("Hear the sizzle", "aria-pressed") == "false"
 }
 
+test "a crepe can be poured, spread and flipped with only a keyboard" {
+  set_time_limit(30m)
+  tab = open_kitchen()
+  tab.press("tab")
+  tab.key_down("space")
+  wait(1.5s)
+  expect ledger(tab)[0] == "0.0 ml"
+
+  for key in ["right", "up"] { tab.key_down(key) }
+  wait(2.5s)
+  for key in ["space", "right", "up"] { tab.key_up(key) }
+  tab.press("f")
+  wait(1.5s)
+  expect tab.texts(css(".verdict q")) == ["Still wet on top. Wait until the shine has gone."]
+
+  // The button hands the focus back, and a key that's held as the focus leaves is let go.
+  tab.press_in("Another ladle", "enter")
+  tab.key_down("space")
+  wait(400ms)
+  tab.press("tab")
+  wait(1.3s)
+  expect 70 < (ledger(tab)[0].cut(' ').0.to_float() else 0) < 90
+}
+
 test "a key that's held down counts once" {
   set_time_limit(30m)
   tab = open_kitchen()
