@@ -12,6 +12,7 @@
 html, body { margin: 0; height: 100%; overflow: hidden; background: #27506a; }
 main { color: var(--cream); user-select: none; -webkit-user-select: none; }
 canvas { position: fixed; inset: 0; width: 100%; height: 100%; touch-action: none; cursor: grab; }
+canvas:focus-visible { outline: 3px solid var(--gold); outline-offset: -3px; }
 canvas:active { cursor: grabbing; }
 .masthead, .caption, .toolbar { position: fixed; pointer-events: none; }
 

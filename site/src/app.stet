@@ -16,14 +16,19 @@ view Page() {
     }
   >
     <canvas
-      role="img"
-      aria-label="A hot griddle, seen from above. Hold to pour the batter, and then drag in circles to spread it."
+      id="griddle"
+      role="application"
+      tabindex="0"
+      aria-label="A hot griddle, seen from above. Hold to pour the batter, and then drag in circles to spread it. Or hold Space, and steer with the arrow keys."
       on.mount={play.draw_on(element)}
       on.pointerdown={play.press(event)}
       on.pointermove={play.move(event)}
       on.pointerup={play.release(event)}
       on.pointercancel={play.leave(event)}
       on.pointerleave={play.leave(event)}
+      on.keydown={play.hold_key(event)}
+      on.keyup={play.let_go_of_key(event)}
+      on.blur={play.let_go_of_keys()}
     ></canvas>
     <header class="masthead">
       <h1>"One Ladle " <span>"of Batter"</span></h1>

@@ -98,6 +98,9 @@ view Help() {
       </li>
       <li>"Flip when the button has filled with gold."</li>
     </ol>
+    <p>
+      "With a keyboard, Tab to the griddle and hold Space. Left and Right go round, Up goes out, and Down comes back in."
+    </p>
     <shortcuts.Sheet commands={commands}/>
     <footer>
       <button class="primary" on.click={@shows_help = false}>"Back to the griddle"</button>

@@ -5,11 +5,12 @@ import shading { Vec2, vec2 }
 import storage
 import ./pointer { Pointer }
 import ./rules/burner { Flame }
-import ./rules/kitchen { Hand, steps_per_second }
+import ./rules/kitchen { Hand, Stage, steps_per_second }
 import ./rules/readout { Readout }
 import ./rules/shift { Order, Shift }
 import ./scene/scene { Scene }
 import ./sizzle
+import ./steering { Steering, key_named }
 
 const step_seconds = 1.0 / F64(steps_per_second)
 const ms_per_readout = 120.0
@@ -25,16 +26,24 @@ var screen: HTMLCanvasElement? = none
 var pointer = Pointer()
 var orders: List<Order> = []
 
+// The keys have the hand from when one is pressed on the griddle, until a click or a loss of focus.
+var keys: Steering? = none
+
 pub fn draw_on(canvas: HTMLCanvasElement) { @screen = canvas }
 
-pub fn give(order: Order) { @orders.push(order) }
+pub fn give(order: Order) {
+  @orders.push(order)
+  if order == :new_ladle { Window.focus("griddle") }
+}
 
 pub fn set_flame(chosen: Flame) { @flame = chosen }
 
 pub fn toggle_heat() { @shows_heat = not @shows_heat }
 
 pub fn press(event: PointerEvent) {
-  if event.button == 0 { @pointer.press(event.id, point_of(event)) }
+  if event.button != 0 or @keys?.is_pressed() == true { return }
+  @keys = none
+  @pointer.press(event.id, point_of(event))
 }
 
 pub fn move(event: PointerEvent) { @pointer.move(event.id, point_of(event)) }
@@ -46,6 +55,22 @@ pub fn leave(event: PointerEvent) { @pointer.leave(event.id) }
 fn point_of(event: PointerEvent) -> Vec2 {
   vec2(F32(event.x / max(event.width, 1.0)), F32(event.y / max(event.height, 1.0)))
 }
+
+pub fn hold_key(event: KeyEvent) {
+  key = key_named(event.key) else return
+  if event.ctrl or event.alt or event.meta or @pointer.is_pressed() { return }
+  event.prevent_default()
+  if @keys is none { @keys = Steering() }
+  if edit @keys is some(steering) { steering.hold(key) }
+}
+
+pub fn let_go_of_key(event: KeyEvent) {
+  key = key_named(event.key) else return
+  if edit @keys is some(steering) { steering.let_go(key) }
+}
+
+// A key that's let go somewhere else is never reported.
+pub fn let_go_of_keys() { @keys = none }
 
 // A browser may take its GPU away, as after a long sleep, and then have none for a while.
 task find_gpu {
@@ -103,12 +128,13 @@ fn step(edit shift: Shift, edit scene: Scene) {
   }
 
   shift.set_flame(@flame)
-  shift.step(players_hand(scene))
+  shift.step(players_hand(scene, shift.kitchen.stage))
   scene.shows_heat = @shows_heat
   scene.follow(shift.kitchen, F32(step_seconds))
 }
 
-fn players_hand(scene: Scene) -> Hand {
+fn players_hand(scene: Scene, stage: Stage) -> Hand {
+  if edit @keys is some(steering) { return steering.next(stage) }
   touch = @pointer.next() else return Hand {}
   Hand { at: scene.place_at(touch.at), is_pressed: touch.is_pressed }
 }

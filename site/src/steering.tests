@@ -1,0 +1,42 @@
+import ./rules/judge { Remark }
+import ./rules/kitchen { Kitchen }
+
+fn steer(edit kitchen: Kitchen, keys: [Key], edit steering: Steering, steps: Int) {
+  for key in keys { steering.hold(key) }
+  for _ in 0..steps { kitchen.step(steering.next(kitchen.stage)) }
+  for key in keys { steering.let_go(key) }
+}
+
+// Spirals out in twelve nudges, and goes on circling for some steps after each.
+fn remark_on_spiral(steps_between: Int) -> Remark? {
+  var kitchen = Kitchen(), steering = Steering()
+  steer(edit kitchen, [:press], edit steering, 75)
+  for _ in 0..12 {
+    steer(edit kitchen, [:press, :clockwise, :outward], edit steering, 12)
+    steer(edit kitchen, [:press, :clockwise], edit steering, steps_between)
+  }
+
+  while judge.doneness(kitchen.batter) < 1 { steer(edit kitchen, [], edit steering, 30) }
+  kitchen.flip()
+  kitchen.pile.last()?.verdict.remark
+}
+
+test "the keys can make a superb crepe, but not just by being held down" {
+  set_time_limit(3m)
+  expect remark_on_spiral(12) == :superb
+  expect remark_on_spiral(0) == :lumpy
+}
+
+test "the hand stays over the griddle, and goes back to the middle for the next ladle" {
+  var kitchen = Kitchen(), steering = Steering()
+  steer(edit kitchen, [:press, :inward], edit steering, 75)
+  expect kitchen.hand.at.length() == 0
+  steer(edit kitchen, [:outward], edit steering, 300)
+  expect kitchen.hand.at.x == 1
+  steer(edit kitchen, [:counterclockwise], edit steering, 16)
+  expect kitchen.hand.at.y < -0.99
+
+  kitchen.flip()
+  steer(edit kitchen, [], edit steering, 1)
+  expect kitchen.hand.at.length() == 0
+}
