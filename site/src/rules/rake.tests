@@ -49,7 +49,6 @@ test "half-set batter tears, but neither wet batter nor a cooked crepe does" {
   expect stroked(strip(film, seconds: 20), 0.7).cells == strip(film, seconds: 20).cells
 }
 
-// README.md asks the owner whether it should.
 test "a cooked crepe tears again once it's smeared with wet batter" {
   var batter = strip(film, seconds: 20)
   for spot in grid.spots_within(vec2(0.3, 0), 0.3) { batter.pour(spot, film / 10) }
