@@ -1,36 +1,8 @@
 import math { tau }
-import test_tabs { BrowserTab, TestColor, css, open_blank_tab, wait }
+import test_tabs { BrowserTab, TestColor, css, wait }
+import ./helpers { draw, hold_at, ledger, open_kitchen, pixel }
 
 with test_tabs
-
-// In this window, the griddle's center is at (480, 300) and its radius is 200 pixels.
-fn open_kitchen(width: Int = 960, height: Int = 600, has_touch: Bool = false) -> BrowserTab {
-  tab = open_blank_tab()
-  if has_touch { tab.add_touch_screen() }
-  tab.add_gpu()
-  tab.resize(width, height)
-  tab.set_frame_rate(15)
-  tab.visit("/")
-  tab.set_gpu_drawing(false)
-  wait(200ms)
-  tab
-}
-
-// A test's GPU is slow, so it only draws when someone is about to look.
-fn draw(tab: BrowserTab) {
-  tab.set_gpu_drawing(true)
-  wait(140ms)
-  tab.set_gpu_drawing(false)
-}
-
-fn pixel(tab: BrowserTab, x: F64, y: F64) -> TestColor { tab.color_at(css("canvas"), x, y) }
-
-fn hold_at(tab: BrowserTab, x: F64, y: F64, time: Duration) {
-  tab.point_at(css("canvas"), x, y)
-  tab.pointer_down()
-  wait(time)
-  tab.pointer_up()
-}
 
 // Pours in the middle, spirals out at one turn a second without lifting, and leaves the rake down.
 fn pour_and_sweep(tab: BrowserTab, turns: Int, to_radius: F64) {
@@ -147,8 +119,6 @@ test "four turns of the rake come out as four turns of brown, and the crepe is j
   expect tab.count(css(".verdict")) == 0
   expect is_wood_or_copper(pixel(tab, 900, 320)) and is_iron(pixel(tab, 480, 300))
 }
-
-fn ledger(tab: BrowserTab) -> List<Text> { tab.texts(css(".ledger dd")) }
 
 test "the page says whose turn it is, and where the batter has gone" {
   set_time_limit(30m)

@@ -1,0 +1,62 @@
+// What the page's tests share.
+import math { tau }
+import test_tabs { BrowserTab, TestColor, css, open_blank_tab, wait }
+
+// In this window, the griddle's center is at (480, 300) and its radius is 200 pixels.
+pub fn open_kitchen(width: Int = 960, height: Int = 600, has_touch: Bool = false) -> BrowserTab {
+  tab = open_blank_tab()
+  if has_touch { tab.add_touch_screen() }
+  tab.add_gpu()
+  tab.resize(width, height)
+  tab.set_frame_rate(15)
+  tab.visit("/")
+  tab.set_gpu_drawing(false)
+  wait(200ms)
+  tab
+}
+
+// A test's GPU is slow, so it only draws when someone is about to look.
+pub fn draw(tab: BrowserTab) {
+  tab.set_gpu_drawing(true)
+  wait(140ms)
+  tab.set_gpu_drawing(false)
+}
+
+pub fn pixel(tab: BrowserTab, x: F64, y: F64) -> TestColor { tab.color_at(css("canvas"), x, y) }
+
+pub fn hold_at(tab: BrowserTab, x: F64, y: F64, time: Duration) {
+  tab.point_at(css("canvas"), x, y)
+  tab.pointer_down()
+  wait(time)
+  tab.pointer_up()
+}
+
+pub fn ledger(tab: BrowserTab) -> List<Text> { tab.texts(css(".ledger dd")) }
+
+// A circle in the window, in pixels.
+pub data Disc { x: F64, y: F64, radius: F64 }
+
+// Pours in the middle, and rakes four turns in five seconds, which makes a crepe of 35 cm.
+pub fn spread(tab: BrowserTab, iron: Disc) {
+  tab.point_at(css("canvas"), iron.x, iron.y)
+  tab.pointer_down()
+  wait(1.3s)
+  for frame in 0..=75 {
+    progress = F64(frame) / 75
+    (angle, radius) = (progress * 4 * tau, (0.1 + progress * 0.65) * iron.radius)
+    tab.point_at(css("canvas"), iron.x + radius * angle.cos(), iron.y + radius * angle.sin())
+    wait(1s / 15)
+  }
+
+  tab.pointer_up()
+}
+
+// Returns how many seconds it took.
+pub fn wait_until_ready(tab: BrowserTab) -> F64 {
+  for fifths in 0..150 {
+    if tab.texts(css(".caption")) == ["It smells ready. Flip it!"] { return F64(fifths) / 5 }
+    wait(200ms)
+  }
+
+  panic("the advice was never to flip")
+}

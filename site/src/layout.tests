@@ -1,0 +1,142 @@
+// The panels and the picture, in windows of many sizes. The iron and the crepe are found by their
+// pixels, so these tests don't take the camera's word for where they are.
+import test_tabs { BoundingBox, BrowserTab, css, wait }
+import ./helpers { Disc, draw, open_kitchen, pixel, spread, wait_until_ready }
+
+with test_tabs
+
+data Screen { width: F64, height: F64 }
+
+// A large window is drawn as coarsely as a small one, which is much quicker.
+fn resize(tab: BrowserTab, width: Int, height: Int) -> Screen {
+  tab.resize(width, height, pixel_ratio: 320 / F64(min(width, height)))
+  Screen { width: F64(width), height: F64(height) }
+}
+
+fn Screen.shorter_side(self) -> F64 { min(@width, @height) }
+
+fn Screen.holds(self, box: BoundingBox) -> Bool {
+  0 <= box.x <= @width - box.width and 0 <= box.y <= @height - box.height
+}
+
+// A crepe and the heat map are warm in color. The tray, the plate and the counter aren't.
+fn is_warm(tab: BrowserTab, screen: Screen, x: F64, y: F64) -> Bool {
+  if not (0 <= x < screen.width and 0 <= y < screen.height) { return false }
+  color = pixel(tab, x, y)
+  color.r > min(color.g, color.b) + 40
+}
+
+// How far the warm color goes from a point, in one direction.
+fn extent(tab: BrowserTab, screen: Screen, x: F64, y: F64, right: F64, down: F64) -> F64 {
+  var reached = 0.0
+  for stride in [screen.shorter_side() / 40, screen.shorter_side() / 320] {
+    while is_warm(tab, screen, x + right * (reached + stride), y + down * (reached + stride)) {
+      reached += stride
+    }
+  }
+
+  reached
+}
+
+// The crepe on the plate, or the bare iron if its heat is showing.
+fn find_disc(tab: BrowserTab, screen: Screen) -> Disc {
+  draw(tab)
+  (start_x, start_y) = (screen.width / 2, screen.height * 0.4)
+  near_x = start_x
+    + (extent(tab, screen, start_x, start_y, 1, 0) - extent(tab, screen, start_x, start_y, -1, 0))
+      / 2
+  (up, down) =
+    (extent(tab, screen, near_x, start_y, 0, -1), extent(tab, screen, near_x, start_y, 0, 1))
+  y = start_y + (down - up) / 2
+  (left, right) = (extent(tab, screen, near_x, y, -1, 0), extent(tab, screen, near_x, y, 1, 0))
+  Disc { x: near_x + (right - left) / 2, y, radius: (up + down + left + right) / 4 }
+}
+
+fn panels(tab: BrowserTab) -> List<BoundingBox> {
+  tab.bounding_boxes(css(".masthead, .caption, .verdict, .toolbar > *"))
+}
+
+// Whether all of a disc is in the window, with none of these boxes over it.
+fn is_in_view(disc: Disc, screen: Screen, boxes: [BoundingBox]) -> Bool {
+  room = min(min(disc.x, screen.width - disc.x), min(disc.y, screen.height - disc.y))
+  room > disc.radius + 1 and boxes.all(box => {
+    across = disc.x - disc.x.clamp(box.x, box.x + box.width)
+    down = disc.y - disc.y.clamp(box.y, box.y + box.height)
+    across.hypot(down) > disc.radius
+  })
+}
+
+// The verdict's eight figures and lines, the four amounts and the nine buttons.
+fn is_all_readable(tab: BrowserTab, screen: Screen) -> Bool {
+  boxes = tab.bounding_boxes(css(".verdict :is(h2, b, q, small), .ledger dd, button"))
+  boxes.size == 21 and boxes.all(box => screen.holds(box) and box.height > 10)
+}
+
+// Takes the griddle from the cook, turns on the heat map, and finds the iron by it.
+fn take_over(tab: BrowserTab, screen: Screen) -> Disc {
+  tab.press("n")
+  tab.press("h")
+  wait(600ms)
+  find_disc(tab, screen)
+}
+
+test "on a small phone, the whole crepe shows with its verdict, from the moment that it lands" {
+  set_time_limit(60m)
+  tab = open_kitchen()
+  screen = resize(tab, 375, 553)
+  iron = take_over(tab, screen)
+  tab.press("h")
+  spread(tab, iron)
+  _ = wait_until_ready(tab)
+  tab.click("Flip")
+  wait(1.14s)
+  landed = find_disc(tab, screen)
+  wait(1.7s)
+  crepe = find_disc(tab, screen)
+  expect is_in_view(crepe, screen, panels(tab)) and crepe.radius * 2 >= 188
+  expect landed == crepe
+  expect is_all_readable(tab, screen) and tab.is_enabled("Another ladle")
+  expect tab.has_text(css(".verdict"), "35 cm across")
+}
+
+test "on a small phone that's held sideways, nothing covers the iron or the crepe" {
+  set_time_limit(60m)
+  tab = open_kitchen()
+  screen = resize(tab, 568, 320)
+  iron = take_over(tab, screen)
+  spread(tab, iron)
+  expect is_in_view(iron, screen, panels(tab))
+  _ = wait_until_ready(tab)
+  expect is_in_view(iron, screen, panels(tab))
+  tab.click("Flip")
+  wait(3s)
+  crepe = find_disc(tab, screen)
+  expect is_in_view(crepe, screen, panels(tab)) and crepe.radius * 2 >= 160
+  expect tab.has_text(css(".verdict"), "35 cm across")
+}
+
+test "a cook's name doesn't cover the iron, and her verdict doesn't cover her crepe" {
+  set_time_limit(60m)
+  tab = open_kitchen()
+  screen = resize(tab, 320, 568)
+  wait(3s)
+  expect tab.texts(css(".caption b")) == ["Madame Soizic"]
+  while_she_cooks = panels(tab)
+  wait(23s)
+  expect tab.texts(css(".verdict h2")) == ["Madame Soizic"]
+  expect is_in_view(find_disc(tab, screen), screen, panels(tab))
+  expect is_in_view(take_over(tab, screen), screen, while_she_cooks)
+}
+
+test "the crepe and its verdict show before and after the phone is turned" {
+  set_time_limit(60m)
+  tab = open_kitchen()
+  spread(tab, take_over(tab, resize(tab, 390, 844)))
+  tab.press("h")
+  tab.press("f")
+  wait(3s)
+  for (width, height) in [(390, 844), (844, 390)] {
+    screen = resize(tab, width, height)
+    expect is_in_view(find_disc(tab, screen), screen, panels(tab)) and is_all_readable(tab, screen)
+  }
+}
