@@ -448,30 +448,3 @@ test "on a phone that's held sideways, the buttons don't cover the verdict" {
   verdict = tab.bounding_box(css(".verdict"))
   expect not tab.bounding_boxes(css("button")).any(box => box.overlaps(verdict))
 }
-
-test "every panel is whole, and clear of the others, from a small phone to a desktop" {
-  set_time_limit(30m)
-  tab = open_kitchen()
-  hold_at(tab, 480, 300, 1.3s)
-  tab.press("h")
-  tab.press("f")
-  wait(2s)
-  var crowded = List<(Int, Int)>()
-  for (short, long) in [
-    (320, 568), (360, 640), (375, 667), (390, 844), (600, 800), (768, 1024), (1080, 1920),
-  ] {
-    for (width, height) in [(short, long), (long, short)] {
-      tab.resize(width, height)
-      boxes = tab.bounding_boxes(css(".masthead, .caption, .verdict, .toolbar > *"))
-      is_roomy = boxes.all(box => {
-        0 <= box.x <= F64(width) - box.width
-          and 0 <= box.y <= F64(height) - box.height
-          and boxes.count(other => other.overlaps(box)) == 1
-      })
-
-      if not is_roomy { crowded.push((width, height)) }
-    }
-  }
-
-  expect crowded == []
-}

@@ -1,7 +1,7 @@
 // The panels and the picture, in windows of many sizes. The iron and the crepe are found by their
 // pixels, so these tests don't take the camera's word for where they are.
-import test_tabs { BoundingBox, BrowserTab, css, wait }
-import ./helpers { Disc, draw, open_kitchen, pixel, spread, wait_until_ready }
+import test_tabs { BoundingBox, BrowserTab, becomes_true, css, wait }
+import ./helpers { Disc, draw, hold_at, ledger, open_kitchen, pixel, spread, wait_until_ready }
 
 with test_tabs
 
@@ -139,4 +139,96 @@ test "the crepe and its verdict show before and after the phone is turned" {
     screen = resize(tab, width, height)
     expect is_in_view(find_disc(tab, screen), screen, panels(tab)) and is_all_readable(tab, screen)
   }
+}
+
+const windows: List<(Int, Int)> = [
+  (320, 568), (360, 640), (375, 667), (390, 844), (600, 800), (768, 1024), (1080, 1920),
+].flat_map(((short, long)) => [(short, long), (long, short)]) + [(375, 553), (390, 664)]
+
+// Whether every panel is in the window, holds its words, and is clear of the others.
+fn is_roomy(tab: BrowserTab, screen: Screen) -> Bool {
+  boxes = panels(tab)
+  boxes.all(box => screen.holds(box) and boxes.count(other => other.overlaps(box)) == 1)
+    and not tab.overflows_horizontally(css(".masthead, .ledger div, .caption, .verdict, .mark"))
+}
+
+// `irons` has a disc as wide as the iron for each window, wherever the crepe is.
+fn windows_that_hide(tab: BrowserTab, irons: [Disc]) -> List<(Int, Int)> {
+  var hiding = List<(Int, Int)>()
+  for k, (width, height) in windows {
+    screen = resize(tab, width, height)
+    is_right = is_in_view(irons[k], screen, panels(tab))
+      and irons[k].radius * 2 * 35 / 40 >= screen.shorter_side() / 2
+      and is_roomy(tab, screen)
+      and (tab.count(css(".verdict")) == 0 or is_all_readable(tab, screen))
+    if not is_right { hiding.push((width, height)) }
+  }
+
+  hiding
+}
+
+fn call_gaspard(tab: BrowserTab) {
+  for _ in 0..4 { tab.press("w") }
+  wait(200ms)
+  expect tab.texts(css(".caption b")) == ["Gaspard, in no hurry"]  // His is the longest name.
+}
+
+// The ladle pours only within 0.89 of the iron's radius, so these taps find that circle.
+fn pours_where_it_points(tab: BrowserTab, iron: Disc) -> Bool {
+  tab.press("n")
+  [(0.92, "120.0 ml"), (0.86, "113.6 ml")].all(((part, left)) => {
+    for (right, down) in [(1.0, 0.0), (0.0, 1.0), (-1.0, 0.0), (0.0, -1.0)] {
+      hold_at(tab, iron.x + right * part * iron.radius, iron.y + down * part * iron.radius, 0ms)
+    }
+
+    wait(350ms)
+    ledger(tab)[0] == left
+  })
+}
+
+test "from a small phone to a desktop, the iron is large and uncovered, and the pointer finds it" {
+  set_time_limit(96m)
+  tab = open_kitchen()
+  _ = take_over(tab, resize(tab, 320, 568))
+  irons = windows.map(((width, height)) => find_disc(tab, resize(tab, width, height)))
+  expect windows_that_hide(tab, irons) == []
+  call_gaspard(tab)
+  expect windows_that_hide(tab, irons) == []
+
+  tab.press("n")
+  wait(200ms)
+  _ = resize(tab, 320, 568)
+  spread(tab, irons[0])
+  expect becomes_true(10s, () => tab.has_text(css(".caption"), "It's setting."))
+  expect windows_that_hide(tab, irons) == []
+
+  tab.press("h")
+  expect windows_that_hide(tab, irons) == []
+  for k, (width, height) in windows {
+    _ = resize(tab, width, height)
+    expect pours_where_it_points(tab, irons[k])
+  }
+}
+
+test "from a small phone to a desktop, a crepe as wide as the iron would show with its verdict" {
+  set_time_limit(96m)
+  tab = open_kitchen()
+  spread(tab, take_over(tab, resize(tab, 320, 568)))
+  tab.press("f")
+  wait(2s)
+  expect tab.has_text(css(".verdict"), "35 cm across")
+  widest = windows.map(((width, height)) => {
+    crepe = find_disc(tab, resize(tab, width, height))
+    Disc { ..crepe, radius: crepe.radius * 40 / 35 }
+  })
+
+  expect windows_that_hide(tab, widest) == []
+  tab.press("h")
+  expect windows_that_hide(tab, widest) == []
+
+  tab.press("h")
+  tab.click("High")
+  call_gaspard(tab)
+  expect becomes_true(60s, () => tab.count(css(".verdict")) == 1)
+  expect windows_that_hide(tab, widest) == []
 }
