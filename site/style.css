@@ -10,11 +10,17 @@
 }
 
 html, body { margin: 0; height: 100%; overflow: hidden; background: #27506a; }
-main { color: var(--cream); user-select: none; -webkit-user-select: none; }
+main { --toolbar: 4.2rem; color: var(--cream); user-select: none; -webkit-user-select: none; }
 canvas { position: fixed; inset: 0; width: 100%; height: 100%; touch-action: none; cursor: grab; }
 canvas:focus-visible { outline: 3px solid var(--gold); outline-offset: -3px; }
 canvas:active { cursor: grabbing; }
-.masthead, .caption, .toolbar { position: fixed; pointer-events: none; }
+.masthead, .caption, .toolbar, .clearing { position: fixed; pointer-events: none; }
+
+/* The camera keeps the iron inside one of these unseen boxes, and the served crepe inside the other,
+   so no panel may reach into them. They leave room for the most that each panel ever holds, since the
+   iron mustn't move under a hand when the advice changes or the legend appears. */
+.clearing { inset: 4.2rem 0 var(--toolbar) 13.2rem; min-width: 4rem; min-height: 4rem; }
+.for-crepe { right: 19rem; }
 
 .masthead { top: 1rem; left: 1rem; width: 12rem; padding: 0.9rem 1rem; border-radius: 0.9rem; background: var(--slate); }
 h1 { margin: 0; font: 700 1.9rem/0.95 var(--font-heading); }
@@ -25,7 +31,7 @@ h1 span { display: block; font-style: italic; font-weight: 400; color: var(--gol
 .ledger :is(dt, dd) { margin: 0; color: inherit; font: inherit; font-variant-numeric: tabular-nums; white-space: nowrap; }
 .ledger .nothing { opacity: 0.6; }
 
-.legend { display: flex; justify-content: space-between; margin: 0.6rem 0 0; padding-top: 0.6rem; background: linear-gradient(to right in srgb-linear, #14206b, #6a2590, #cc3f58, #f99a1c, #fff7b8) top / 100% 0.5rem no-repeat; font-size: 0.72rem; }
+.legend { display: flex; justify-content: space-between; margin: 0.4rem 0 0; padding-top: 0.6rem; background: linear-gradient(to right in srgb-linear, #14206b, #6a2590, #cc3f58, #f99a1c, #fff7b8) top / 100% 0.5rem no-repeat; font-size: 0.72rem; line-height: 1; }
 
 .caption { top: 0.7rem; left: 50%; translate: -50%; width: max-content; max-width: calc(100vw - 28rem); margin: 0; padding: 0.35rem 1.3rem; border-radius: 1.5rem; background: var(--slate); text-align: center; line-height: 1.15; }
 .caption p { margin: 0; font: 1.15rem/1.2 var(--font-heading); }
@@ -58,24 +64,56 @@ h1 span { display: block; font-style: italic; font-weight: 400; color: var(--gol
 @keyframes beckon { from { box-shadow: 0 0 0 0 var(--gold); } to { box-shadow: 0 0 0 1rem transparent; } }
 @keyframes arrive { from { opacity: 0; transform: translateX(2rem); } }
 
+/* In a window of this shape, the crepe's curve passes below the masthead's corner. */
+@media (min-aspect-ratio: 8/5) and (min-height: 37.5rem) {
+  .for-crepe { left: 0; }
+}
+
+/* Unless the window is both wide and large, the verdict is set smaller. */
+@media (max-aspect-ratio: 5/4) or (max-width: 56rem) or (max-height: 28rem) {
+  .verdict { gap: 0.2rem 0.8rem; padding: 0.45rem 0.7rem; font-size: 0.8rem; line-height: 1.2; rotate: none; }
+  .verdict header { gap: 0.3rem; padding-bottom: 0.15rem; }
+  .verdict h2 { font-size: 1rem; }
+  .verdict q { margin: 0; font-size: 0.92rem; line-height: 1.15; }
+  .verdict small { font-size: 0.75rem; }
+  .score b { font-size: 2rem; }
+  .mark { grid-template-columns: 4.5rem 1fr 1.7rem; }
+}
+
 /* In a tall window, the panels go above and below the griddle. */
 @media (max-aspect-ratio: 5/4) {
+  main { --masthead: 6.4rem; }
   .masthead { inset: 0 0 auto; width: auto; padding: 0.5rem 0.8rem; border-radius: 0; text-align: center; }
   h1 { font-size: 1.4rem; }
   h1 span { display: inline; }
   .ledger { grid-template-columns: repeat(4, 1fr); margin-top: 0.3rem; font-size: 0.72rem; line-height: 1.3; }
   .ledger div { display: block; }
-  .caption { top: 5.2rem; max-width: 94vw; }
-  .masthead:has(.legend) + .caption { top: 7.4rem; }
-  .verdict { inset: auto 0 4.6rem; width: min(22rem, 92vw); margin: auto; padding: 0.7rem 1.1rem; gap: 0.15rem; translate: none; rotate: none; }
-  .verdict header { padding-bottom: 0.2rem; }
+  .caption { top: calc(var(--masthead) + 0.2rem); max-width: 94vw; }
   .caption:has(+ .verdict) { display: none; }
+  .verdict { inset: auto 0 var(--toolbar); grid-template-columns: repeat(3, 1fr); width: min(24rem, 95vw); margin: auto; translate: none; }
+  .verdict > :not(.mark) { grid-column: 1 / -1; }
+  .mark { grid-template-columns: 1fr auto; }
+  .track { grid-area: 2 / span 2; }
+  .for-iron { inset: calc(var(--masthead) + 3.9rem) 0 var(--toolbar); }
+  .for-crepe { inset: var(--masthead) 0 calc(var(--toolbar) + 8.6rem); }
+}
+
+/* On a phone, the legend takes the title's place. */
+@media (max-aspect-ratio: 5/4) and (max-height: 50rem) {
+  main { --masthead: 3.9rem; }
+  .masthead { display: grid; grid-template-rows: 1.3rem auto; padding-block: 0.25rem; }
+  h1 { font-size: 1.25rem; }
+  .masthead:has(.legend) h1 { display: none; }
+  .legend { order: -1; margin: 0; }
+  .ledger { margin-top: 0.1rem; }
 }
 
 @media (max-width: 44rem) and (max-aspect-ratio: 5/4) {
-  .toolbar { display: flex; flex-wrap: wrap; justify-content: center; gap: 0.4rem 0.25rem; }
-  .main { order: -1; margin: 0 25%; }
-  .verdict { bottom: 7.8rem; }
+  main { --toolbar: 6.6rem; }
+  .toolbar { bottom: 0.4rem; display: flex; flex-wrap: wrap; justify-content: center; gap: 0.3rem 0.25rem; }
+  .tray { padding-block: 0.1rem; }
+  .main { order: -1; height: 2.6rem; margin: 0 25%; }
+  .caption p { font-size: 1rem; }
 }
 
 @media (max-width: 44rem) {
@@ -88,15 +126,23 @@ h1 span { display: block; font-style: italic; font-weight: 400; color: var(--gol
   .tray > svg { display: none; }
 }
 
-/* On a phone that's held sideways, the verdict takes the caption's place above the buttons. */
-@media (max-height: 28rem) and (aspect-ratio > 5/4) {
-  .verdict { top: 0.7rem; padding: 0.7rem 1.1rem; gap: 0.15rem; translate: none; rotate: none; }
-  .verdict header { padding-bottom: 0.2rem; }
-  .caption:has(+ .verdict) { display: none; }
+/* In a small wide window, the panels on either side are narrower. */
+@media (aspect-ratio > 5/4) and ((max-width: 56rem) or (max-height: 28rem)) {
+  main { --verdict: clamp(11.5rem, 28vw, 17.5rem); }
+  .masthead { top: 0.5rem; left: 0.4rem; width: 8.8rem; padding: 0.6rem 0.5rem; }
+  h1 { font-size: 1.3rem; }
+  .ledger, .legend { font-size: 0.7rem; }
+  .caption { max-width: calc(100vw - 20rem); }
+  .verdict { right: 0.4rem; width: var(--verdict); }
+  .clearing { left: 9.3rem; }
+  .for-crepe { right: calc(var(--verdict) + 0.5rem); }
 }
 
-/* If it were centered there, the caption would wrap into a column over the griddle. */
-@media (max-width: 44rem) and (aspect-ratio > 5/4) {
-  .caption { left: 13.7rem; max-width: calc(100vw - 14.7rem); translate: none; }
-  .caption p { font-size: 0.9rem; }
+/* On a phone that's held sideways, the caption goes beside the griddle, until the verdict comes. */
+@media (aspect-ratio > 5/4) and ((max-width: 44rem) or (max-height: 28rem)) {
+  .caption, .verdict { inset: 0.5rem 0.4rem auto auto; width: var(--verdict); max-width: none; translate: none; }
+  .caption { padding: 0.6rem 0.7rem; border-radius: 0.9rem; }
+  .caption p { font-size: 1rem; }
+  .caption:has(+ .verdict) { display: none; }
+  .clearing { top: 0.2rem; right: calc(var(--verdict) + 0.5rem); }
 }

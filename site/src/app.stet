@@ -30,6 +30,8 @@ view Page() {
       on.keyup={play.let_go_of_key(event)}
       on.blur={play.let_go_of_keys()}
     ></canvas>
+    <div class="clearing for-iron"></div>
+    <div class="clearing for-crepe"></div>
     <header class="masthead">
       <h1>"One Ladle " <span>"of Batter"</span></h1>
       if play.shown is some(readout) {

@@ -188,7 +188,7 @@ fn pours_where_it_points(tab: BrowserTab, iron: Disc) -> Bool {
 
 test "from a small phone to a desktop, the iron is large and uncovered, and the pointer finds it" {
   set_time_limit(96m)
-  tab = open_kitchen()
+  tab = open_kitchen(has_touch: true)  // The buttons are larger for a finger.
   _ = take_over(tab, resize(tab, 320, 568))
   irons = windows.map(((width, height)) => find_disc(tab, resize(tab, width, height)))
   expect windows_that_hide(tab, irons) == []
@@ -212,7 +212,7 @@ test "from a small phone to a desktop, the iron is large and uncovered, and the 
 
 test "from a small phone to a desktop, a crepe as wide as the iron would show with its verdict" {
   set_time_limit(96m)
-  tab = open_kitchen()
+  tab = open_kitchen(has_touch: each(false, true))
   spread(tab, take_over(tab, resize(tab, 320, 568)))
   tab.press("f")
   wait(2s)

@@ -4,6 +4,7 @@ import ./crepe
 import ./paint { Paint, clouds, dome, lit, shadow_slant }
 import ./surface { Sample, Surface }
 
+pub const iron_radius: F32 = 1.02
 pub const tray_radius: F32 = 1.15
 
 const steel: Rgb = srgb(0xa9adb2)
@@ -14,7 +15,7 @@ pub fn paint_griddle(edit paint: Paint, surface: Surface) {
   if paint.at.length() > 1 { paint_tray(edit paint, surface) }
 
   here = surface.sample(paint.at)
-  paint.fill(paint.at.length() - 1.02, iron_color(paint.at, here))
+  paint.fill(paint.at.length() - iron_radius, iron_color(paint.at, here))
   crepe.paint_top(edit paint, here)
 }
 

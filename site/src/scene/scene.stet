@@ -1,9 +1,11 @@
 // The picture of the kitchen, drawn from the counter up.
 import browser
 import graphics { Frame, RenderPass }
-import shading { Camera2d, Quad, Vec2, black, saturate, smoothstep, vec2 }
+import page
+import shading { Camera2d, Quad, Vec2, black, saturate, vec2 }
 import ../rules/kitchen { Kitchen, flight_seconds }
 import ./counter
+import ./framing { Clearing, Framing }
 import ./griddle
 import ./heat_map
 import ./ladle_art { LadlePose, bowl_center }
@@ -15,7 +17,8 @@ import ./steam { Steam }
 import ./still_life
 import ./surface { Surface }
 
-// `pan` goes from 0 when the view is on the griddle to 1 when it's on the plate.
+// `pan` goes from 0 when the view is on the griddle to 1 when it's on the plate, which it
+// reaches as the crepe lands.
 pub type Scene {
   pub shows_heat: Bool = false,
   heat_opacity: F32 = 0,
@@ -25,29 +28,33 @@ pub type Scene {
   ladle: LadlePose = LadlePose {},
   rake: RakePose = RakePose {},
   pan: F32 = 0,
-  aspect: F32,
+  framing: Framing,
 }
 
 pub fn Scene.new(canvas: HTMLCanvasElement) -> Scene {
   surface = Surface()
   served.warm_up(surface)
-  Scene { surface, steam: Steam(), aspect: fit(canvas) }
+  Scene { surface, steam: Steam(), framing: fit(canvas) }
 }
 
-// Sizes the canvas to the window, and returns its aspect ratio.
-fn fit(canvas: HTMLCanvasElement) -> F32 {
+// Sizes the canvas to the window, and measures the room that the panels leave.
+fn fit(canvas: HTMLCanvasElement) -> Framing {
   graphics.resize_to_display(canvas, most_pixels: 2_500_000)
-  F32(max(canvas.width, 1)) / F32(max(canvas.height, 1))
+  Framing {
+    aspect: F32(max(canvas.width, 1)) / F32(max(canvas.height, 1)),
+    for_iron: measure(".for-iron", canvas),
+    for_crepe: measure(".for-crepe", canvas),
+  }
 }
 
-// The griddle always fits, with room above and below it for the page's words. The plate is shown
-// off center, since the verdict goes beside it, or below it in a tall window.
-fn Scene.camera(self) -> Camera2d {
-  is_wide = @aspect > 1.25  // style.css changes its layout at the same ratio.
-  size = vec2(@aspect, 1) * max(if is_wide { 3 } else { 3.6 }, 2.45 / @aspect)
-  by_plate = plate.center + (if is_wide { vec2(0.4, 0) } else { vec2(0, size.y * 0.15) })
-  Camera2d { top_left: by_plate * smoothstep(0, 1, @pan) - size / 2, size }
+fn measure(selector: Str, canvas: HTMLCanvasElement) -> Clearing {
+  box = page.rect(selector) else panic("the page draws its clearings with its canvas")
+  whole = vec2(F32(max(canvas.client_width, 1)), F32(max(canvas.client_height, 1)))
+  size = vec2(F32(box.width), F32(box.height))
+  Clearing { center: (vec2(F32(box.x), F32(box.y)) + size / 2) / whole, size: size / whole }
 }
+
+fn Scene.camera(self) -> Camera2d { @framing.camera(@pan) }
 
 // The place that's shown at a point of the window, which runs from (0, 0) to (1, 1).
 pub fn Scene.place_at(self, point: Vec2) -> Vec2 { @camera().top_left + point * @camera().size }
@@ -57,12 +64,12 @@ pub fn Scene.follow(edit self, kitchen: Kitchen, seconds: F32) {
   @ladle.follow(kitchen, seconds)
   @rake.follow(kitchen, seconds)
   @steam.follow(kitchen, seconds)
-  @pan = saturate(@pan + seconds * (if kitchen.stage == :served { 0.7 } else { -2 }))
+  @pan = saturate(@pan + seconds * (if kitchen.stage == :served { 1 / flight_seconds } else { -2 }))
   @heat_opacity = saturate(@heat_opacity + seconds * (if @shows_heat { 4 } else { -4 }))
 }
 
 pub fn Scene.draw(edit self, canvas: HTMLCanvasElement, kitchen: Kitchen) {
-  @aspect = fit(canvas)
+  @framing = fit(canvas)
   @match_pile(kitchen)
   @surface.show_tray(kitchen.batter.tray)
   @surface.show_cells(

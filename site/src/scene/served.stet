@@ -11,6 +11,11 @@ import ./surface { Surface }
 // Each picture reaches this far from the griddle's center.
 const reach: F32 = 1.03
 
+// Each lands this far from the plate's center, so that those under it show.
+const scatter: F32 = 0.05
+
+pub const pile_radius = reach + scatter
+
 // It's drawn as a ribbon of this many strips, so that it can bend.
 const strip_count = 40
 
@@ -70,7 +75,7 @@ fn Flight.corner(self, number: Size) -> Corner {
 }
 
 pub fn Served.draw(self, edit pass: RenderPass, progress: F32) {
-  flight = Flight { progress, landing: plate.center + direction(F32(@number) * 2.4) * 0.05 }
+  flight = Flight { progress, landing: plate.center + direction(F32(@number) * 2.4) * scatter }
   (camera, top, underside) = (pass.camera, @top, @underside)
   pass.draw(
     :triangle_strip,
