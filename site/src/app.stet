@@ -4,6 +4,9 @@ import widgets/shortcuts
 import ./controls { Toolbar }
 import ./panels { Caption, HeatLegend, Ledger, VerdictCard }
 import ./play
+import ./sizzle { Speaker, WebAudio }
+
+with Speaker = WebAudio {}
 
 var listener = shortcuts.Listener()
 

@@ -1,6 +1,7 @@
 import math { tau }
 import test_tabs { BrowserTab, TestColor, css, wait }
-import ./helpers { draw, hold_at, ledger, open_kitchen, pixel }
+import ./helpers { Ear, draw, hold_at, ledger, loudness, open_kitchen, pixel }
+import ./sizzle { Speaker }
 
 with test_tabs
 
@@ -447,4 +448,17 @@ test "on a phone that's held sideways, the buttons don't cover the verdict" {
   wait(2s)
   verdict = tab.bounding_box(css(".verdict"))
   expect not tab.bounding_boxes(css("button")).any(box => box.overlaps(verdict))
+}
+
+test "wet batter is heard only while the sound is on" with Speaker = Ear {} {
+  set_time_limit(30m)
+  tab = open_kitchen()
+  hold_at(tab, 480, 300, 1.3s)
+  expect loudness() == 0
+  tab.press("s")
+  wait(200ms)
+  expect loudness() > 0.1
+  tab.press("s")
+  wait(200ms)
+  expect loudness() == 0
 }

@@ -1,6 +1,7 @@
 // What the page's tests share.
 import math { tau }
 import test_tabs { BrowserTab, TestColor, css, open_blank_tab, wait }
+import ./sizzle { Speaker }
 
 // In this window, the griddle's center is at (480, 300) and its radius is 200 pixels.
 pub fn open_kitchen(width: Int = 960, height: Int = 600, has_touch: Bool = false) -> BrowserTab {
@@ -59,4 +60,14 @@ pub fn wait_until_ready(tab: BrowserTab) -> F64 {
   }
 
   panic("the advice was never to flip")
+}
+
+pub data Ear {}
+
+pub Ear is Speaker {
+  fn sound_at(self, _loudness: F64) {}
+}
+
+pub fn loudness() -> F64 {
+  Speaker.sound_at.calls.last()?.args.loudness else panic("nothing was played")
 }

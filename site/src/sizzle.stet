@@ -18,10 +18,25 @@ pub fn toggle() {
 // `loudness` goes from 0 to 1. The sound dies away unless this is called again soon, so a hidden
 // tab falls quiet.
 pub fn sustain(loudness: F64) {
+  Speaker.sound_at(if @is_on { loudness } else { 0.0 })
+}
+
+// It's a port so that a test can listen.
+pub port Speaker {
+  sound_at(loudness: F64)
+}
+
+pub data WebAudio {}
+
+pub WebAudio is Speaker {
+  fn sound_at(self, loudness: F64) { set_volume(loudness) }
+}
+
+fn set_volume(loudness: F64) {
   node = @volume else return
   now = node.context.current_time
   node.gain.cancel_scheduled_values(now)
-  node.gain.set_target_at_time(if @is_on { loudness * 0.5 } else { 0.0 }, now, 0.08)
+  node.gain.set_target_at_time(loudness * 0.5, now, 0.08)
   node.gain.set_target_at_time(0, now + 0.5, 0.1)
 }
 
