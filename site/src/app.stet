@@ -4,9 +4,15 @@ import widgets/shortcuts
 import ./controls { Toolbar }
 import ./panels { Caption, HeatLegend, Ledger, VerdictCard }
 import ./play
+import ./rules/shift { Shift }
 import ./sizzle { Speaker, WebAudio }
 
 with Speaker = WebAudio {}
+
+// So the kitchen stands still while the help is open, since `play.step` can't be called then.
+claim never uses Shift.step except [play.step]
+claim never uses Shift.obey except [play.step]
+claim never uses Shift.set_flame except [play.step]
 
 var listener = shortcuts.Listener()
 

@@ -19,8 +19,6 @@ pub const commands: List<Command<Control>> = [
   Command { id: Control.help, label: "How to make a crepe", keys: "?" },
 ]
 
-var shows_help = false
-
 pub fn run(control: Control) {
   match control {
     :flip => play.give(:flip)
@@ -28,7 +26,7 @@ pub fn run(control: Control) {
     :watch => play.give(:watch)
     :heat => play.toggle_heat()
     :sound => sizzle.toggle()
-    :help => @shows_help = true
+    :help => play.open_help()
   }
 }
 
@@ -52,7 +50,7 @@ pub view Toolbar(readout: Readout) {
     </div>
   </footer>
   <tooltips.Tooltips/>
-  if @shows_help { <Help/> }
+  if play.shows_help { <Help/> }
 }
 
 // While a crepe cooks, the button fills up, and is full when the underside is golden.
@@ -86,7 +84,7 @@ view Tool(control: Control, icon: icons.Drawing, ...button) {
 }
 
 view Help() {
-  <dialog.Dialog aria-label="How to make a crepe" on.close={@shows_help = false}>
+  <dialog.Dialog aria-label="How to make a crepe" on.close={play.close_help()}>
     <h2>"How to make a crepe"</h2>
     <ol>
       <li>"Hold over the middle of the griddle until the ladle is empty."</li>
@@ -103,7 +101,7 @@ view Help() {
     </p>
     <shortcuts.Sheet commands={commands}/>
     <footer>
-      <button class="primary" on.click={@shows_help = false}>"Back to the griddle"</button>
+      <button class="primary" on.click={play.close_help()}>"Back to the griddle"</button>
     </footer>
   </dialog.Dialog>
 }

@@ -1,6 +1,6 @@
 // The kitchen stands still while the help is open.
 import test_tabs { BrowserTab, css, wait }
-import ./helpers { Disc, Ear, ledger, loudness, open_kitchen, spread, wait_until_ready }
+import ./helpers { Disc, Ear, hold_at, ledger, loudness, open_kitchen, spread, wait_until_ready }
 import ./sizzle { Speaker }
 
 with test_tabs
@@ -77,4 +77,146 @@ test "a cook waits in silence for a minute, and then rakes on" with Speaker = Ea
   // The sizzle grows as she spreads the batter.
   wait(2s)
   expect loudness() > before + 0.1 and tab.texts(css(".caption b")) == ["Madame Soizic"]
+}
+
+type Exit = escape | button | click_outside
+
+fn close_help(tab: BrowserTab, exit: Exit) {
+  match exit {
+    :escape => tab.press("escape")
+    :button => tab.click("Back to the griddle")
+    :click_outside => {
+      tab.point_at(css("dialog"), -40, 100)
+      tab.pointer_down()
+      tab.pointer_up()
+    }
+  }
+
+  expect tab.count(css("dialog")) == 0
+}
+
+// What the page says at the end of each second of Madame Soizic's turn, apart from the amounts,
+// which can lag by a frame. Her verdict comes in the last but one.
+fn watch_a_turn(reads_help: Bool) -> List<List<Text>> {
+  tab = open_kitchen()
+  tab.click("High")
+  var seen = List<List<Text>>()
+  for second in 0..18 {
+    if reads_help {
+      tab.press("?")
+      for key in ["n", "w", "f"] { tab.press(key) }
+      wait(400ms)
+      close_help(tab, Exit.all[second % Exit.all.size])
+    }
+
+    wait(1s)
+    seen.push(tab.texts(css(".caption b, .verdict, .ledger dt")))
+  }
+
+  expect tab.count(css(".verdict")) == 1
+  seen.push(ledger(tab))
+  tab.close()
+  seen
+}
+
+test "whenever the help is read, and however it's closed, the crepe and its timing are the same" {
+  set_time_limit(96m)
+  expect watch_a_turn(reads_help: true) == watch_a_turn(reads_help: false)
+}
+
+type Grip = mouse | finger | space
+
+fn put_down(tab: BrowserTab, grip: Grip) {
+  match grip {
+    :mouse => {
+      tab.point_at(css("canvas"), 480, 300)
+      tab.pointer_down()
+    }
+    :finger => tab.finger_down(css("canvas"), 480, 300)
+    :space => tab.key_down("space")
+  }
+}
+
+// A held key repeats, and a held pointer never quite keeps still.
+fn fidget(tab: BrowserTab, grip: Grip) {
+  match grip {
+    :mouse => tab.point_at(css("canvas"), 500, 300)
+    :finger => tab.finger_move(css("canvas"), 500, 300)
+    :space => tab.key_repeat("space")
+  }
+}
+
+fn lift(tab: BrowserTab, grip: Grip) {
+  match grip {
+    :mouse => tab.pointer_up()
+    :finger => tab.finger_up()
+    :space => tab.key_up("space")
+  }
+}
+
+test "any press that's held as the help opens is spent, and the next one pours" {
+  set_time_limit(96m)
+  tab = open_kitchen(has_touch: true)
+  for grip in Grip.all {
+    // In the first, the kitchen hasn't yet seen the press.
+    for (held_for, is_lifted_in_help) in [(0ms, false), (200ms, false), (200ms, true)] {
+      tab.press("n")
+      wait(200ms)
+      put_down(tab, grip)
+      wait(held_for)
+      tab.press("?")
+      at_opening = ledger(tab)
+      if grip == :space { fidget(tab, grip) }  // It repeats on the help's button.
+      if is_lifted_in_help { lift(tab, grip) }
+      wait(200ms)
+      expect tab.count(css("dialog")) == 1
+      close_help(tab, :escape)
+      if not is_lifted_in_help {
+        fidget(tab, grip)
+        wait(200ms)
+        lift(tab, grip)
+      }
+
+      wait(200ms)
+      expect ledger(tab) == at_opening
+      put_down(tab, grip)
+      wait(200ms)
+      expect ledger(tab) != at_opening
+      lift(tab, grip)
+    }
+  }
+}
+
+test "a rake that was down as the help opened isn't dragged across to the next press" {
+  set_time_limit(30m)
+  tab = open_kitchen()
+  hold_at(tab, 480, 300, 1.3s)
+  wait(200ms)
+  tab.point_at(css("canvas"), 320, 300)
+  tab.pointer_down()
+  wait(200ms)
+  tab.press("?")
+  before = ledger(tab)
+  tab.pointer_up()
+  close_help(tab, :escape)
+  hold_at(tab, 640, 300, 600ms)
+  expect ledger(tab) == before
+}
+
+test "the keys' hand stays where it was while the help is read" {
+  set_time_limit(30m)
+  tab = open_kitchen()
+  tab.press("n")
+  tab.key_down("up")
+  wait(3.4s)  // That's too far out to pour.
+  tab.key_up("up")
+  tab.press("?")
+  close_help(tab, :escape)
+  tab.key_down("space")
+  wait(400ms)
+  expect ledger(tab)[0] == "120.0 ml"
+
+  tab.key_down("down")
+  wait(800ms)
+  expect ledger(tab)[0] != "120.0 ml"
 }

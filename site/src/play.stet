@@ -19,6 +19,7 @@ pub var has_gpu: Bool? = none
 pub var shown: Readout? = none
 pub var flame = Flame.medium
 pub var shows_heat = false
+pub var shows_help = false
 pub live best_score = @saved_best.value
 
 live saved_best = storage.slot("best score", 0)
@@ -39,6 +40,10 @@ pub fn give(order: Order) {
 pub fn set_flame(chosen: Flame) { @flame = chosen }
 
 pub fn toggle_heat() { @shows_heat = not @shows_heat }
+
+pub fn open_help() { @shows_help = true }
+
+pub fn close_help() { @shows_help = false }
 
 pub fn press(event: PointerEvent) {
   if event.button != 0 or @keys?.is_pressed() == true { return }
@@ -122,6 +127,8 @@ task animate {
 }
 
 fn step(edit shift: Shift, edit scene: Scene) {
+  proved require not @shows_help
+
   while not @orders.is_empty() {
     verdict = shift.obey(@orders.remove(0)) else continue
     @saved_best.change((edit best) => best = max(best, verdict.score))
