@@ -84,7 +84,12 @@ view Tool(control: Control, icon: icons.Drawing, ...button) {
 }
 
 view Help() {
-  <dialog.Dialog aria-label="How to make a crepe" on.close={play.close_help()}>
+  <dialog.Dialog
+    aria-label="How to make a crepe"
+    on.close={play.close_help()}
+    // A Space that's still held from pouring would press the button below.
+    on.keydown={if event.repeat and event.key == " " { event.prevent_default() }}
+  >
     <h2>"How to make a crepe"</h2>
     <ol>
       <li>"Hold over the middle of the griddle until the ladle is empty."</li>

@@ -95,13 +95,13 @@ fn close_help(tab: BrowserTab, exit: Exit) {
   expect tab.count(css("dialog")) == 0
 }
 
-// What the page says at the end of each second of Madame Soizic's turn, apart from the amounts,
-// which can lag by a frame. Her verdict comes in the last but one.
+// What the page says at the end of each second of Madame Soizic's turn, up to her verdict.
+// The amounts can lag by a frame, so they're only read at the end.
 fn watch_a_turn(reads_help: Bool) -> List<List<Text>> {
   tab = open_kitchen()
   tab.click("High")
   var seen = List<List<Text>>()
-  for second in 0..18 {
+  for second in 0..30 {
     if reads_help {
       tab.press("?")
       for key in ["n", "w", "f"] { tab.press(key) }
@@ -110,7 +110,8 @@ fn watch_a_turn(reads_help: Bool) -> List<List<Text>> {
     }
 
     wait(1s)
-    seen.push(tab.texts(css(".caption b, .verdict, .ledger dt")))
+    seen.push(tab.texts(css(".caption b, .verdict")))
+    if tab.count(css(".verdict")) == 1 { break }
   }
 
   expect tab.count(css(".verdict")) == 1

@@ -41,7 +41,12 @@ pub fn set_flame(chosen: Flame) { @flame = chosen }
 
 pub fn toggle_heat() { @shows_heat = not @shows_heat }
 
-pub fn open_help() { @shows_help = true }
+// The hand lets go here, since its real lift may come while the griddle can't hear it.
+pub fn open_help() {
+  @shows_help = true
+  @pointer.let_go()
+  if edit @keys is some(steering) { steering.let_go_of_all() }
+}
 
 pub fn close_help() { @shows_help = false }
 
@@ -65,6 +70,7 @@ pub fn hold_key(event: KeyEvent) {
   key = key_named(event.key) else return
   if event.ctrl or event.alt or event.meta or @pointer.is_pressed() { return }
   event.prevent_default()
+  if event.repeat and key == :press { return }  // It may have been held since before the help.
   if @keys is none { @keys = Steering() }
   if edit @keys is some(steering) { steering.hold(key) }
 }
@@ -74,8 +80,11 @@ pub fn let_go_of_key(event: KeyEvent) {
   if edit @keys is some(steering) { steering.let_go(key) }
 }
 
-// A key that's let go somewhere else is never reported.
-pub fn let_go_of_keys() { @keys = none }
+// A key that's let go somewhere else is never reported. The help only borrows the focus, so the
+// hand keeps its place meanwhile.
+pub fn let_go_of_keys() {
+  if not @shows_help { @keys = none }
+}
 
 // A browser may take its GPU away, as after a long sleep, and then have none for a while.
 task find_gpu {
@@ -97,10 +106,14 @@ task animate {
   var shift = Shift(), picture: Scene? = none
   var last_frame = await Window.next_frame(), next_readout = 0.0, unspent = step_seconds / 4.0
   loop {
-    now = await Window.next_frame()
+    frame = await next_frame_or_help()
+    now = frame else last_frame
 
     // Steps are all the same length. A hidden tab gets no frames, so the gap is limited.
-    unspent = min(unspent + (now - last_frame) / 1000.0, 4.25 * step_seconds)
+    if not @shows_help {
+      unspent = min(unspent + (now - last_frame) / 1000.0, 4.25 * step_seconds)
+    }
+
     last_frame = now
     if @has_gpu != true {
       picture = none
@@ -110,20 +123,33 @@ task animate {
     }
 
     if edit picture is some(scene) {
-      while unspent >= step_seconds {
+      while unspent >= step_seconds and not @shows_help {
         step(edit shift, edit scene)
         unspent -= step_seconds
       }
 
       scene.draw(canvas, shift.kitchen)
-      if now >= next_readout {
+      if now >= next_readout or frame is none {
         readout = Readout.of(shift)
-        sizzle.sustain(readout.steaming.sqrt())
+        sizzle.sustain(if @shows_help { 0 } else { readout.steaming.sqrt() })
         @shown = readout
         next_readout = now + ms_per_readout
       }
     }
   }
+}
+
+// Returns none as soon as the help opens. The figures lag the kitchen a little, and have to catch
+// up then, or they'd be seen to change behind it.
+fn next_frame_or_help() -> F64? {
+  if @shows_help { return await Window.next_frame() }
+  await race(
+    () => some(await Window.next_frame()),
+    () => {
+      await until @shows_help
+      none
+    },
+  )
 }
 
 fn step(edit shift: Shift, edit scene: Scene) {

@@ -29,6 +29,12 @@ pub fn Pointer.next(edit self) -> Touch? {
 
 pub fn Pointer.forget_unseen(edit self) { @unseen.clear() }
 
+// The next step sees a lift, and only a new press counts after it.
+pub fn Pointer.let_go(edit self) {
+  if edit @latest is some(touch) { touch.is_pressed = false }
+  @unseen = [@latest]
+}
+
 pub fn Pointer.is_pressed(self) -> Bool { @latest?.is_pressed == true }
 
 // While one finger is down, any other is ignored.

@@ -43,3 +43,26 @@ test "however events fall between steps, each press is one stroke, which begins 
   expect strokes(seen) == pressed_at
   expect (pointer.next()?.is_pressed == true) == (holder is not none)
 }
+
+test "whatever came before, once the pointer is let go the steps see a lift, and then just new presses" (
+  before: List<Event>,
+  is_pressed_again: Bool,
+) {
+  var pointer = Pointer()
+  for event in before {
+    match event {
+      :down(finger) => pointer.press(finger, vec2(0, 0))
+      :slide(finger) => pointer.move(finger, vec2(0, 0))
+      :up(finger) => pointer.release(finger, vec2(0, 0))
+      :cancel(finger) => pointer.leave(finger)
+      :step => _ = pointer.next()
+    }
+  }
+
+  pointer.let_go()
+  for finger in 1..=2 { pointer.move(finger, vec2(1, 0)) }
+  if is_pressed_again { pointer.press(1, vec2(2, 0)) }
+  expect pointer.next()?.is_pressed != true
+  seen = [pointer.next(), pointer.next()]
+  expect strokes(seen) == if is_pressed_again { [vec2(2, 0)] } else { [] }
+}

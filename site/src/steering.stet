@@ -26,6 +26,8 @@ pub fn Steering.hold(edit self, key: Key) { _ = @held.add(key) }
 
 pub fn Steering.let_go(edit self, key: Key) { _ = @held.swap_remove(key) }
 
+pub fn Steering.let_go_of_all(edit self) { @held.clear() }
+
 pub fn Steering.is_pressed(self) -> Bool { @held.has(:press) }
 
 // Moves for one step. Once a crepe is served, it goes back to the middle for the next ladle.
