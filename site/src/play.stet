@@ -26,6 +26,7 @@ live saved_best = storage.slot("best score", 0)
 var screen: HTMLCanvasElement? = none
 var pointer = Pointer()
 var orders: List<Order> = []
+var latest_frame = 0.0
 
 // The keys have the hand from when one is pressed on the griddle, until a click or a loss of focus.
 var keys: Steering? = none
@@ -99,6 +100,11 @@ task find_gpu {
   }
 }
 
+// With the frame's time in a var, `animate` can wait for a frame or the help, whichever is first.
+task follow_frames {
+  loop { @latest_frame = await Window.next_frame() }
+}
+
 // Only the scene is on the GPU, so without one the kitchen just waits.
 task animate {
   run while @screen is some(canvas)
@@ -106,8 +112,11 @@ task animate {
   var shift = Shift(), picture: Scene? = none
   var last_frame = await Window.next_frame(), next_readout = 0.0, unspent = step_seconds / 4.0
   loop {
-    frame = await next_frame_or_help()
-    now = frame else last_frame
+    // The figures lag the kitchen a little. They catch up as the help opens, without waiting for a
+    // frame, or they'd be seen to change behind it.
+    showed_help = @shows_help
+    await until @latest_frame > last_frame or @shows_help != showed_help
+    now = @latest_frame
 
     // Steps are all the same length. A hidden tab gets no frames, so the gap is limited.
     if not @shows_help {
@@ -129,7 +138,7 @@ task animate {
       }
 
       scene.draw(canvas, shift.kitchen)
-      if now >= next_readout or frame is none {
+      if now >= next_readout or @shows_help != showed_help {
         readout = Readout.of(shift)
         sizzle.sustain(if @shows_help { 0 } else { readout.steaming.sqrt() })
         @shown = readout
@@ -137,19 +146,6 @@ task animate {
       }
     }
   }
-}
-
-// Returns none as soon as the help opens. The figures lag the kitchen a little, and have to catch
-// up then, or they'd be seen to change behind it.
-fn next_frame_or_help() -> F64? {
-  if @shows_help { return await Window.next_frame() }
-  await race(
-    () => some(await Window.next_frame()),
-    () => {
-      await until @shows_help
-      none
-    },
-  )
 }
 
 fn step(edit shift: Shift, edit scene: Scene) {
