@@ -17,8 +17,7 @@ import ./steam { Steam }
 import ./still_life
 import ./surface { Surface }
 
-// `pan` goes from 0 when the view is on the griddle to 1 when it's on the plate, which it
-// reaches as the crepe lands.
+// `pan` goes from 0 when the view is on the griddle to 1 when it's on the plate.
 pub type Scene {
   pub shows_heat: Bool = false,
   heat_opacity: F32 = 0,
@@ -64,9 +63,19 @@ pub fn Scene.follow(edit self, kitchen: Kitchen, seconds: F32) {
   @ladle.follow(kitchen, seconds)
   @rake.follow(kitchen, seconds)
   @steam.follow(kitchen, seconds)
-  @pan = saturate(@pan + seconds * (if kitchen.stage == :served { 1 / flight_seconds } else { -2 }))
+
+  // The view trails a little behind the flying crepe, and reaches the plate as it lands.
+  @pan = if kitchen.stage == :served {
+    flown(kitchen).pow(1.15)
+  } else {
+    saturate(@pan - seconds * 2)
+  }
+
   @heat_opacity = saturate(@heat_opacity + seconds * (if @shows_heat { 4 } else { -4 }))
 }
+
+// How much of its flight a served crepe has made.
+fn flown(kitchen: Kitchen) -> F32 { saturate(kitchen.seconds_in_stage() / flight_seconds) }
 
 pub fn Scene.draw(edit self, canvas: HTMLCanvasElement, kitchen: Kitchen) {
   @framing = fit(canvas)
@@ -117,9 +126,6 @@ fn Scene.draw_griddle(self, edit pass: RenderPass) {
 fn Scene.draw_pile(self, edit pass: RenderPass, kitchen: Kitchen) {
   for k, crepe in @pile {
     is_just_flipped = kitchen.stage == :served and k == @pile.size - 1
-    crepe.draw(
-      edit pass,
-      if is_just_flipped { saturate(kitchen.seconds_in_stage() / flight_seconds) } else { 1 },
-    )
+    crepe.draw(edit pass, if is_just_flipped { flown(kitchen) } else { 1 })
   }
 }
