@@ -26,7 +26,7 @@ live saved_best = storage.slot("best score", 0)
 var screen: HTMLCanvasElement? = none
 var pointer = Pointer()
 var orders: List<Order> = []
-var latest_frame = 0.0
+var undrawn_frame: F64? = none
 
 // The keys have the hand from when one is pressed on the griddle, until a click or a loss of focus.
 var keys: Steering? = none
@@ -102,7 +102,7 @@ task find_gpu {
 
 // With the frame's time in a var, `animate` can wait for a frame or the help, whichever is first.
 task follow_frames {
-  loop { @latest_frame = await Window.next_frame() }
+  loop { @undrawn_frame = await Window.next_frame() }
 }
 
 // Only the scene is on the GPU, so without one the kitchen just waits.
@@ -115,8 +115,8 @@ task animate {
     // The figures lag the kitchen a little. They catch up as the help opens, without waiting for a
     // frame, or they'd be seen to change behind it.
     showed_help = @shows_help
-    await until @latest_frame > last_frame or @shows_help != showed_help
-    now = @latest_frame
+    await until @undrawn_frame is not none or @shows_help != showed_help
+    now = @undrawn_frame.take() else last_frame
 
     // Steps are all the same length. A hidden tab gets no frames, so the gap is limited.
     if not @shows_help {
