@@ -61,6 +61,8 @@ h1 span { display: block; font-style: italic; font-weight: 400; color: var(--gol
 .track, .track span { display: block; height: 0.45rem; border-radius: 1rem; background: #e8d7ae; }
 .track span { background: #27489a; }
 
+dialog h2:focus { outline: none; }
+
 /* A crepe that's in the air waits for the help, and so does its verdict. */
 main:has(dialog) .verdict { animation-play-state: paused; }
 

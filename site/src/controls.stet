@@ -87,10 +87,11 @@ view Help() {
   <dialog.Dialog
     aria-label="How to make a crepe"
     on.close={play.close_help()}
-    // A Space that's still held from pouring would press the button below.
+    // A Space that's still held from pouring would scroll the help.
     on.keydown={if event.repeat and event.key == " " { event.prevent_default() }}
   >
-    <h2>"How to make a crepe"</h2>
+    // The focus would otherwise start on the button, and scroll a short window down to it.
+    <h2 tabindex="-1" autofocus>"How to make a crepe"</h2>
     <ol>
       <li>"Hold over the middle of the griddle until the ladle is empty."</li>
       <li>

@@ -167,7 +167,7 @@ test "any press that's held as the help opens is spent, and the next one pours" 
       wait(held_for)
       tab.press("?")
       at_opening = ledger(tab)
-      if grip == :space { fidget(tab, grip) }  // It repeats on the help's button.
+      if grip == :space { fidget(tab, grip) }  // It repeats in the help.
       if is_lifted_in_help { lift(tab, grip) }
       wait(200ms)
       expect tab.count(css("dialog")) == 1
@@ -220,4 +220,20 @@ test "the keys' hand stays where it was while the help is read" {
   tab.key_down("down")
   wait(800ms)
   expect ledger(tab)[0] != "120.0 ml"
+}
+
+test "on a small phone, the help opens with its title and its first step in view" {
+  set_time_limit(30m)
+  tab = open_kitchen(has_touch: true)
+  for (width, height) in [(320, 568), (568, 320)] {
+    tab.resize(width, height)
+    tab.click("How to make a crepe")
+    wait(500ms)
+    frame = tab.bounding_box(css("dialog"))
+    title = tab.bounding_box(css("dialog h2"))
+    first_step = tab.bounding_boxes(css("dialog li"))[0]
+    expect max(frame.y, 0) <= title.y < first_step.y
+    expect first_step.y + first_step.height <= min(frame.y + frame.height, F64(height))
+    close_help(tab, :button)
+  }
 }
