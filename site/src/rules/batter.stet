@@ -23,8 +23,12 @@ pub type Batter {
   claim @cells.sum(cell => cell.raw + cell.cooked) + @wet_on_rake + @scraps_on_rake + @tray.sum()
     == @ladled
   // No batter is cooked or browned beyond what its own heat can account for.
-  claim every cell in @cells { cell.cooked + cell.browning <= cell.received }
-  claim every method except [cook, cook_cell] { @heat_received() == old @heat_received() }
+  claim every cell in @cells {
+    cell.cooked + cell.browning + cell.second_browning <= cell.received
+  }
+  claim every method except [cook, cook_cell, cook_flipped, cook_flipped_cell] {
+    @heat_received() == old @heat_received()
+  }
 
 pub fn Batter.new() -> Batter {
   Batter { cells: List.filled(cell_count, Cell {}), tray: List.filled(arc_count, 0) }
@@ -123,7 +127,7 @@ pub fn Batter.tear(edit self, spot: Spot) {
   @cells[spot] = Cell {}
 }
 
-// One tick of cooking. This is the only way for a cell to get any heat.
+// One tick of cooking on the first side. A cell gets heat only from this and `cook_flipped`.
 pub fn Batter.cook(edit self, edit iron: Iron) {
   claim every spot in 0..cell_count {
     is_cooked_by((old iron).heat[spot] - iron.heat[spot], (old @cells)[spot], @cells[spot])
@@ -152,6 +156,7 @@ pub spec fn is_cooked_by(heat: Int, before: Cell, after: Cell) -> Bool {
     and after.raw + after.cooked == before.raw + before.cooked
     and after.cooked >= before.cooked
     and after.browning >= before.browning
+    and after.second_browning == before.second_browning
     and after.cooked + after.browning <= before.cooked + before.browning + heat
 }
 
@@ -159,4 +164,42 @@ fn Batter.cook_cell(edit self, spot: Spot, edit iron: Iron) {
   degrees = iron.degrees(spot)
   heat = iron.give(spot, @cells[spot].thirst(degrees))
   @cells[spot].absorb(heat, degrees)
+}
+
+// One tick of cooking on the second side. The cells keep their numbers when the crepe is turned
+// over, so each now lies on the iron at its mirrored spot.
+pub fn Batter.cook_flipped(edit self, edit iron: Iron) {
+  claim every spot in 0..cell_count {
+    under = grid.mirrored(spot)
+    heat = (old iron).heat[under] - iron.heat[under]
+    iron.to_batter[under] - (old iron).to_batter[under] == heat
+      and is_freckled_by(heat, (old iron).degrees(under), (old @cells)[spot], @cells[spot])
+  }
+
+  claim @scraps_on_rake == old @scraps_on_rake and @ladled == old @ladled
+  claim @wet_on_rake == old @wet_on_rake and @tray == old @tray
+  claim @heat_received() - old @heat_received() == iron.to_batter.sum() - (old iron).to_batter.sum()
+
+  for spot in grid.iron_spots {
+    if @cells[spot].depth() > 0 { @cook_flipped_cell(spot, edit iron) }
+  }
+}
+
+// The cell has received just this much heat, and keeps all of its batter and its first side. Its
+// second side has browned only if none of it was raw, and the iron was hot enough.
+pub spec fn is_freckled_by(heat: Int, degrees: Int, before: Cell, after: Cell) -> Bool {
+  after.received == before.received + heat
+    and after.raw + after.cooked == before.raw + before.cooked
+    and after.cooked >= before.cooked
+    and after.browning == before.browning
+    and after.second_browning >= before.second_browning
+    and after.cooked + after.second_browning <= before.cooked + before.second_browning + heat
+    and ((before.raw == 0 and degrees > 130) or after.second_browning == before.second_browning)
+}
+
+fn Batter.cook_flipped_cell(edit self, spot: Spot, edit iron: Iron) {
+  under = grid.mirrored(spot)
+  degrees = iron.degrees(under)
+  heat = iron.give(under, @cells[spot].thirst(degrees))
+  @cells[spot].absorb_flipped(heat, degrees)
 }

@@ -51,3 +51,20 @@ test "an even film browns most over the hot spot, and least over the cool one" {
   brownings = places.map(place => batter.cells[grid.spot_at(place)].browning)
   expect brownings[0] > brownings[1] * 5 / 4 and brownings[1] > brownings[2] > 0
 }
+
+test "a flipped patch draws its heat from the iron opposite, so a hot spot browns its mirror image" {
+  var batter = Batter(), iron = Iron()
+  (hot, opposite) = (vec2(0.42, -0.36), vec2(-0.42, -0.36))
+  for place in [hot, opposite] {
+    for spot in grid.spots_within(place, 0.2) { batter.pour(spot, film) }
+  }
+
+  for _ in 0..400 {
+    batter.cook_flipped(edit iron)
+    iron.warm(:medium)
+  }
+
+  (from_hot, onto_hot) = (batter.cells[grid.spot_at(hot)], batter.cells[grid.spot_at(opposite)])
+  expect onto_hot.second_browning > from_hot.second_browning * 3 / 2 > 0
+  expect onto_hot.received == iron.to_batter[grid.spot_at(hot)] and onto_hot.browning == 0
+}

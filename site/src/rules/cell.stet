@@ -9,7 +9,7 @@ pub type Percent = Int where 0 <= it <= 100
 // The specks in one cell of a well spread crepe, which is about 1.4 mm thick.
 pub const film = 100_000
 
-// The browning of a perfectly golden underside.
+// The browning of a perfectly golden side.
 pub const golden = 30_000
 
 // Batter draws no heat from iron that's cooler than the first of these, and doesn't brown below
@@ -24,9 +24,16 @@ const crust = film * 65 / 100
 // Batter that's deeper than this is too far from the iron to matter to it.
 const deepest_felt = 8 * film
 
-// `received` is all the heat that this batter has had from the iron, and `browning` is the part of
-// it that colored the underside. The rest set the batter, or left as steam.
-pub data Cell { raw: Specks = 0, cooked: Specks = 0, received: Heat = 0, browning: Heat = 0 }
+// `received` is all the heat that this batter has had from the iron. `browning` is the part of it
+// that colored the first side, and `second_browning` the second. The rest set the batter, or left
+// as steam.
+pub data Cell {
+  raw: Specks = 0,
+  cooked: Specks = 0,
+  received: Heat = 0,
+  browning: Heat = 0,
+  second_browning: Heat = 0,
+}
 
 pub fn Cell.depth(self) -> Specks { @raw + @cooked }
 
@@ -52,23 +59,51 @@ pub fn Cell.thirst(self, degrees: Int) -> Heat {
   part_of(5 * (degrees - setting_degrees) * chill / (film + @cooked), contact)
 }
 
-// Takes in heat from iron that's at this temperature.
+// Takes in heat through its first side, from iron that's at this temperature.
 pub fn Cell.absorb(edit self, heat: Heat, degrees: Int) {
   claim @received == old @received + heat
   claim @raw + @cooked == old @raw + old @cooked
   claim @cooked >= old @cooked and @browning >= old @browning
+  claim @second_browning == old @second_browning
   claim @cooked + @browning <= old @cooked + old @browning + heat
   claim if degrees <= browning_degrees or @cooked == 0 { @browning == old @browning }
   claim if degrees >= searing_degrees and old @raw == 0 and 0 < @cooked <= crust {
     @browning == old @browning + heat
   }
 
+  spare = @set_by(heat)
+  @browning += @browning_from(spare, degrees)
+}
+
+// The same through its second side, which doesn't brown while any of the cell is raw.
+pub fn Cell.absorb_flipped(edit self, heat: Heat, degrees: Int) {
+  claim @received == old @received + heat
+  claim @raw + @cooked == old @raw + old @cooked
+  claim @cooked >= old @cooked and @second_browning >= old @second_browning
+  claim @browning == old @browning
+  claim @cooked + @second_browning <= old @cooked + old @second_browning + heat
+  claim if degrees <= browning_degrees or old @raw > 0 { @second_browning == old @second_browning }
+  claim if degrees >= searing_degrees and old @raw == 0 and 0 < @cooked <= crust {
+    @second_browning == old @second_browning + heat
+  }
+
+  was_set = @raw == 0
+  spare = @set_by(heat)
+  if was_set { @second_browning += @browning_from(spare, degrees) }
+}
+
+// Takes in heat, and returns the part of it that set no batter.
+fn Cell.set_by(edit self, heat: Heat) -> Heat {
   // In deep batter, most of the heat is carried off into the liquid above.
   setting = min(@raw, heat * 3 * film / (3 * film + min(@depth(), deepest_felt)))
   @raw -= setting
   @cooked += setting
   @received += heat
-  @browning += part_of(part_of(heat - setting, @dryness()), searing(degrees))
+  heat - setting
+}
+
+fn Cell.browning_from(self, spare: Heat, degrees: Int) -> Heat {
+  part_of(part_of(spare, @dryness()), searing(degrees))
 }
 
 // Whatever lies on the crust keeps it damp, and a damp crust steams more than it browns.

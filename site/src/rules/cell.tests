@@ -22,3 +22,16 @@ test "lace barely touches the iron, and draws less heat than a whole film" {
   (lace, whole) = (Cell { raw: film / 20 }, Cell { raw: film })
   expect 0 < lace.thirst(210) < whole.thirst(210) / 2
 }
+
+test "a flipped cell finishes setting before its second side browns, and its first side stays" {
+  lifted = fried(film, 5)
+  var cell = copy lifted
+  while cell.raw > 0 {
+    cell.absorb_flipped(cell.thirst(210), 210)
+    expect cell.second_browning == 0
+  }
+
+  for _ in 0..120 { cell.absorb_flipped(cell.thirst(210), 210) }
+  expect golden * 4 / 10 < cell.second_browning < golden * 7 / 10
+  expect cell.browning == lifted.browning > 0 and cell.cooked == film
+}

@@ -22,6 +22,13 @@ pub fn is_on_iron(spot: Spot) -> Bool { iron_map[spot] }
 // The center of a cell.
 pub fn place_of(spot: Spot) -> Vec2 { vec2(middle_of(spot % side), middle_of(spot / side)) }
 
+// The cell that's opposite this one, left to right, about the griddle's middle.
+pub fn mirrored(spot: Spot) -> Spot {
+  claim result / side == spot / side and result % side + spot % side == side - 1
+
+  spot + side - 1 - 2 * (spot % side)
+}
+
 // The cell that's nearest to a place.
 pub fn spot_at(place: Vec2) -> Spot { line_at(place.y) * side + line_at(place.x) }
 
