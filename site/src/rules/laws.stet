@@ -1,6 +1,6 @@
 // What may happen to the batter, in words for claims to use. None of this ever runs, and it calls
 // none of the code that it judges.
-import ./batter { Batter, only_raw_moved }
+import ./batter { Batter, only_raw_moved, specks_per_ml }
 import ./cell { Cell }
 import ./grid { Spot, cell_count }
 import ./iron { Iron }
@@ -56,6 +56,21 @@ spec fn torn_in_step(before: Batter, iron: Iron, after: Batter, iron_after: Iron
     (was, now) = (before.cells[spot], after.cells[spot])
     if is_torn(was, now, given(iron, iron_after, spot)) { was.raw + was.cooked } else { 0 }
   })
+}
+
+// The raw batter over 20 ml has gone to the tray, and nothing else has changed. Every cell has
+// given the same share of its own, to within a speck.
+pub spec fn is_fair_splash(before: Batter, after: Batter) -> Bool {
+  raw = before.cells.sum(cell => cell.raw)
+  excess = max(raw - 20 * specks_per_ml, 0)
+  only_raw_moved(before, after)
+    and after.ladled == before.ladled
+    and after.wet_on_rake == before.wet_on_rake
+    and after.tray.sum() == before.tray.sum() + excess
+    and every spot in 0..cell_count {
+      (had, gave) = (before.cells[spot].raw, before.cells[spot].raw - after.cells[spot].raw)
+      if excess == 0 { gave == 0 } else { gave >= 0 and -raw < gave * raw - had * excess < raw }
+    }
 }
 
 // Raw batter has moved, and some half-set cells may have been torn off whole and stuck to the rake.

@@ -1,0 +1,24 @@
+// The raw batter that flies off a crepe as it's flipped.
+import ./batter { Batter, only_raw_moved, specks_per_ml }
+import ./current
+import ./grid { cell_count }
+import ./laws { is_fair_splash }
+
+// This much raw batter clings to the crepe, and any more lands in the tray.
+const most_raw = 20 * specks_per_ml
+
+pub fn splash(edit batter: Batter) {
+  claim is_fair_splash(old batter, batter)
+
+  raw = batter.cells.sum(cell => cell.raw)
+  excess = raw - most_raw
+  if excess <= 0 { return }
+
+  // What a cell's share is rounded down by is passed on to the next, so the total is exact.
+  var owed = 0
+  for spot in 0..cell_count {
+    owed += batter.cells[spot].raw * excess
+    batter.spill(spot, current.arc_below(grid.place_of(spot)), owed / raw)
+    owed %= raw
+  }
+}
