@@ -16,7 +16,7 @@ fn remark_on_spiral(steps_between: Int) -> Remark? {
     steer(edit kitchen, [:press, :clockwise], edit steering, steps_between)
   }
 
-  while judge.doneness(kitchen.batter) < 1 { steer(edit kitchen, [], edit steering, 30) }
+  while judge.doneness(kitchen.batter, :first) < 1 { steer(edit kitchen, [], edit steering, 30) }
   kitchen.flip()
   kitchen.pile.last()?.verdict.remark
 }

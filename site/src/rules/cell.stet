@@ -24,6 +24,9 @@ const crust = film * 65 / 100
 // Batter that's deeper than this is too far from the iron to matter to it.
 const deepest_felt = 8 * film
 
+// The first side lies on the iron until the flip, and the second side after it.
+pub type Side = first | second
+
 // `received` is all the heat that this batter has had from the iron. `browning` is the part of it
 // that colored the first side, and `second_browning` the second. The rest set the batter, or left
 // as steam.
@@ -46,7 +49,11 @@ pub fn Cell.is_half_set(self) -> Bool {
 
 pub fn Cell.is_steaming(self) -> Bool { @raw > 0 and @cooked > 0 }
 
-pub fn Cell.is_smoking(self) -> Bool { @browning > 5 * golden / 2 }
+pub fn Cell.browning_on(self, side: Side) -> Heat {
+  if side == :first { @browning } else { @second_browning }
+}
+
+pub fn Cell.is_burnt_on(self, side: Side) -> Bool { @browning_on(side) > 5 * golden / 2 }
 
 // The heat that it would draw from the iron in one tick. Deep, cold batter draws the most, the
 // cooked layer insulates, and lace barely touches the iron.

@@ -1,12 +1,15 @@
-// The judging of a crepe, at the moment that it's flipped.
+// The judging of a crepe, as it was lifted for the flip and as it's served.
 import math { pi }
 import shading { Vec2, smoothstep, sqrt }
 import ./batter { Batter, specks_per_ml }
-import ./cell { Cell, Percent, Specks, film, golden }
+import ./cell { Cell, Percent, Side, Specks, film, golden }
 import ./grid { Spot, cells_per_radius }
 
 // A crepe is ready to be flipped once its `doneness` is over this.
 pub const ready: F32 = 0.88
+
+// It's ready to be served once its second side's is at least this.
+pub const freckled: F32 = 0.5
 
 const griddle_cm = 40
 const sample_spots: List<Spot> = grid.iron_spots.filter(spot => spot % 13 == 0)
@@ -14,14 +17,18 @@ const sample_spots: List<Spot> = grid.iron_spots.filter(spot => spot % 13 == 0)
 pub table Remark | words: Str {
   runny          | "Still wet on top. Wait until the shine has gone."
   soggy          | "Done below, but wet on top. Spread it thinner."
-  burnt          | "Charcoal. Flip it when the steam dies down."
+  first_burnt    | "The first side is charcoal. Flip as the steam dies down."
+  second_burnt   | "The second side is charcoal. Serve it much sooner."
+  both_burnt     | "The first side is charcoal, and so is the second."
   pancake        | "That's a pancake. Sweep it out much wider."
   torn           | "Torn. Once a patch turns dull, leave it alone."
   spilled        | "The tray ate well. Stop short of the edge."
   lopsided       | "A fine map of Brittany. Keep your circles centered."
   lumpy          | "Thick and thin. Start in the middle, and don't slow down."
-  pale           | "A little pale. Give it a few more seconds."
-  dark           | "A little dark. Flip it a few seconds sooner."
+  first_pale     | "The first side is pale. Give it a few more seconds."
+  first_dark     | "The first side is dark. Flip it a few seconds sooner."
+  second_pale    | "The second side is pale. Wait for the freckles."
+  second_dark    | "The second side is dark. Serve it a little sooner."
   good           | "A good crepe. Nobody would send it back."
   superb         | "Round, golden and edged with lace. Magnifique!"
 }
@@ -29,53 +36,82 @@ pub table Remark | words: Str {
 pub data Verdict {
   roundness: Percent = 0,
   evenness: Percent = 0,
-  color: Percent = 0,
+  first_side: Percent = 0,
+  second_side: Percent = 0,
   score: Percent = 0,
   width_cm: Int = 0,
   remark: Remark = :pancake,
 }
 
-pub fn judge(batter: Batter) -> Verdict {
+// `lifted` is the crepe as it was just before the flip and its splash.
+pub fn judge(lifted: Batter, served: Batter) -> Verdict {
+  // The second side can only take marks away, and takes none unless it's the worse side.
+  claim if at_best(lifted) returns best {
+    (result.roundness, result.evenness, result.first_side, result.width_cm)
+        == (best.roundness, best.evenness, best.first_side, best.width_cm)
+      and result.score <= best.score
+      and (result.second_side < result.first_side or result.score == best.score)
+  }
+
   // However round and even it is, a crepe that's small, torn, raw or burnt loses marks.
   claim if result.width_cm < 25 { result.score <= 70 }
-  claim if batter.scraps_on_rake >= 5 * specks_per_ml { result.score <= 90 }
-  claim if is_a_quarter_raw_or_burnt(batter) { result.score <= 90 }
+  claim if lifted.scraps_on_rake >= 5 * specks_per_ml { result.score <= 90 }
+  claim if is_a_quarter_raw_or_burnt(lifted, :first) { result.score <= 90 }
+  claim if is_a_quarter_raw_or_burnt(served, :second) { result.score <= 90 }
 
   // However golden the rest is, charcoal doesn't go unmentioned.
-  claim if result.width_cm > 0 and is_burnt_over(25, batter) { result.remark == :burnt }
-  claim if is_burnt_over(10, batter) { result.remark is not :good | :superb }
+  claim if result.width_cm > 0 and is_burnt_over(25, lifted, :first) {
+    result.remark is :first_burnt | :both_burnt
+  }
 
-  spots = in_crepe(batter, grid.iron_spots)
+  claim if is_burnt_over(25, served, :second) { result.remark is :second_burnt | :both_burnt }
+  claim if is_burnt_over(10, lifted, :first) or is_burnt_over(10, served, :second) {
+    result.remark is not :good | :superb
+  }
+
+  var verdict = at_best(lifted)
+  verdict.second_side = color_mark(served, :second)
+  verdict.score = score(verdict, lifted.scraps_on_rake)
+  verdict.remark = remark_at_serving(verdict, served)
+  verdict
+}
+
+// The verdict that a lifted crepe would get if its second side came out perfectly.
+pub fn at_best(lifted: Batter) -> Verdict {
+  spots = in_crepe(lifted, grid.iron_spots)
   if spots.is_empty() { return Verdict {} }
-  cells = spots.map(spot => batter.cells[spot])
+  cells = spots.map(spot => lifted.cells[spot])
   var verdict = Verdict {
     roundness: roundness(spots),
     evenness: evenness(cells),
-    color: min(percent(1.1 - (doneness(batter) - 1).abs()), fitness(batter)),
+    first_side: color_mark(lifted, :first),
+    second_side: 100,
     width_cm: (radius_of(spots) * griddle_cm).round().to_int_clamped(),
   }
 
-  verdict.score = score(verdict, batter.scraps_on_rake)
-  verdict.remark = remark_on(verdict, batter)
+  verdict.score = score(verdict, lifted.scraps_on_rake)
+  verdict.remark = remark_at_flip(verdict, lifted)
   verdict
 }
 
 // Marks for shape count for little if it's small, torn, raw or burnt.
 fn score(marks: Verdict, scraps: Specks) -> Percent {
   claim if scraps >= 5 * specks_per_ml { result <= 90 }
-  claim if marks.color <= 85 { result <= 90 }
+  claim if marks.first_side <= 85 or marks.second_side <= 85 { result <= 90 }
   claim if marks.width_cm < 25 { result <= 70 }
 
   shape = F32(marks.roundness + marks.evenness) / 200
   spread = smoothstep(8, 33, F32(marks.width_cm))
   wholeness = 1 - F32(scraps) / F32(50 * specks_per_ml)
-  percent(shape * spread * wholeness * (0.3 + F32(marks.color) * 0.007))
+  color = min(marks.first_side, marks.second_side)
+  percent(shape * spread * wholeness * (0.3 + F32(color) * 0.007))
 }
 
-// The browning of the crepe's median cell, which is 1 when it's golden. It's asked for often, so it
-// only looks at a sample.
-pub fn doneness(batter: Batter) -> F32 {
-  brownings = in_crepe(batter, sample_spots).map(spot => batter.cells[spot].browning).sorted()
+// The browning of one side of the crepe's median cell, which is 1 when it's golden. It's asked for
+// often, so it only looks at a sample.
+pub fn doneness(batter: Batter, side: Side) -> F32 {
+  brownings =
+    in_crepe(batter, sample_spots).map(spot => batter.cells[spot].browning_on(side)).sorted()
   if brownings.is_empty() { 0 } else { F32(brownings[brownings.size / 2]) / F32(golden) }
 }
 
@@ -103,32 +139,41 @@ fn evenness(cells: [Cell]) -> Percent {
   percent(1.76 - 2.9 * in_depth - 1.8 * in_color)
 }
 
-// The median cell can be golden while much of the crepe is raw or burnt, so the mark for color is
-// never higher than this. A tenth is free, for the ridges and the lace.
-fn fitness(batter: Batter) -> Percent {
-  claim if is_a_quarter_raw_or_burnt(batter) { result <= 85 }
+fn color_mark(batter: Batter, side: Side) -> Percent {
+  min(mark_for(doneness(batter, side), side), fitness(batter, side))
+}
+
+// The first side should be golden, but the second only has to be freckled.
+fn mark_for(browning: F32, side: Side) -> Percent {
+  if side == :second and browning <= 1 { return percent(0.5 + 0.5 * browning / freckled) }
+  percent(1.1 - (browning - 1).abs())
+}
+
+// The median cell can be golden while much of the crepe is raw or burnt, so a side's mark is never
+// higher than this. A tenth is free, for the ridges and the lace.
+fn fitness(batter: Batter, side: Side) -> Percent {
+  claim if is_a_quarter_raw_or_burnt(batter, side) { result <= 85 }
 
   all = batter.cells.sum(cell => cell.raw + cell.cooked)
+  if all == 0 { return 0 }  // It all went over the edge, or onto the rake.
   unfit =
-    batter.cells.sum(cell => if cell.is_smoking() { cell.raw + cell.cooked } else { cell.raw })
+    batter.cells.sum(cell => if cell.is_burnt_on(side) { cell.raw + cell.cooked } else { cell.raw })
   min(110 - (100 * unfit + all / 2) / all, 100)
 }
 
 // Burnt is two and a half times as brown as golden.
-spec fn is_a_quarter_raw_or_burnt(batter: Batter) -> Bool {
-  raw_or_burnt = batter.cells.sum(
-    cell => cell.raw + (if 2 * cell.browning > 5 * golden { cell.cooked } else { 0 })
-  )
+spec fn is_burnt(cell: Cell, side: Side) -> Bool {
+  2 * (if side == :second { cell.second_browning } else { cell.browning }) > 5 * golden
+}
+
+spec fn is_a_quarter_raw_or_burnt(batter: Batter, side: Side) -> Bool {
+  raw_or_burnt =
+    batter.cells.sum(cell => cell.raw + (if is_burnt(cell, side) { cell.cooked } else { 0 }))
   4 * raw_or_burnt >= batter.cells.sum(cell => cell.raw + cell.cooked)
 }
 
-spec fn is_burnt_over(percent_burnt: Int, batter: Batter) -> Bool {
-  burnt = batter.cells.sum(cell => if 2 * cell.browning > 5 * golden {
-    cell.raw + cell.cooked
-  } else {
-    0
-  })
-
+spec fn is_burnt_over(percent_burnt: Int, batter: Batter, side: Side) -> Bool {
+  burnt = batter.cells.sum(cell => if is_burnt(cell, side) { cell.raw + cell.cooked } else { 0 })
   100 * burnt > percent_burnt * batter.cells.sum(cell => cell.raw + cell.cooked)
 }
 
@@ -139,23 +184,49 @@ fn variation(amounts: [Int]) -> F32 {
 }
 
 // The judge names the worst fault.
-fn remark_on(verdict: Verdict, batter: Batter) -> Remark {
-  browning = doneness(batter)
-  all = batter.cells.sum(cell => cell.raw + cell.cooked)
-  burnt = batter.cells.sum(cell => if cell.is_smoking() { cell.raw + cell.cooked } else { 0 })
-  if browning > 2.5 or 4 * burnt > all { return :burnt }
+fn remark_at_flip(verdict: Verdict, lifted: Batter) -> Remark {
+  (browning, burning) = (doneness(lifted, :first), burning_on(lifted, :first))
+  if burning == :charcoal { return :first_burnt }
   if verdict.width_cm < 25 { return :pancake }
-  if batter.cells.sum(cell => cell.raw) > 20 * specks_per_ml {
+  if lifted.cells.sum(cell => cell.raw) > 20 * specks_per_ml {
     return if browning > ready { :soggy } else { :runny }
   }
 
-  if batter.scraps_on_rake > 2 * specks_per_ml { return :torn }
-  if batter.tray.sum() > 6 * specks_per_ml { return :spilled }
+  if lifted.scraps_on_rake > 2 * specks_per_ml { return :torn }
+  if lifted.tray.sum() > 6 * specks_per_ml { return :spilled }
   if verdict.roundness < min(verdict.evenness, 80) { return :lopsided }
   if verdict.evenness < 80 { return :lumpy }
-  if browning > 1.4 or 10 * burnt > all { return :dark }
-  if browning < 0.7 { return :pale }
-  if verdict.score < 90 { :good } else { :superb }
+  if burning == :dark { return :first_dark }
+  if browning < 0.7 { return :first_pale }
+  praise(verdict.score)
+}
+
+// `verdict` still has the remark from the flip. Of the second side's faults, only charcoal is worse
+// than any that was found then.
+fn remark_at_serving(verdict: Verdict, served: Batter) -> Remark {
+  burning = burning_on(served, :second)
+  if burning == :charcoal {
+    return if verdict.remark == :first_burnt { :both_burnt } else { :second_burnt }
+  }
+
+  if verdict.remark is not :good | :superb { return verdict.remark }
+  if burning == :dark { return :second_dark }
+  if doneness(served, :second) < 0.25 { return :second_pale }
+  praise(verdict.score)
+}
+
+fn praise(points: Percent) -> Remark {
+  if points < 90 { :good } else { :superb }
+}
+
+type Burning = slight | dark | charcoal
+
+fn burning_on(batter: Batter, side: Side) -> Burning {
+  browning = doneness(batter, side)
+  all = batter.cells.sum(cell => cell.raw + cell.cooked)
+  burnt = batter.cells.sum(cell => if cell.is_burnt_on(side) { cell.raw + cell.cooked } else { 0 })
+  if browning > 2.5 or 4 * burnt > all { return :charcoal }
+  if browning > 1.4 or 10 * burnt > all { :dark } else { :slight }
 }
 
 fn percent(fraction: F32) -> Percent { (fraction * 100).round().to_int_clamped(0, 100) }

@@ -15,7 +15,7 @@ fn fry(edit batter: Batter, seconds: Int, depth_at: fn(Vec2) -> Specks) {
 fn cooked(seconds: Int, depth_at: fn(Vec2) -> Specks) -> Verdict {
   var batter = Batter()
   fry(edit batter, seconds, depth_at)
-  judge(batter)
+  at_best(batter)
 }
 
 fn film_if(is_inside: Bool) -> Specks {
@@ -27,7 +27,8 @@ test "an even, golden disc gets full marks, even off center" {
   expect verdict == Verdict {
     roundness: 100,
     evenness: 100,
-    color: 100,
+    first_side: 100,
+    second_side: 100,
     score: 100,
     width_cm: 32,
     remark: :superb,
@@ -49,13 +50,13 @@ test "a disc with a thick half is round, but isn't even" {
 test "the remark follows the time on the griddle" {
   remarks =
     [5, 15, 30, 45].map(seconds => cooked(seconds, place => film_if(place.length() < 0.8)).remark)
-  expect remarks == [:runny, :pale, :dark, :burnt]
+  expect remarks == [:runny, :first_pale, :first_dark, :first_burnt]
 }
 
 test "a neat little pancake scores badly, and an empty griddle scores nothing" {
   pancake = cooked(20, place => film_if(place.length() < 0.4))
   expect pancake.remark == :pancake and pancake.score < 30
-  expect judge(Batter()).score == 0
+  expect judge(Batter(), Batter()).score == 0
 }
 
 test "a wide crepe that's flipped at once is runny, and isn't a pancake" {
@@ -78,7 +79,7 @@ fn perfect() -> Batter {
 
 // The score and the remark of a crepe that has full marks for its shape.
 fn marks(batter: Batter) -> (Int, Remark) {
-  verdict = judge(batter)
+  verdict = at_best(batter)
   expect verdict.roundness == 100 and verdict.evenness == 100
   (verdict.score, verdict.remark)
 }
@@ -89,7 +90,7 @@ test "a raw or a burnt crepe loses most of its marks, however round and even it 
   fry(edit burnt, 30, thin_disc)
   expect marks(perfect()) == (100, :superb)
   expect marks(raw) == (37, :runny)
-  expect marks(burnt) == (30, :burnt)
+  expect marks(burnt) == (30, :first_burnt)
 }
 
 test "a crepe that's golden below but wet on top loses marks" {
@@ -112,7 +113,7 @@ test "a crepe that's mostly golden loses marks for the part that's burnt, and is
   // That part is 28% of the first disc, so its color is marked 82. It's 21% of the second, and 7%
   // of the third.
   expect [0.3, 0.4, 0.63].map(x => marks(burnt_beyond(F32(x))))
-    == [(87, :burnt), (92, :dark), (100, :superb)]
+    == [(87, :first_burnt), (92, :first_dark), (100, :superb)]
 }
 
 // A perfect crepe, which was made after this much batter had been torn off the middle.
@@ -163,4 +164,74 @@ test "a golden disc loses marks for being small" {
   // The smallest lies on the cooler middle of the iron, and loses one more for being pale.
   expect verdicts.map(verdict => (verdict.width_cm, verdict.score, verdict.remark))
     == [(20, 46, :pancake), (24, 70, :pancake), (25, 76, :good), (30, 96, :superb)]
+}
+
+// Cooks the second side until its median cell is this brown. The last tick may add 0.01 more.
+fn finished(take batter: Batter, browning: F32) -> Batter {
+  var iron = Iron()
+  while doneness(batter, :second) < browning {
+    batter.cook_flipped(edit iron)
+    iron.warm(:medium)
+  }
+
+  batter
+}
+
+test "the second side's mark rises from 50 to 100 at half golden, and falls after golden" {
+  for hundredths in 0..=300 {
+    browning = F32(hundredths) / 100
+    expect mark_for(browning, :second)
+      == if hundredths <= 100 { min(50 + hundredths, 100) } else { mark_for(browning, :first) }
+  }
+}
+
+test "the score and the remark follow the second side's browning" {
+  lifted = perfect()
+  verdicts = [0.0, 0.2, 0.25, 0.4, 0.5, 1.0, 1.3, 1.45, 2.2, 2.6].map(browning => {
+    judge(lifted, finished(lifted, F32(browning)))
+  })
+
+  expect verdicts.map(verdict => (verdict.second_side, verdict.score, verdict.remark)) == [
+    (50, 65, :second_pale),
+    (71, 80, :second_pale),
+    (75, 83, :good),
+    (91, 94, :superb),
+    (100, 100, :superb),
+    (100, 100, :superb),
+    (80, 86, :good),
+    (64, 75, :second_dark),
+    (0, 30, :second_dark),
+    (0, 30, :second_burnt),
+  ]
+}
+
+test "charcoal on either side comes first, then a fault from the flip, and then the second side's" {
+  remarks = [burnt_beyond(0.3), after_tearing(3), burnt_beyond(0.4)].map(lifted => {
+    [0.0, 1.5, 2.6].map(browning => judge(lifted, finished(lifted, F32(browning))).remark).list()
+  })
+
+  expect remarks == [
+    [:first_burnt, :first_burnt, :both_burnt],
+    [:torn, :torn, :second_burnt],
+    [:first_dark, :first_dark, :second_burnt],
+  ]
+}
+
+test "the second side's mark is capped for what's still raw" {
+  lifted = perfect()
+  var served = finished(lifted, 0.5)
+  fry(edit served, 0, place => thin_disc(place) / 2)
+  expect judge(lifted, served).second_side == 77  // A third of it is raw.
+}
+
+test "the second side's mark is capped for what's burnt on that side, and not on the first" {
+  var served = Batter()
+  fry(edit served, 0, place => if place.x > 0.3 { thin_disc(place) } else { 0 })
+  served = finished(served, 2.6)
+  fry(edit served, 0, place => if place.x > 0.3 { 0 } else { thin_disc(place) })
+  verdict = judge(perfect(), finished(served, 0.6))
+  expect (verdict.second_side, verdict.remark) == (82, :second_burnt)  // That part is 28% of it.
+
+  lifted = burnt_beyond(0.3)
+  expect judge(lifted, finished(lifted, 0.6)).second_side == 100
 }

@@ -106,7 +106,7 @@ pub fn Kitchen.flip(edit self) {
   claim if old @stage != :raking { identical(self, old self) }
   claim if old @stage == :raking { @pile.last()?.cells == @batter.cells }
   claim if old @stage == :raking {
-    @stage == :served and @pile.last()?.verdict == judge.judge(@batter)
+    @stage == :served and @pile.last()?.verdict == judge.at_best(@batter)
   }
 
   // It goes on top of the last four.
@@ -117,7 +117,7 @@ pub fn Kitchen.flip(edit self) {
   if @stage != :raking { return }
   number = (@pile.last()?.number else 0) + 1
   if @pile.size == tallest_pile { _ = @pile.remove(0) }
-  @pile.push(Crepe { number, cells: @batter.cells, verdict: judge.judge(@batter) })
+  @pile.push(Crepe { number, cells: @batter.cells, verdict: judge.at_best(@batter) })
   @rake = Rake()
   (@stage, @stage_began) = (:served, @steps)
 }

@@ -45,8 +45,8 @@ pub fn Readout.of(shift: Shift) -> Readout {
   claim if result.verdict is some(verdict) { verdict == shift.kitchen.pile.last()?.verdict }
 
   // Whoever flips when they're told to isn't then told that they should have waited.
-  claim if judge.judge(poured) returns verdict {
-    result.advice is not :flip | :burning or verdict.remark is not :runny | :pale
+  claim if judge.at_best(poured) returns verdict {
+    result.advice is not :flip | :burning or verdict.remark is not :runny | :first_pale
   }
 
   // The main button never clears away a crepe of the player's that hasn't landed on the plate.
@@ -56,7 +56,7 @@ pub fn Readout.of(shift: Shift) -> Readout {
       or (shift.kitchen.stage == :served and shift.kitchen.seconds_in_stage() >= flight_seconds))
 
   kitchen = shift.kitchen
-  doneness = judge.doneness(kitchen.batter)
+  doneness = judge.doneness(kitchen.batter, :first)
   Readout {
     stage: kitchen.stage,
     cook: shift.cook,

@@ -49,7 +49,7 @@ pub fn Shift.set_flame(edit self, flame: Flame) {
 pub fn Shift.obey(edit self, order: Order) -> Verdict? {
   claim (result is not none)
     == (order == :flip and old @cook is none and old @kitchen.stage == :raking)
-  claim if result is some(verdict) { verdict == judge.judge(old @kitchen.batter) }
+  claim if result is some(verdict) { verdict == judge.at_best(old @kitchen.batter) }
   claim if result is some(verdict) {
     @kitchen.stage == :served and @kitchen.pile.last()?.verdict == verdict and @cook is none
   }
@@ -131,7 +131,7 @@ fn Shift.let_cook_work(edit self, cook: Cook) {
   @kitchen.step(cook.hand(@kitchen))
   if @kitchen.stage == :served {
     if @kitchen.seconds_in_stage() > admiring_seconds { @hand_over(cook.next()) }
-  } else if @steps % steps_per_peek == 0 and judge.doneness(@kitchen.batter) >= cook.taste {
+  } else if @steps % steps_per_peek == 0 and judge.doneness(@kitchen.batter, :first) >= cook.taste {
     @kitchen.flip()
   }
 }

@@ -31,7 +31,7 @@ pub fn Steam.follow(edit self, kitchen: Kitchen, seconds: F32) {
 
   spot = @rng.choice(grid.iron_spots) else return
   cell = kitchen.batter.cells[spot]
-  color = if cell.is_smoking() { smoke } else if cell.is_steaming() { mist } else { return }
+  color = if cell.is_burnt_on(:first) { smoke } else if cell.is_steaming() { mist } else { return }
 
   @puffs.push(Puff { source: grid.place_of(spot), seed: F32(@rng.float() * 100), color })
 }
