@@ -56,14 +56,15 @@ h1 span { display: block; font-style: italic; font-weight: 400; color: var(--gol
 .verdict small { color: #75562f; }
 .score { margin: 0; font-family: var(--font-heading); white-space: nowrap; }
 .score b { font-size: 3.2rem; line-height: 1; color: #b04622; }
-.mark { display: grid; grid-template-columns: 5.2rem 1fr 2.1rem; align-items: center; }
+.mark { display: grid; grid-template-columns: 6rem 1fr 2.1rem; align-items: center; }
+.mark > :first-child { white-space: nowrap; }
 .mark b { text-align: right; }
 .track, .track span { display: block; height: 0.45rem; border-radius: 1rem; background: #e8d7ae; }
 .track span { background: #27489a; }
 
 dialog h2:focus { outline: none; }
 
-/* A crepe that's in the air waits for the help, and so does its verdict. */
+/* A crepe that's on its way to the plate waits for the help, and so does its verdict. */
 main:has(dialog) .verdict { animation-play-state: paused; }
 
 @keyframes beckon { from { box-shadow: 0 0 0 0 var(--gold); } to { box-shadow: 0 0 0 1rem transparent; } }
@@ -82,7 +83,7 @@ main:has(dialog) .verdict { animation-play-state: paused; }
   .verdict q { margin: 0; font-size: 0.92rem; line-height: 1.15; }
   .verdict small { font-size: 0.75rem; }
   .score b { font-size: 2rem; }
-  .mark { grid-template-columns: 4.5rem 1fr 1.7rem; }
+  .mark { grid-template-columns: 5.2rem 1fr 1.7rem; }
 }
 
 /* In a tall window, the panels go above and below the griddle. */
@@ -95,12 +96,12 @@ main:has(dialog) .verdict { animation-play-state: paused; }
   .ledger div { display: block; }
   .caption { top: calc(var(--masthead) + 0.2rem); max-width: 94vw; }
   .caption:has(+ .verdict) { display: none; }
-  .verdict { inset: auto 0 var(--toolbar); grid-template-columns: repeat(3, 1fr); width: min(24rem, 95vw); margin: auto; translate: none; }
+  .verdict { inset: auto 0 var(--toolbar); grid-template-columns: repeat(4, auto); column-gap: 0.5rem; width: min(24rem, 95vw); margin: auto; translate: none; }
   .verdict > :not(.mark) { grid-column: 1 / -1; }
-  .mark { grid-template-columns: 1fr auto; }
-  .track { grid-area: 2 / span 2; }
+  .mark { grid-template-columns: 1fr 1.7rem; font-size: 0.75rem; }
+  .mark > :first-child { grid-column: span 2; }
   .for-iron { inset: calc(var(--masthead) + 3.9rem) 0 var(--toolbar); }
-  .for-crepe { inset: var(--masthead) 0 calc(var(--toolbar) + 8.6rem); }
+  .for-crepe { inset: var(--masthead) 0 calc(var(--toolbar) + 9rem); }
 }
 
 /* On a phone, the legend takes the title's place. */

@@ -1,6 +1,8 @@
 import math { tau }
 import test_tabs { BrowserTab, TestColor, css, wait }
-import ./helpers { Ear, draw, hold_at, ledger, loudness, open_kitchen, pixel }
+import ./helpers {
+  Ear, draw, flip_and_serve, hold_at, ledger, loudness, open_kitchen, pixel, wait_until_freckled,
+}
 import ./sizzle { Speaker }
 
 with test_tabs
@@ -104,6 +106,9 @@ test "four turns of the rake come out as four turns of brown, and the crepe is j
   wait(18s)
   expect tab.texts(css(".caption")) == ["It smells ready. Flip it!"]
   tab.click("Flip")
+  wait(1.2s)
+  _ = wait_until_freckled(tab)
+  tab.click("Serve")
   wait(2s)
   draw(tab)
   expect bands_below(tab, 393, 307) == 4
@@ -113,7 +118,7 @@ test "four turns of the rake come out as four turns of brown, and the crepe is j
 
   expect tab.texts(css(".ledger dt"))[1] == "On the plate"
   expect tab.texts(css(".verdict :is(h2, b, small)"))
-    == ["Your crepe", "35 cm across", "93", "95", "90", "100", "Your best so far is 93."]
+    == ["Your crepe", "35 cm across", "93", "95", "90", "100", "100", "Your best so far is 93."]
   tab.click("Another ladle")
   wait(1s)
   draw(tab)
@@ -187,7 +192,7 @@ fn has_hole_in_edge(tab: BrowserTab, x: F64) -> Bool {
   blues[edge..].any(blue => blue > 150)
 }
 
-test "a late stroke tears the crepe, which flies to the plate and shows its lace" {
+test "a late stroke tears the crepe, which is flipped, slides to the plate and shows its lace" {
   set_time_limit(96m)
   tab = open_kitchen()
   spread_on_a_high_flame(tab)
@@ -203,11 +208,23 @@ test "a late stroke tears the crepe, which flies to the plate and shows its lace
   draw(tab)
   expect is_iron(pixel(tab, 440, 331)) and is_batter(pixel(tab, 440, 360))
 
-  // In the air, its left half has lifted and its right half has passed the griddle's edge.
+  // Halfway over, it's on edge above the middle, with bare iron on both sides.
+  tab.press("f")
+  wait(400ms)
+  draw(tab)
+  expect is_iron(pixel(tab, 370, 400)) and is_iron(pixel(tab, 590, 400))
+  expect is_wood_or_copper(pixel(tab, 485, 400))
+
+  // The tear has landed on the other side.
+  wait(1s)
+  draw(tab)
+  expect is_iron(pixel(tab, 520, 331)) and not is_iron(pixel(tab, 520, 360))
+
+  // On its way to the plate, it has left the iron's left side and passed the griddle's edge.
   tab.press("f")
   wait(300ms)
   draw(tab)
-  expect is_iron(pixel(tab, 350, 400)) and is_batter(pixel(tab, 560, 400))
+  expect is_iron(pixel(tab, 280, 400)) and is_wood_or_copper(pixel(tab, 600, 400))
 
   wait(2s)
   draw(tab)
@@ -248,7 +265,7 @@ test "the sound is off until it's asked for" {
   expect tab.attribute("Hear the sizzle", "aria-pressed") == "false"
 }
 
-test "a crepe can be poured, spread and flipped with only a keyboard" {
+test "a crepe can be poured, spread, flipped and served with only a keyboard" {
   set_time_limit(30m)
   tab = open_kitchen()
   tab.press("tab")
@@ -259,7 +276,7 @@ test "a crepe can be poured, spread and flipped with only a keyboard" {
   for key in ["right", "up"] { tab.key_down(key) }
   wait(2.5s)
   for key in ["space", "right", "up"] { tab.key_up(key) }
-  tab.press("f")
+  flip_and_serve(tab)
   wait(1.5s)
   expect tab.texts(css(".verdict q")) == ["Still wet on top. Wait until the shine has gone."]
 
@@ -290,7 +307,7 @@ test "the crepes outlast a lost GPU" {
   set_time_limit(30m)
   tab = open_kitchen()
   hold_at(tab, 480, 300, 1.3s)
-  tab.press("f")
+  flip_and_serve(tab)
   wait(2s)
   tab.lose_gpu(missing_for: 3s)
   wait(2.5s)
@@ -353,7 +370,7 @@ test "a click while the GPU is gone doesn't clear the crepe away when it comes b
   set_time_limit(30m)
   tab = open_kitchen()
   hold_at(tab, 480, 300, 1.3s)
-  tab.press("f")
+  flip_and_serve(tab)
   wait(200ms)
   tab.lose_gpu(missing_for: 1s)
   wait(500ms)
@@ -366,7 +383,7 @@ test "the best score outlasts a reload, and a worse crepe doesn't replace it" {
   set_time_limit(30m)
   tab = open_kitchen()
   spread_on_a_high_flame(tab)
-  tab.press("f")
+  flip_and_serve(tab)
   wait(300ms)
   best = tab.texts(css(".score b"))[0]
 
@@ -374,7 +391,7 @@ test "the best score outlasts a reload, and a worse crepe doesn't replace it" {
   tab.set_gpu_drawing(false)
   wait(200ms)
   hold_at(tab, 480, 300, 1.3s)
-  tab.press("f")
+  flip_and_serve(tab)
   wait(300ms)
   expect tab.texts(css(".score b")) != [best]
   expect tab.has_text(css(".verdict"), "Your best so far is {best}.")
@@ -385,13 +402,13 @@ test "a tab that missed a better score doesn't save a worse one over it" {
   tab = open_kitchen()
   tab.store(:local, "best score", "96", is_heard: false)
   hold_at(tab, 480, 300, 1.3s)
-  tab.press("f")
+  flip_and_serve(tab)
   wait(300ms)
   expect tab.stored(:local, "best score") == "96"
   expect tab.has_text(css(".verdict"), "Your best so far is 96.")
 }
 
-test "F leaves a cook's crepe alone, and a flip counts though a new ladle comes in the same frame" {
+test "F leaves a cook's crepe alone, and serving counts though a new ladle comes in the same frame" {
   set_time_limit(30m)
   tab = open_kitchen()
   wait(2.5s)
@@ -399,31 +416,37 @@ test "F leaves a cook's crepe alone, and a flip counts though a new ladle comes 
   tab.press("f")
   wait(300ms)
   expect tab.count(css(".verdict")) == 0 and tab.texts(css(".caption b")) == ["Madame Soizic"]
+  expect ledger(tab)[3] == "0.0 ml"  // A flip would have splashed.
 
   spread_on_a_high_flame(tab)
-  tab.press("f")
+  flip_and_serve(tab)
   tab.press("n")
   wait(300ms)
   expect tab.count(css(".verdict")) == 0 and ledger(tab)[0] == "120.0 ml"
 
   hold_at(tab, 480, 300, 1.3s)
-  tab.press("f")
+  flip_and_serve(tab)
   wait(300ms)
   score = tab.texts(css(".score b"))[0]
   expect tab.has_text(css(".verdict"), "Your best so far is")
   expect not tab.has_text(css(".verdict"), "Your best so far is {score}.")
 }
 
-test "a double click on Flip doesn't clear the crepe away before it's been judged" {
+test "a double click on Flip doesn't serve, and one on Serve doesn't clear the crepe away" {
   set_time_limit(30m)
   tab = open_kitchen()
   hold_at(tab, 480, 300, 1.3s)
   wait(200ms)
-  tab.click("Flip")
-  wait(300ms)
-  tab.pointer_down()
-  tab.pointer_up()
-  wait(1.2s)
+  for label in ["Flip", "Serve"] {
+    expect tab.count(css(".verdict")) == 0
+    tab.click(label)
+    wait(300ms)
+    expect tab.is_disabled("Serve")
+    tab.pointer_down()
+    tab.pointer_up()
+    wait(1.2s)
+  }
+
   expect tab.texts(css(".verdict h2")) == ["Your crepe"] and tab.is_enabled("Another ladle")
 }
 
@@ -444,7 +467,7 @@ test "on a phone that's held sideways, the buttons don't cover the verdict" {
   set_time_limit(30m)
   tab = open_kitchen(740, 360)
   hold_at(tab, 370, 180, 1.3s)
-  tab.press("f")
+  flip_and_serve(tab)
   wait(2s)
   verdict = tab.bounding_box(css(".verdict"))
   expect not tab.bounding_boxes(css("button")).any(box => box.overlaps(verdict))

@@ -8,10 +8,10 @@ import ./rules/burner { Flame }
 import ./rules/readout { Readout }
 import ./sizzle
 
-pub type Control = flip | new_ladle | watch | heat | sound | help
+pub type Control = flip_or_serve | new_ladle | watch | heat | sound | help
 
 pub const commands: List<Command<Control>> = [
-  Command { id: Control.flip, label: "Flip the crepe", keys: "f" },
+  Command { id: Control.flip_or_serve, label: "Flip the crepe, or serve it", keys: "f" },
   Command { id: Control.new_ladle, label: "Start with a new ladle", keys: "n" },
   Command { id: Control.watch, label: "Watch the next cook", keys: "w" },
   Command { id: Control.heat, label: "See the iron's heat", keys: "h" },
@@ -21,7 +21,7 @@ pub const commands: List<Command<Control>> = [
 
 pub fn run(control: Control) {
   match control {
-    :flip => play.give(:flip)
+    :flip_or_serve => play.give(:flip_or_serve)
     :new_ladle => play.give(:new_ladle)
     :watch => play.give(:watch)
     :heat => play.toggle_heat()
@@ -53,19 +53,23 @@ pub view Toolbar(readout: Readout) {
   if play.shows_help { <Help/> }
 }
 
-// While a crepe cooks, the button fills up, and is full when the underside is golden.
+// While a crepe cooks, the button fills up, and is full when the side on the iron is done.
 view MainButton(readout: Readout) {
-  live says_flip = readout.offer != :new_ladle
-  live filled = if @says_flip { min(readout.doneness, 1) * 100 } else { 100 }
+  live is_cooking = readout.offer != :new_ladle
+  live filled = if @is_cooking { min(readout.progress, 1) * 100 } else { 100 }
 
   <button
     class="main"
-    class.ready={@says_flip and readout.advice is :flip | :burning}
+    class.ready={@is_cooking and readout.advice is :flip | :serve | :burning}
     disabled={readout.offer is none}
     style.background-size="{@filled.to_int_clamped()}% 100%"
     on.click={if readout.offer is some(order) { play.give(order) }}
   >
-    if @says_flip { "Flip" } else if readout.cook is none { "Another ladle" } else { "Let me try" }
+    if @is_cooking {
+      if readout.stage.is_flipped { "Serve" } else { "Flip" }
+    } else {
+      if readout.cook is none { "Another ladle" } else { "Let me try" }
+    }
   </button>
 }
 
@@ -100,7 +104,8 @@ view Help() {
       <li>
         "Keep moving. The rake sinks wherever you slow down, and tears what has begun to set."
       </li>
-      <li>"Flip when the button has filled with gold."</li>
+      <li>"Flip when the button has filled with gold. Any sooner, and wet batter may splash."</li>
+      <li>"Let the other side freckle, and serve when the button has filled again."</li>
     </ol>
     <p>
       "With a keyboard, Tab to the griddle and hold Space. Left and Right go round, Up goes out, and Down comes back in."

@@ -1,13 +1,17 @@
 // The kitchen stands still while the help is open.
 import test_tabs { BrowserTab, css, wait }
-import ./helpers { Disc, Ear, hold_at, ledger, loudness, open_kitchen, spread, wait_until_ready }
+import ./helpers {
+  Disc, Ear, hold_at, ledger, loudness, open_kitchen, spread, wait_until_freckled, wait_until_ready,
+}
 import ./sizzle { Speaker }
 
 with test_tabs
 
 const iron = Disc { x: 480, y: 300, radius: 200 }
 
-fn flip_for_score(tab: BrowserTab) -> Int {
+fn finish_for_score(tab: BrowserTab) -> Int {
+  tab.press("f")
+  _ = wait_until_freckled(tab)
   tab.press("f")
   wait(300ms)
   tab.texts(css(".score b"))[0].to_int() else panic("a score is a number")
@@ -23,13 +27,13 @@ test "a crepe that waits 40 seconds for the help is as good as one that doesn't"
   wait(200ms)
   expect tab.texts(css(".caption")) != ["It's burning!"]
   expect 13 <= wait_until_ready(tab) <= 17
-  with_help = flip_for_score(tab)
+  with_help = finish_for_score(tab)
   tab.close()
 
   other = open_kitchen()
   spread(other, iron)
   _ = wait_until_ready(other)
-  expect with_help >= 90 and (with_help - flip_for_score(other)).abs() <= 2
+  expect with_help >= 90 and (with_help - finish_for_score(other)).abs() <= 2
 }
 
 test "the ladle stops when the help opens, and pours no more until it's pressed again" {

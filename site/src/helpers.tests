@@ -53,13 +53,26 @@ pub fn spread(tab: BrowserTab, iron: Disc) {
 }
 
 // Returns how many seconds it took.
-pub fn wait_until_ready(tab: BrowserTab) -> F64 {
+pub fn wait_until_told(tab: BrowserTab, advice: Str) -> F64 {
   for fifths in 0..150 {
-    if tab.texts(css(".caption")) == ["It smells ready. Flip it!"] { return F64(fifths) / 5 }
+    if tab.texts(css(".caption")) == [advice] { return F64(fifths) / 5 }
     wait(200ms)
   }
 
-  panic("the advice was never to flip")
+  panic("the advice never came")
+}
+
+pub fn wait_until_ready(tab: BrowserTab) -> F64 {
+  wait_until_told(tab, "It smells ready. Flip it!")
+}
+
+pub fn wait_until_freckled(tab: BrowserTab) -> F64 { wait_until_told(tab, "It's ready. Serve it!") }
+
+// Serves the crepe just after it has landed, without waiting for it to reach the plate.
+pub fn flip_and_serve(tab: BrowserTab) {
+  tab.press("f")
+  wait(1.4s)
+  tab.press("f")
 }
 
 pub data Ear {}

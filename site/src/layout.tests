@@ -1,7 +1,10 @@
 // The panels and the picture, in windows of many sizes. The iron and the crepe are found by their
 // pixels, so these tests don't take the camera's word for where they are.
 import test_tabs { BoundingBox, BrowserTab, becomes_true, css, wait }
-import ./helpers { Disc, draw, hold_at, ledger, open_kitchen, pixel, spread, wait_until_ready }
+import ./helpers {
+  Disc, draw, flip_and_serve, hold_at, ledger, open_kitchen, pixel, spread, wait_until_freckled,
+  wait_until_ready,
+}
 
 with test_tabs
 
@@ -52,6 +55,16 @@ fn find_disc(tab: BrowserTab, screen: Screen) -> Disc {
   Disc { x: near_x + (right - left) / 2, y, radius: (up + down + left + right) / 4 }
 }
 
+// Whether the heat map's edge is where it was. A crepe's white outline would mislead `find_disc`.
+fn is_still_at(tab: BrowserTab, screen: Screen, iron: Disc) -> Bool {
+  draw(tab)
+  [(1.0, 0.0), (0.0, 1.0), (-1.0, 0.0), (0.0, -1.0)].all(((right, down)) => {
+    (inside, outside) = (iron.radius - 2, iron.radius + 3)
+    is_warm(tab, screen, iron.x + right * inside, iron.y + down * inside)
+      and not is_warm(tab, screen, iron.x + right * outside, iron.y + down * outside)
+  })
+}
+
 fn panels(tab: BrowserTab) -> List<BoundingBox> {
   tab.bounding_boxes(css(".masthead, .caption, .verdict, .toolbar > *"))
 }
@@ -66,10 +79,10 @@ fn is_in_view(disc: Disc, screen: Screen, boxes: [BoundingBox]) -> Bool {
   })
 }
 
-// The verdict's eight figures and lines, the four amounts and the nine buttons.
+// The verdict's nine figures and lines, the four amounts and the nine buttons.
 fn is_all_readable(tab: BrowserTab, screen: Screen) -> Bool {
   boxes = tab.bounding_boxes(css(".verdict :is(h2, b, q, small), .ledger dd, button"))
-  boxes.size == 21 and boxes.all(box => screen.holds(box) and box.height > 10)
+  boxes.size == 22 and boxes.all(box => screen.holds(box) and box.height > 10)
 }
 
 // Takes the griddle from the cook, turns on the heat map, and finds the iron by it.
@@ -89,6 +102,8 @@ test "on a small phone, the whole crepe shows with its verdict, from the moment 
   spread(tab, iron)
   _ = wait_until_ready(tab)
   tab.click("Flip")
+  _ = wait_until_freckled(tab)
+  tab.click("Serve")
   wait(1.14s)
   landed = find_disc(tab, screen)
   wait(1.7s)
@@ -109,6 +124,9 @@ test "on a small phone that's held sideways, nothing covers the iron or the crep
   _ = wait_until_ready(tab)
   expect is_in_view(iron, screen, panels(tab))
   tab.click("Flip")
+  _ = wait_until_freckled(tab)
+  expect is_still_at(tab, screen, iron) and is_in_view(iron, screen, panels(tab))
+  tab.click("Serve")
   wait(3s)
   crepe = find_disc(tab, screen)
   expect is_in_view(crepe, screen, panels(tab)) and crepe.radius * 2 >= 160
@@ -122,7 +140,7 @@ test "a cook's name doesn't cover the iron, and her verdict doesn't cover her cr
   wait(3s)
   expect tab.texts(css(".caption b")) == ["Madame Soizic"]
   while_she_cooks = panels(tab)
-  wait(23s)
+  wait(31s)
   expect tab.texts(css(".verdict h2")) == ["Madame Soizic"]
   expect is_in_view(find_disc(tab, screen), screen, panels(tab))
   expect is_in_view(take_over(tab, screen), screen, while_she_cooks)
@@ -133,7 +151,7 @@ test "the crepe and its verdict show before and after the phone is turned" {
   tab = open_kitchen()
   spread(tab, take_over(tab, resize(tab, 390, 844)))
   tab.press("h")
-  tab.press("f")
+  flip_and_serve(tab)
   wait(3s)
   for (width, height) in [(390, 844), (844, 390)] {
     screen = resize(tab, width, height)
@@ -202,6 +220,11 @@ test "from a small phone to a desktop, the iron is large and uncovered, and the 
   expect becomes_true(10s, () => tab.has_text(css(".caption"), "It's setting."))
   expect windows_that_hide(tab, irons) == []
 
+  tab.press("f")
+  wait(1.4s)
+  expect tab.has_text(css(".caption"), "Let the other side freckle.")
+  expect windows_that_hide(tab, irons) == []
+
   tab.press("h")
   expect windows_that_hide(tab, irons) == []
   for k, (width, height) in windows {
@@ -214,7 +237,7 @@ test "from a small phone to a desktop, a crepe as wide as the iron would show wi
   set_time_limit(96m)
   tab = open_kitchen(has_touch: each(false, true))
   spread(tab, take_over(tab, resize(tab, 320, 568)))
-  tab.press("f")
+  flip_and_serve(tab)
   wait(2s)
   expect tab.has_text(css(".verdict"), "35 cm across")
   widest = windows.map(((width, height)) => {

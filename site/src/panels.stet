@@ -50,6 +50,7 @@ pub view VerdictCard(verdict: Verdict, maker: Str, best_score: Int) {
     <Mark label="Roundness" percent={verdict.roundness}/>
     <Mark label="Evenness" percent={verdict.evenness}/>
     <Mark label="First side" percent={verdict.first_side}/>
+    <Mark label="Second side" percent={verdict.second_side}/>
     <q>{verdict.remark.words}</q>
     if best_score > 0 { <small>"Your best so far is {best_score}."</small> }
   </section>

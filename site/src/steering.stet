@@ -30,11 +30,11 @@ pub fn Steering.let_go_of_all(edit self) { @held.clear() }
 
 pub fn Steering.is_pressed(self) -> Bool { @held.has(:press) }
 
-// Moves for one step. Once a crepe is served, it goes back to the middle for the next ladle.
+// Moves for one step. Once a crepe is flipped, it goes back to the middle for the next ladle.
 pub fn Steering.next(edit self, stage: Stage) -> Hand {
   @turns += @way(:clockwise, :counterclockwise) * turns_per_second / F32(steps_per_second)
   @radius += @way(:outward, :inward) * radii_per_second / F32(steps_per_second)
-  @radius = if stage == :served { 0 } else { @radius.clamp(0, 1) }
+  @radius = if stage.is_flipped { 0 } else { @radius.clamp(0, 1) }
   Hand { at: direction(@turns * tau) * @radius, is_pressed: @is_pressed() }
 }
 

@@ -18,6 +18,8 @@ fn remark_on_spiral(steps_between: Int) -> Remark? {
 
   while judge.doneness(kitchen.batter, :first) < 1 { steer(edit kitchen, [], edit steering, 30) }
   kitchen.flip()
+  while judge.doneness(kitchen.batter, :second) < 0.5 { steer(edit kitchen, [], edit steering, 30) }
+  kitchen.serve()
   kitchen.pile.last()?.verdict.remark
 }
 

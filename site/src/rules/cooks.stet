@@ -6,12 +6,13 @@ import ./kitchen { Hand, Kitchen }
 
 // A cook makes some `turns` in some `seconds`, out to `reach`, and stops `pauses` times on the way.
 // Their hand strays by up to about `wobble`, and they flip at the browning that's their `taste`.
+// They serve when the second side has reached their `second_taste`.
 pub table Cook | title: Str | turns: F32 | seconds: F32 | reach: F32 | pauses: F32 | wobble: F32
-    | taste: F32 {
-  soizic  | "Madame Soizic"        | 4.5 | 4.8 | 0.74 | 0 | 0    | 1
-  yann    | "Yann, who dithers"    | 3.2 | 6   | 0.7  | 8 | 0.04 | 1.1
-  lou     | "Lou, aged six"        | 4   | 5   | 0.8  | 0 | 0.55 | 0.9
-  gaspard | "Gaspard, in no hurry" | 3.4 | 11  | 0.72 | 0 | 0.08 | 1.5
+    | taste: F32 | second_taste: F32 {
+  soizic  | "Madame Soizic"        | 4.5 | 4.8 | 0.74 | 0 | 0    | 1   | 0.55
+  yann    | "Yann, who dithers"    | 3.2 | 6   | 0.7  | 8 | 0.04 | 1.1 | 0.9
+  lou     | "Lou, aged six"        | 4   | 5   | 0.8  | 0 | 0.55 | 0.9 | 0.15
+  gaspard | "Gaspard, in no hurry" | 3.4 | 11  | 0.72 | 0 | 0.08 | 1.5 | 1.5
 }
 
 pub fn Cook.next(self) -> Cook { Cook.all[(Int(self) + 1) % Cook.all.size] }
@@ -24,7 +25,7 @@ pub fn Cook.hand(self, kitchen: Kitchen) -> Hand {
   match kitchen.stage {
     :pouring => Hand { at: direction(mood + time * 3) * (@wobble * 0.4), is_pressed: time > 0.7 }
     :raking => @sweep((time - 0.3) / @seconds, mood)
-    :served => Hand {}
+    :flying | :freckling | :served => Hand {}
   }
 }
 

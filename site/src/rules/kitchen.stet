@@ -2,21 +2,26 @@
 import shading { Vec2, vec2 }
 import ./batter { Batter, ladleful }
 import ./burner { Flame }
-import ./cell { Cell }
+import ./cell { Cell, Side }
 import ./current { Current }
 import ./iron { Heat, Iron }
 import ./judge { Verdict }
 import ./ladle
-import ./laws { is_all_on_iron, is_clean, is_fair_step, only_raked }
+import ./laws {
+  has_no_freckles, is_all_on_iron, is_clean, is_fair_second_step, is_fair_splash, is_fair_step,
+  is_finished_from, only_raked,
+}
 import ./rake { Rake }
+import ./splash
 
 pub const steps_per_second = 60
 
 // Heat moves far more slowly than batter, so it's worked out less often.
 const steps_per_tick = 3
 
-// How long a flipped crepe is in the air. style.css holds back the verdict for as long.
-pub const flight_seconds: F32 = 1.2
+// A flipped crepe is in the air for 1.2 seconds, and a served one takes as long to reach the plate.
+// style.css holds back the verdict until it has.
+pub const flight_steps = 72
 
 // Someone eats the rest.
 const tallest_pile = 5
@@ -24,14 +29,22 @@ const tallest_pile = 5
 // A pressed hand tips the ladle, or holds the rake down. An idle one is well clear of the griddle.
 pub data Hand { at: Vec2 = vec2(0, 2), is_pressed: Bool = false }
 
-pub type Stage = pouring | raking | served
+pub table Stage | is_flipped: Bool | side_on_iron: Side? {
+  pouring       | false            | :first
+  raking        | false            | :first
+  flying        | true             | none
+  freckling     | true             | :second
+  served        | true             | none
+}
 
 // A finished crepe. They're numbered from 1.
 pub data Crepe { number: Int, cells: List<Cell>, verdict: Verdict }
 
-// Once a crepe is served, `batter` stays as it was at the flip, until the next ladle.
+// Once a crepe is served, `batter` stays as it is until the next ladle. `lifted` is the batter as
+// it was just before the last flip, which the judge goes by.
 pub type Kitchen {
   pub readonly batter: Batter,
+  pub readonly lifted: Batter,
   pub readonly iron: Iron,
   pub readonly rake: Rake,
   pub readonly hand: Hand = Hand {},
@@ -49,40 +62,68 @@ pub type Kitchen {
   claim (@stage == :pouring) == (@batter.ladled < ladleful)
   claim if @stage == :served { @pile.last()?.cells == @batter.cells }
   claim @pile.size <= 5
+  // The flip fixes the first side for good, and the second doesn't brown before it has landed.
+  claim if @stage.is_flipped { is_finished_from(@lifted, @batter) }
+  claim if @stage is :pouring | :raking | :flying { has_no_freckles(@batter) }
   // So the iron stays as cool as it was left, whatever else is done, and a served crepe is safe.
   claim every pub method except [step] { identical(@iron, old @iron) }
-  claim every pub method except [step, refill] { identical(@batter, old @batter) }
-  claim every pub method except [flip] { identical(@pile, old @pile) }
+  claim every pub method except [step, flip, refill] { identical(@batter, old @batter) }
+  claim every pub method except [flip] { identical(@lifted, old @lifted) }
+  claim every pub method except [serve] { identical(@pile, old @pile) }
 
 pub fn Kitchen.new() -> Kitchen {
-  Kitchen { batter: Batter(), iron: Iron(), rake: Rake(), current: Current() }
+  Kitchen { batter: Batter(), lifted: Batter(), iron: Iron(), rake: Rake(), current: Current() }
 }
 
-pub fn Kitchen.seconds_in_stage(self) -> F32 { F32(@steps - @stage_began) / F32(steps_per_second) }
+pub fn Kitchen.steps_in_stage(self) -> Int { @steps - @stage_began }
+
+pub fn Kitchen.seconds_in_stage(self) -> F32 { F32(@steps_in_stage()) / F32(steps_per_second) }
+
+pub fn Kitchen.is_on_plate(self) -> Bool { @stage == :served and @steps_in_stage() >= flight_steps }
 
 pub fn Kitchen.step(edit self, hand: Hand) {
-  claim is_fair_step(old @batter, old @iron, @batter, @iron)
+  claim if old @stage != :freckling { is_fair_step(old @batter, old @iron, @batter, @iron) }
+  claim if old @stage == :freckling { is_fair_second_step(old @batter, old @iron, @batter, @iron) }
 
   // Only a rake that's held down tears, and only a ladle that's tipped pours.
   claim (hand.is_pressed and old @stage == :raking)
     or @batter.scraps_on_rake == old @batter.scraps_on_rake
   claim (hand.is_pressed and old @stage == :pouring) or @batter.ladled == old @batter.ladled
   claim @batter.ladled >= old @batter.ladled
-  claim if old @stage == :served { identical(@batter, old @batter) }
-  claim (@stage == :served) == (old @stage == :served)
+  claim if old @stage is :flying | :served { identical(@batter, old @batter) }
+
+  // No step flips or serves a crepe, and one that's in the air lands after just 1.2 seconds.
+  claim @stage.is_flipped == old @stage.is_flipped
+  claim if old @stage is :freckling | :served { @stage == old @stage }
+  claim if old @stage == :flying {
+    if old @steps_in_stage() + 1 < 72 {
+      @stage == :flying and @steps_in_stage() == old @steps_in_stage() + 1
+    } else {
+      @stage == :freckling
+    }
+  }
 
   @hand = hand
-  if @stage != :served { @move_batter() }
+  if not @stage.is_flipped { @move_batter() }
 
   @steps += 1
   if @steps % steps_per_tick == 0 {
-    if @stage != :served { @batter.cook(edit @iron) }
+    match @stage.side_on_iron {
+      some(:first) => @batter.cook(edit @iron)
+      some(:second) => @batter.cook_flipped(edit @iron)
+      none => {}
+    }
+
     @iron.warm(@flame)
+  }
+
+  if @stage == :flying and @steps_in_stage() >= flight_steps {
+    (@stage, @stage_began) = (:freckling, @steps)
   }
 }
 
 fn Kitchen.move_batter(edit self) {
-  proved require @stage != :served
+  proved require not @stage.is_flipped
   claim only_raked(old @batter, @batter) and identical(@iron, old @iron)
   claim (@hand.is_pressed and old @stage == :raking)
     or @batter.scraps_on_rake == old @batter.scraps_on_rake
@@ -101,24 +142,41 @@ fn Kitchen.move_batter(edit self) {
   @current.step(edit @batter)
 }
 
-// Turns the crepe over onto the plate, if the whole ladle has been poured.
+// Tosses the crepe over, if the whole ladle has been poured and it hasn't been flipped yet.
 pub fn Kitchen.flip(edit self) {
   claim if old @stage != :raking { identical(self, old self) }
-  claim if old @stage == :raking { @pile.last()?.cells == @batter.cells }
   claim if old @stage == :raking {
-    @stage == :served and @pile.last()?.verdict == judge.at_best(@batter)
+    @stage == :flying and @steps_in_stage() == 0 and identical(@lifted, old @batter)
+  }
+
+  claim if old @stage == :raking { is_fair_splash(old @batter, @batter) }
+
+  if @stage != :raking { return }
+  @lifted = @batter
+  splash.splash(edit @batter)
+  @rake = Rake()
+  (@stage, @stage_began) = (:flying, @steps)
+}
+
+// Slides the crepe onto the plate, if it has been flipped and has landed.
+pub fn Kitchen.serve(edit self) {
+  claim if old @stage != :freckling { identical(self, old self) }
+  claim if old @stage == :freckling { @pile.last()?.cells == @batter.cells }
+  claim if old @stage == :freckling {
+    @stage == :served
+      and @steps_in_stage() == 0
+      and @pile.last()?.verdict == judge.judge(@lifted, @batter)
   }
 
   // It goes on top of the last four.
-  claim if old @stage == :raking {
+  claim if old @stage == :freckling {
     @pile[..@pile.size - 1] == (old @pile)[max(old @pile.size - 4, 0)..]
   }
 
-  if @stage != :raking { return }
+  if @stage != :freckling { return }
   number = (@pile.last()?.number else 0) + 1
   if @pile.size == tallest_pile { _ = @pile.remove(0) }
-  @pile.push(Crepe { number, cells: @batter.cells, verdict: judge.at_best(@batter) })
-  @rake = Rake()
+  @pile.push(Crepe { number, cells: @batter.cells, verdict: judge.judge(@lifted, @batter) })
   (@stage, @stage_began) = (:served, @steps)
 }
 

@@ -8,14 +8,54 @@ fn pour_all(edit kitchen: Kitchen) {
   hold(edit kitchen, Hand { at: vec2(0, 0), is_pressed: true }, ladle.steps_to_empty)
 }
 
-test "a crepe can be flipped once it's all poured, and only once" {
+fn flip_and_serve(edit kitchen: Kitchen) {
+  kitchen.flip()
+  hold(edit kitchen, Hand {}, flight_steps)
+  kitchen.serve()
+}
+
+test "a crepe can be flipped once it's all poured, and served once it has landed, each only once" {
   var kitchen = Kitchen()
   kitchen.flip()
-  expect kitchen.stage == :pouring and kitchen.pile.is_empty()
+  kitchen.serve()
+  expect kitchen.stage == :pouring
   pour_all(edit kitchen)
+  kitchen.serve()
+  expect kitchen.stage == :raking
+
   kitchen.flip()
+  hold(edit kitchen, Hand {}, 71)
+  kitchen.flip()
+  kitchen.serve()
+  expect kitchen.stage == :flying
+  hold(edit kitchen, Hand {}, 1)
+  kitchen.flip()
+  expect kitchen.stage == :freckling and kitchen.pile.is_empty()
+
+  kitchen.serve()
+  kitchen.serve()
   kitchen.flip()
   expect kitchen.stage == :served and kitchen.pile.size == 1
+}
+
+// How many degrees cooler the iron is here than on a fresh griddle.
+fn chill(kitchen: Kitchen, spot: Int) -> Int { Iron().degrees(spot) - kitchen.iron.degrees(spot) }
+
+test "a crepe that's poured on the left lands on the right, and chills the iron there instead" {
+  var kitchen = Kitchen()
+  (left, right) = (grid.spot_at(vec2(-0.5, 0)), grid.spot_at(vec2(0.5, 0)))
+  hold(edit kitchen, Hand { at: vec2(-0.5, 0), is_pressed: true }, ladle.steps_to_empty)
+  hold(edit kitchen, Hand {}, 600)
+  chill_at_flip = chill(kitchen, left)
+  kitchen.flip()
+  expect chill(kitchen, left) == chill_at_flip > 30
+
+  in_air = copy kitchen.batter
+  hold(edit kitchen, Hand {}, flight_steps)
+  expect kitchen.batter == in_air and chill(kitchen, right).abs() < 3
+
+  hold(edit kitchen, Hand {}, 600)
+  expect 0 < chill(kitchen, left) < chill_at_flip / 2 and chill(kitchen, right) > 15
 }
 
 test "a served crepe stops cooking, and the iron recovers from it" {
@@ -23,7 +63,7 @@ test "a served crepe stops cooking, and the iron recovers from it" {
   middle = grid.spot_at(vec2(0, 0))
   pour_all(edit kitchen)
   hold(edit kitchen, Hand {}, 300)
-  kitchen.flip()
+  flip_and_serve(edit kitchen)
   expect kitchen.iron.degrees(middle) < 185
   hold(edit kitchen, Hand {}, 1200)
   expect kitchen.iron.degrees(middle) > 205
@@ -34,7 +74,7 @@ test "the pile keeps the last five crepes" {
   var kitchen = Kitchen()
   for _ in 0..7 {
     pour_all(edit kitchen)
-    kitchen.flip()
+    flip_and_serve(edit kitchen)
     kitchen.refill()
   }
 

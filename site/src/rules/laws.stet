@@ -1,6 +1,6 @@
 // What may happen to the batter, in words for claims to use. None of this ever runs, and it calls
 // none of the code that it judges.
-import ./batter { Batter, only_raw_moved, specks_per_ml }
+import ./batter { Batter, is_freckled_by, only_raw_moved, specks_per_ml }
 import ./cell { Cell }
 import ./grid { Spot, cell_count }
 import ./iron { Iron }
@@ -21,7 +21,7 @@ pub spec fn is_all_on_iron(batter: Batter) -> Bool {
   }
 }
 
-// The law of a whole step, in which batter moves and cooks at once.
+// The law of a whole step on the first side, in which batter moves and cooks at once.
 pub spec fn is_fair_step(before: Batter, iron: Iron, after: Batter, iron_after: Iron) -> Bool {
   after.scraps_on_rake == before.scraps_on_rake + torn_in_step(before, iron, after, iron_after)
     and every spot in 0..cell_count {
@@ -47,6 +47,7 @@ spec fn has_only_cooked(was: Cell, now: Cell, heat: Int, degrees: Int) -> Bool {
   now.received == was.received + heat
     and now.cooked >= was.cooked
     and now.browning >= was.browning
+    and now.second_browning == was.second_browning
     and now.cooked + now.browning <= was.cooked + was.browning + heat
     and (degrees > 130 or now.browning == was.browning)
 }
@@ -56,6 +57,38 @@ spec fn torn_in_step(before: Batter, iron: Iron, after: Batter, iron_after: Iron
     (was, now) = (before.cells[spot], after.cells[spot])
     if is_torn(was, now, given(iron, iron_after, spot)) { was.raw + was.cooked } else { 0 }
   })
+}
+
+// The law of a whole step on the second side. Nothing moves, and each cell cooks by the heat that
+// the iron gives up at its mirrored spot.
+pub spec fn is_fair_second_step(
+  before: Batter,
+  iron: Iron,
+  after: Batter,
+  iron_after: Iron,
+) -> Bool {
+  after.ladled == before.ladled
+    and after.wet_on_rake == before.wet_on_rake
+    and after.scraps_on_rake == before.scraps_on_rake
+    and after.tray == before.tray
+    and every spot in 0..cell_count {
+      under = grid.mirrored(spot)
+      heat = given(iron, iron_after, under)
+      heat <= iron.heat[under]
+        and is_freckled_by(heat, iron.degrees(under), before.cells[spot], after.cells[spot])
+    }
+}
+
+// The first side is as it was lifted, and the second has browned only by heat that came since.
+pub spec fn is_finished_from(lifted: Batter, now: Batter) -> Bool {
+  every spot in 0..cell_count {
+    now.cells[spot].browning == lifted.cells[spot].browning
+      and now.cells[spot].second_browning <= now.cells[spot].received - lifted.cells[spot].received
+  }
+}
+
+pub spec fn has_no_freckles(batter: Batter) -> Bool {
+  every spot in 0..cell_count { batter.cells[spot].second_browning == 0 }
 }
 
 // The raw batter over 20 ml has gone to the tray, and nothing else has changed. Every cell has

@@ -1,9 +1,9 @@
 // The figures and the advice that the page shows.
-import ./batter { Tally, specks_per_ml }
+import ./batter { Batter, Tally, specks_per_ml }
 import ./cooks { Cook }
 import ./grid
 import ./judge { Verdict }
-import ./kitchen { Kitchen, Stage, flight_seconds }
+import ./kitchen { Kitchen, Stage }
 import ./shift { Order, Shift }
 
 const specks_per_tenth = specks_per_ml / 10
@@ -14,18 +14,20 @@ pub table Advice | words: Str {
   setting        | "It's setting. The rake will tear the dull patches."
   wait           | "Hands off, and let it brown."
   flip           | "It smells ready. Flip it!"
+  freckle        | "Let the other side freckle."
+  serve          | "It's ready. Serve it!"
   burning        | "It's burning!"
   admire         | "Every hesitation, browned in."
 }
 
-// `tenths` is in tenths of a milliliter, and `doneness` is 1 when the crepe is golden.
+// `tenths` is in tenths of a milliliter, and `progress` is 1 when the side in hand is done.
 // `steaming` is the part of the griddle, from 0 to 1, that has wet batter on it. `offer` is
 // what the main button does, if anything.
 pub data Readout {
   stage: Stage,
   cook: Cook?,
   tenths: Tally,
-  doneness: F32,
+  progress: F32,
   steaming: F64,
   advice: Advice,
   verdict: Verdict?,
@@ -44,24 +46,35 @@ pub fn Readout.of(shift: Shift) -> Readout {
   claim (result.verdict is not none) == (shift.kitchen.stage == :served)
   claim if result.verdict is some(verdict) { verdict == shift.kitchen.pile.last()?.verdict }
 
-  // Whoever flips when they're told to isn't then told that they should have waited.
-  claim if judge.at_best(poured) returns verdict {
-    result.advice is not :flip | :burning or verdict.remark is not :runny | :first_pale
+  // Whoever flips or serves when they're told to isn't then told that they should have waited.
+  claim if not shift.kitchen.stage.is_flipped and result.advice is :flip | :burning {
+    every served: Batter {
+      if judge.judge(poured, served) returns verdict { verdict.remark is not :runny | :first_pale }
+    }
   }
 
-  // The main button never clears away a crepe of the player's that hasn't landed on the plate.
-  claim (result.offer == :flip) == (shift.cook is none and shift.kitchen.stage == :raking)
+  claim if shift.kitchen.stage.is_flipped and result.advice is :serve | :burning {
+    if judge.judge(shift.kitchen.lifted, poured) returns verdict { verdict.remark != :second_pale }
+  }
+
+  claim if result.advice == :flip { shift.kitchen.stage == :raking }
+  claim if result.advice == :serve { shift.kitchen.stage == :freckling }
+
+  // The main button does nothing while the player's crepe is in the air, and never clears away one
+  // that hasn't reached the plate.
+  claim (result.offer == :flip_or_serve)
+    == (shift.cook is none and shift.kitchen.stage is :raking | :freckling)
   claim (result.offer == :new_ladle)
     == (shift.cook is not none
-      or (shift.kitchen.stage == :served and shift.kitchen.seconds_in_stage() >= flight_seconds))
+      or (shift.kitchen.stage == :served and shift.kitchen.steps_in_stage() >= 72))
 
   kitchen = shift.kitchen
-  doneness = judge.doneness(kitchen.batter, :first)
+  doneness = judge.doneness(kitchen.batter, if kitchen.stage.is_flipped { :second } else { :first })
   Readout {
     stage: kitchen.stage,
     cook: shift.cook,
     tenths: in_tenths(kitchen.batter.tally()),
-    doneness,
+    progress: if kitchen.stage.is_flipped { doneness / judge.freckled } else { doneness },
     steaming: steaming_part(kitchen),
     advice: advise(kitchen, doneness),
     verdict: if kitchen.stage == :served { kitchen.pile.last()?.verdict } else { none },
@@ -72,10 +85,9 @@ pub fn Readout.of(shift: Shift) -> Readout {
 fn offer(shift: Shift) -> Order? {
   if shift.cook is not none { return :new_ladle }
   match shift.kitchen.stage {
-    :pouring => none
-    :raking => :flip
-    :served if shift.kitchen.seconds_in_stage() >= flight_seconds => :new_ladle
-    :served => none
+    :raking | :freckling => :flip_or_serve
+    :served if shift.kitchen.is_on_plate() => :new_ladle
+    :pouring | :flying | :served => none
   }
 }
 
@@ -108,14 +120,19 @@ spec fn is_close(tenths: Int, specks: Int) -> Bool {
 }
 
 fn steaming_part(kitchen: Kitchen) -> F64 {
-  if kitchen.stage == :served { return 0 }
+  if kitchen.stage.side_on_iron is none { return 0 }
   F64(kitchen.batter.cells.count(cell => cell.is_steaming())) / F64(grid.iron_spots.size)
 }
 
 fn advise(kitchen: Kitchen, doneness: F32) -> Advice {
   if kitchen.stage == :served { return :admire }
   if kitchen.stage == :pouring { return :pour }
+  if kitchen.stage == :flying { return :freckle }
   if doneness > 1.6 { return :burning }
+  if kitchen.stage == :freckling {
+    return if doneness >= judge.freckled { :serve } else { :freckle }
+  }
+
   if doneness > judge.ready { return :flip }
   match kitchen.batter.cells.sum(cell => cell.cooked) * 100 / batter.ladleful {
     0..=49 => :sweep

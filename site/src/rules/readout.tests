@@ -1,16 +1,21 @@
 import math { tau }
 import shading { direction, vec2 }
-import ./kitchen { Hand }
+import ./kitchen { Hand, flight_steps }
+
+fn flip_and_land(edit shift: Shift) {
+  _ = shift.obey(:flip_or_serve)
+  for _ in 0..flight_steps { shift.step(Hand {}) }
+}
 
 test "the advice follows a crepe from the ladle to the plate" {
   var shift = Shift(), heard = List<Advice>()
   while heard.last() != :admire {
-    for _ in 0..15 { shift.step(Hand {}) }
+    for _ in 0..5 { shift.step(Hand {}) }
     advice = Readout.of(shift).advice
     if heard.last() != advice { heard.push(advice) }
   }
 
-  expect heard == [:pour, :sweep, :setting, :wait, :flip, :admire]
+  expect heard == [:pour, :sweep, :setting, :wait, :flip, :freckle, :serve, :admire]
 }
 
 test "the griddle sizzles only while there's wet batter on it" {
@@ -18,7 +23,11 @@ test "the griddle sizzles only while there's wet batter on it" {
   expect Readout.of(shift).steaming == 0
   for _ in 0..80 { shift.step(Hand { at: vec2(0, 0), is_pressed: true }) }
   expect 0.05 < Readout.of(shift).steaming < 0.3
-  _ = shift.obey(:flip)
+  _ = shift.obey(:flip_or_serve)
+  expect Readout.of(shift).steaming == 0
+  for _ in 0..flight_steps { shift.step(Hand {}) }
+  expect 0.05 < Readout.of(shift).steaming < 0.3
+  _ = shift.obey(:flip_or_serve)
   expect Readout.of(shift).steaming == 0
 }
 
@@ -34,7 +43,9 @@ test "a crepe that's left alone is said to be ready, and then burning, and is ju
   }
 
   expect heard[heard.size - 2..] == [:flip, :burning]
-  verdict = shift.obey(:flip)
+  flip_and_land(edit shift)
+  expect Readout.of(shift).verdict is none
+  verdict = shift.obey(:flip_or_serve)
   expect verdict is not none and Readout.of(shift).verdict == verdict
 }
 
@@ -57,5 +68,6 @@ test "a player who flips when they're told to isn't then told to wait" {
   }
 
   expect shift.kitchen.batter.cells.sum(cell => cell.raw) > 30 * specks_per_ml
-  expect shift.obey(:flip)?.remark == :soggy
+  flip_and_land(edit shift)
+  expect shift.obey(:flip_or_serve)?.remark == :soggy
 }

@@ -5,7 +5,7 @@ import ./cooks { Cook }
 import ./grid { cell_count }
 import ./judge { Verdict }
 import ./kitchen { Hand, Kitchen }
-import ./laws { is_clean, is_fair_step }
+import ./laws { is_clean, is_fair_second_step, is_fair_splash, is_fair_step }
 
 // How long a cook's crepe is admired before the next cook begins.
 const admiring_seconds: F32 = 8
@@ -14,9 +14,9 @@ const admiring_seconds: F32 = 8
 const steps_per_peek = 30
 
 // What the player can ask for, by a button or a key.
-pub type Order = flip | new_ladle | watch
+pub type Order = flip_or_serve | new_ladle | watch
 
-// A press is spent once its crepe has left the griddle, or if it asked for the next ladle. It does
+// A press is spent once its crepe is flipped or served, or if it asked for the next ladle. It does
 // nothing more until it's lifted.
 type Press = lifted | held | spent
 
@@ -47,29 +47,41 @@ pub fn Shift.set_flame(edit self, flame: Flame) {
 
 // Returns the verdict if the player has just served a crepe of their own.
 pub fn Shift.obey(edit self, order: Order) -> Verdict? {
-  claim (result is not none)
-    == (order == :flip and old @cook is none and old @kitchen.stage == :raking)
-  claim if result is some(verdict) { verdict == judge.at_best(old @kitchen.batter) }
+  spec was = old @kitchen
+  spec flips = order == :flip_or_serve and old @cook is none and was.stage == :raking
+  spec serves = order == :flip_or_serve and old @cook is none and was.stage == :freckling
+
+  claim if flips {
+    @kitchen.stage == :flying and identical(@kitchen.lifted, was.batter) and @cook is none
+  }
+
+  claim if flips { is_fair_splash(was.batter, @kitchen.batter) }
+  claim (result is not none) == serves
+  claim if result is some(verdict) { verdict == judge.judge(was.lifted, was.batter) }
   claim if result is some(verdict) {
     @kitchen.stage == :served and @kitchen.pile.last()?.verdict == verdict and @cook is none
   }
 
-  claim if order == :flip { identical(@kitchen.batter, old @kitchen.batter) }
-  claim if order == :flip and result is none { identical(self, old self) }
-  claim if order != :flip {
+  claim if serves { identical(@kitchen.batter, was.batter) }
+  claim if order == :flip_or_serve and not flips and not serves { identical(self, old self) }
+  claim if order != :flip_or_serve {
     is_clean(@kitchen.batter) and (@cook is none) == (order == :new_ladle)
   }
 
-  claim if result is none { identical(@kitchen.pile, old @kitchen.pile) }
+  claim if result is none { identical(@kitchen.pile, was.pile) }
 
-  if order != :flip and @press == :held { @press = :spent }
+  if order != :flip_or_serve and @press == :held { @press = :spent }
   match order {
     :new_ladle => @hand_over(none)
     :watch => @hand_over(@cook.map(cook => cook.next()) else Cook.soizic)
-    :flip => if @cook is none and @kitchen.stage == :raking {
-      @press = :spent  // The rake may still be held down.
+    :flip_or_serve => if @cook is none and @kitchen.stage is :raking | :freckling {
+      @press = :spent  // The hand may still be held down.
+      if @kitchen.stage == :freckling {
+        @kitchen.serve()
+        return @kitchen.pile.last()?.verdict
+      }
+
       @kitchen.flip()
-      return @kitchen.pile.last()?.verdict
     }
   }
 
@@ -86,13 +98,17 @@ pub fn Shift.step(edit self, player: Hand) {
   spec was = old @kitchen
 
   // Until it's served, a crepe is never thrown away, unless the player takes over from a cook.
-  claim if was.stage != :served {
-    is_fair_step(
-      if @cook != old @cook { Batter() } else { was.batter },
-      was.iron,
-      @kitchen.batter,
-      @kitchen.iron,
-    )
+  claim if was.stage != :served and @cook != old @cook {
+    is_fair_step(Batter(), was.iron, @kitchen.batter, @kitchen.iron)
+  }
+
+  claim if not was.stage.is_flipped and @cook == old @cook {
+    is_fair_step(was.batter, was.iron, @kitchen.batter, @kitchen.iron)
+  }
+
+  claim if was.stage == :flying and @cook == old @cook { identical(@kitchen.batter, was.batter) }
+  claim if was.stage == :freckling and @cook == old @cook {
+    is_fair_second_step(was.batter, was.iron, @kitchen.batter, @kitchen.iron)
   }
 
   claim if was.stage != :served and @cook != old @cook { player.is_pressed and @cook is none }
@@ -102,12 +118,15 @@ pub fn Shift.step(edit self, player: Hand) {
     identical(@kitchen.batter, was.batter) or @kitchen.batter.ladled == 0
   }
 
-  // Nobody else touches the player's crepe, or flips it for them.
+  // Nobody else touches the player's crepe, or flips or serves it for them.
   claim if old @cook is none { @cook is none and identical(@kitchen.pile, was.pile) }
+  claim if old @cook is none and was.stage != :served {
+    @kitchen.stage.is_flipped == was.stage.is_flipped and @kitchen.stage != :served
+  }
 
   // While the player's hand is lifted, nothing of theirs is poured, torn or cleared away.
   claim if old @cook is none and not player.is_pressed {
-    @kitchen.stage == was.stage
+    (@kitchen.stage == was.stage or (was.stage == :flying and @kitchen.stage == :freckling))
       and @kitchen.batter.ladled == was.batter.ladled
       and @kitchen.batter.scraps_on_rake == was.batter.scraps_on_rake
   }
@@ -129,9 +148,12 @@ pub fn Shift.step(edit self, player: Hand) {
 
 fn Shift.let_cook_work(edit self, cook: Cook) {
   @kitchen.step(cook.hand(@kitchen))
-  if @kitchen.stage == :served {
-    if @kitchen.seconds_in_stage() > admiring_seconds { @hand_over(cook.next()) }
-  } else if @steps % steps_per_peek == 0 and judge.doneness(@kitchen.batter, :first) >= cook.taste {
-    @kitchen.flip()
+  peeks = @steps % steps_per_peek == 0
+  match @kitchen.stage {
+    :raking if peeks and judge.doneness(@kitchen.batter, :first) >= cook.taste => @kitchen.flip()
+    :freckling if peeks and judge.doneness(@kitchen.batter, :second) >= cook.second_taste =>
+      @kitchen.serve()
+    :served if @kitchen.seconds_in_stage() > admiring_seconds => @hand_over(cook.next())
+    else => {}
   }
 }

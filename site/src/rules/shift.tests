@@ -1,22 +1,28 @@
 import math { tau }
 import shading { Vec2, direction, vec2 }
+import ./kitchen { Crepe, Stage, flight_steps }
 import ./readout { Readout }
 
 const press = Hand { at: vec2(0, 0), is_pressed: true }
 
-fn watch(crepes: Int) -> List<Verdict> {
+fn watch(crepes: Int) -> List<Crepe> {
   var shift = Shift()
   while shift.kitchen.pile.size < crepes { shift.step(Hand {}) }
-  shift.kitchen.pile.map(crepe => crepe.verdict)
+  shift.kitchen.pile
 }
 
 test "left alone, the cooks take turns, and their faults show in their crepes" {
   set_time_limit(3m)
   [soizic, yann, lou, gaspard] = watch(4) else panic("there are four crepes")
-  expect soizic.remark == :superb
-  expect yann.evenness < soizic.evenness - 10
-  expect lou.roundness < 70
-  expect gaspard.remark == :torn
+  expect soizic.verdict.remark == :superb and soizic.verdict.score >= 90
+  expect yann.verdict.evenness < soizic.verdict.evenness - 10
+  expect lou.verdict.roundness < 70
+  expect gaspard.verdict.remark == :torn
+
+  // Lou can't wait to serve, and Gaspard can.
+  freckling =
+    [lou, soizic, yann, gaspard].map(crepe => crepe.cells.sum(cell => cell.second_browning))
+  expect 0 < freckling[0] < freckling[1] < freckling[2] < freckling[3]
 }
 
 test "a press takes the griddle from a cook, and starts to pour" {
@@ -26,10 +32,26 @@ test "a press takes the griddle from a cook, and starts to pour" {
   expect shift.cook is none and shift.kitchen.stage == :pouring and shift.kitchen.batter.ladled > 0
 }
 
+test "a press takes the griddle from a cook whose crepe is flipped, and gets a clean one" {
+  set_time_limit(2m)
+  var shift = Shift()
+  for stage in [Stage.flying, :freckling] {
+    while shift.kitchen.stage != stage { shift.step(Hand {}) }
+    var taken = copy shift
+    taken.step(Hand { at: vec2(0, 0.95), is_pressed: true })
+    expect taken.cook is none and taken.kitchen.batter == Batter() and taken.kitchen.pile.is_empty()
+
+    expect shift.obey(:flip_or_serve) is none and shift.kitchen.stage == stage
+  }
+}
+
 test "only a new press leaves a served crepe, and it pours nothing" {
   var shift = Shift()
   for _ in 0..100 { shift.step(press) }
-  _ = shift.obey(:flip)
+  _ = shift.obey(:flip_or_serve)
+  rest(edit shift, flight_steps)
+  shift.step(press)
+  _ = shift.obey(:flip_or_serve)
   shift.step(press)
   expect shift.kitchen.stage == :served
 
@@ -61,12 +83,17 @@ test "a press that comes straight after a new ladle pours it" {
 test "the player can't flip a cook's crepe, or half a ladle, or the same crepe twice" {
   var shift = Shift()
   for _ in 0..200 { shift.step(Hand {}) }
-  expect shift.obey(:flip) is none and shift.kitchen.stage == :raking
+  expect shift.obey(:flip_or_serve) is none and shift.kitchen.stage == :raking
   for _ in 0..40 { shift.step(press) }
-  expect shift.obey(:flip) is none and shift.kitchen.stage == :pouring
+  expect shift.obey(:flip_or_serve) is none and shift.kitchen.stage == :pouring
   for _ in 0..40 { shift.step(press) }
-  expect shift.obey(:flip)?.remark == :pancake
-  expect shift.obey(:flip) is none and shift.kitchen.pile.size == 1
+  for _ in 0..2 {
+    expect shift.obey(:flip_or_serve) is none and shift.kitchen.stage == :flying
+  }
+
+  rest(edit shift, flight_steps)
+  expect shift.obey(:flip_or_serve)?.remark == :pancake
+  expect shift.obey(:flip_or_serve) is none and shift.kitchen.pile.size == 1
 }
 
 test "watching brings each cook in turn, and begins again after the player's turn" {
@@ -102,7 +129,7 @@ test "a press counts just when it began after the last ladle was asked for" (
       }
       :order(order) => {
         _ = shift.obey(order)
-        if order != :flip {
+        if order != :flip_or_serve {
           (is_stale, is_players, pours) = (is_down, order == :new_ladle, 0)
         }
       }

@@ -46,6 +46,13 @@ pub fn paint_underside(edit paint: Paint, here: Sample) {
   )
 }
 
+// The underside of a crepe that has been turned over. `here` is mirrored already, and its veins and
+// lace are mirrored to match, so that they don't jump as it lands or leaves.
+pub fn paint_flipped(edit paint: Paint, here: Sample) {
+  paint.at.x = -paint.at.x
+  paint_underside(edit paint, here)
+}
+
 // The color of set batter, for a browning that's 1 when it's golden.
 pub fn browned(browning: F32) -> Rgb {
   just_set

@@ -9,14 +9,14 @@ pub const tray_radius: F32 = 1.15
 
 const steel: Rgb = srgb(0xa9adb2)
 
-pub fn paint_griddle(edit paint: Paint, surface: Surface) {
+pub fn paint_griddle(edit paint: Paint, surface: Surface, is_flipped: Bool) {
   paint.shadow((paint.at - shadow_slant * 0.12).length() - tray_radius, 0.1, darkness: 0.75)
   if paint.at.length() > tray_radius + 0.03 { return }
   if paint.at.length() > 1 { paint_tray(edit paint, surface) }
 
   here = surface.sample(paint.at)
   paint.fill(paint.at.length() - iron_radius, iron_color(paint.at, here))
-  crepe.paint_top(edit paint, here)
+  if is_flipped { crepe.paint_flipped(edit paint, here) } else { crepe.paint_top(edit paint, here) }
 }
 
 fn paint_tray(edit paint: Paint, surface: Surface) {

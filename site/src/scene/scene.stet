@@ -3,7 +3,7 @@ import browser
 import graphics { Frame, RenderPass }
 import page
 import shading { Camera2d, Quad, Vec2, black, saturate, vec2 }
-import ../rules/kitchen { Kitchen, flight_seconds }
+import ../rules/kitchen { Kitchen, flight_steps }
 import ./counter
 import ./framing { Clearing, Framing }
 import ./griddle
@@ -13,6 +13,7 @@ import ./paint { layer }
 import ./plate
 import ./rake_art { RakePose }
 import ./served { Served }
+import ./sheet { Pose, Sheet }
 import ./steam { Steam }
 import ./still_life
 import ./surface { Surface }
@@ -23,6 +24,7 @@ pub type Scene {
   heat_opacity: F32 = 0,
   surface: Surface,
   steam: Steam,
+  in_air: Sheet? = none,
   pile: List<Served> = [],
   ladle: LadlePose = LadlePose {},
   rake: RakePose = RakePose {},
@@ -32,7 +34,7 @@ pub type Scene {
 
 pub fn Scene.new(canvas: HTMLCanvasElement) -> Scene {
   surface = Surface()
-  served.warm_up(surface)
+  sheet.warm_up(surface)
   Scene { surface, steam: Steam(), framing: fit(canvas) }
 }
 
@@ -64,7 +66,7 @@ pub fn Scene.follow(edit self, kitchen: Kitchen, seconds: F32) {
   @rake.follow(kitchen, seconds)
   @steam.follow(kitchen, seconds)
 
-  // The view trails a little behind the flying crepe, and reaches the plate as it lands.
+  // The view trails a little behind the sliding crepe, and reaches the plate when it does.
   @pan = if kitchen.stage == :served {
     flown(kitchen).pow(1.15)
   } else {
@@ -74,27 +76,43 @@ pub fn Scene.follow(edit self, kitchen: Kitchen, seconds: F32) {
   @heat_opacity = saturate(@heat_opacity + seconds * (if @shows_heat { 4 } else { -4 }))
 }
 
-// How much of its flight a served crepe has made.
-fn flown(kitchen: Kitchen) -> F32 { saturate(kitchen.seconds_in_stage() / flight_seconds) }
+// How much of its way a flipped or a served crepe has come.
+fn flown(kitchen: Kitchen) -> F32 { saturate(F32(kitchen.steps_in_stage()) / F32(flight_steps)) }
 
 pub fn Scene.draw(edit self, canvas: HTMLCanvasElement, kitchen: Kitchen) {
   @framing = fit(canvas)
+  @match_air(kitchen)
   @match_pile(kitchen)
   @surface.show_tray(kitchen.batter.tray)
   @surface.show_cells(
-    if kitchen.stage == :served { [] } else { kitchen.batter.cells[..] },
+    if kitchen.stage.side_on_iron is none { [] } else { kitchen.batter.cells[..] },
     kitchen.iron,
+    is_mirrored: kitchen.stage.is_flipped,
   )
 
   Frame.new(canvas).render_to_screen(black, (edit pass) => {
     pass.camera = @camera()
     @draw_counter(edit pass)
-    @draw_griddle(edit pass)
+    @draw_griddle(edit pass, kitchen.stage.is_flipped)
     layer(edit pass, @rake.area(), (edit paint) => @rake.paint(edit paint))
     layer(edit pass, @ladle.area(), (edit paint) => @ladle.paint(edit paint))
     @draw_pile(edit pass, kitchen)
+    if @in_air is some(flying) {
+      flying.draw(edit pass, Pose { center: Vec2.zero(), turn: flown(kitchen) })
+    }
+
     @steam.draw(edit pass)
   })
+}
+
+// Paints a crepe as it's flipped, and forgets it when it has landed.
+fn Scene.match_air(edit self, kitchen: Kitchen) {
+  if kitchen.stage != :flying {
+    @in_air = none
+  } else if @in_air is none {
+    @surface.show_cells(kitchen.batter.cells, kitchen.iron)
+    @in_air = Sheet(@surface)
+  }
 }
 
 // Paints each crepe that's new to the kitchen's pile, and forgets those that have left it.
@@ -102,7 +120,7 @@ fn Scene.match_pile(edit self, kitchen: Kitchen) {
   @pile.retain(shown => kitchen.pile.any(crepe => crepe.number == shown.number))
   for crepe in kitchen.pile[@pile.size..] {
     @surface.show_cells(crepe.cells, kitchen.iron)
-    @pile.push(Served(crepe, @surface))
+    @pile.push(Served { number: crepe.number, sheet: Sheet(@surface) })
   }
 }
 
@@ -114,9 +132,9 @@ fn Scene.draw_counter(self, edit pass: RenderPass) {
   layer(edit pass, Quad.square(plate.center, 1.4), (edit paint) => plate.paint_plate(edit paint))
 }
 
-fn Scene.draw_griddle(self, edit pass: RenderPass) {
+fn Scene.draw_griddle(self, edit pass: RenderPass, is_flipped: Bool) {
   area = Quad.square(Vec2.zero(), 1.4)
-  layer(edit pass, area, (edit paint) => griddle.paint_griddle(edit paint, @surface))
+  layer(edit pass, area, (edit paint) => griddle.paint_griddle(edit paint, @surface, is_flipped))
   if @heat_opacity == 0 { return }
   layer(edit pass, area, (edit paint) => {
     heat_map.paint_heat(edit paint, @surface.sample(paint.at), @heat_opacity)
@@ -125,7 +143,7 @@ fn Scene.draw_griddle(self, edit pass: RenderPass) {
 
 fn Scene.draw_pile(self, edit pass: RenderPass, kitchen: Kitchen) {
   for k, crepe in @pile {
-    is_just_flipped = kitchen.stage == :served and k == @pile.size - 1
-    crepe.draw(edit pass, if is_just_flipped { flown(kitchen) } else { 1 })
+    is_just_served = kitchen.stage == :served and k == @pile.size - 1
+    crepe.draw(edit pass, if is_just_served { flown(kitchen) } else { 1 })
   }
 }

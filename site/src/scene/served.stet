@@ -1,108 +1,18 @@
-// A finished crepe, as it somersaults off the griddle and then lies on the plate.
-import graphics { Extent, RenderPass, Sampler, Texture }
-import math { pi }
-import shading { Vec2, abs, black, cos, direction, sin, smoothstep, vec2 }
-import ../rules/kitchen { Crepe }
-import ./crepe
-import ./paint { Paint, shadow_slant }
+// A finished crepe, as it slides off the griddle and then lies on the plate.
+import graphics { RenderPass }
+import shading { direction, smoothstep }
 import ./plate
-import ./surface { Surface }
-
-// Each picture reaches this far from the griddle's center.
-const reach: F32 = 1.03
+import ./sheet { Pose, Sheet }
 
 // Each lands this far from the plate's center, so that those under it show.
 const scatter: F32 = 0.05
 
-pub const pile_radius = reach + scatter
+pub const pile_radius = sheet.reach + scatter
 
-// It's drawn as a ribbon of this many strips, so that it can bend.
-const strip_count = 40
+pub data Served { number: Int, sheet: Sheet }
 
-// A crepe no longer changes, so each side is painted just once.
-pub type Served { pub readonly number: Int, top: Texture, underside: Texture }
-
-// `surface` has to be showing the crepe's cells.
-pub fn Served.new(finished: Crepe, surface: Surface) -> Served {
-  Served {
-    number: finished.number,
-    top: picture(surface, 512, is_underside: false),
-    underside: picture(surface, 1024, is_underside: true),
-  }
-}
-
-// Has the browser compile the painting now, so that the first flip doesn't stutter.
-pub fn warm_up(surface: Surface) { _ = picture(surface, 1, is_underside: true) }
-
-fn picture(surface: Surface, pixels: Extent, is_underside: Bool) -> Texture {
-  texture = graphics.create_writable_texture(pixels, pixels, sampler: Sampler { repeats: false })
-  pixel_size = 2 * reach / F32(pixels)
-  texture.fill((x, y) => {
-    var paint = Paint { at: (vec2(F32(x), F32(y)) + 0.5) * pixel_size - reach, pixel_size }
-    here = surface.sample(paint.at)
-    if is_underside {
-      crepe.paint_underside(edit paint, here)
-    } else {
-      crepe.paint_top(edit paint, here)
-    }
-
-    paint.color
-  })
-
-  texture
-}
-
-// `progress` goes from 0 on the griddle to 1 at `landing`.
-data Flight { progress: F32, landing: Vec2 }
-
-// `upness` is 1 where the top faces straight up, and -1 where the underside does.
-data Corner { at: Vec2, height: F32, uv: Vec2, upness: F32 }
-
-// The ribbon is an arc of a circle. It curls one way as it's lifted, and the other as it lands.
-fn Flight.corner(self, number: Size) -> Corner {
-  uv = vec2(F32(number >> 1) / F32(strip_count), F32(number & 1))
-  flat = (uv * 2 - 1) * reach
-  eased = smoothstep(0, 1, @progress)
-  bend = sin(@progress * 2 * pi) * -0.7 * flat.x
-  chord = direction(eased * pi + bend / 2) * (flat.x * (1 - bend * bend / 24))
-  height = max(sin(eased * pi) * 1.1 - chord.y, 0)
-  Corner {
-    at: @landing * eased + vec2(chord.x, flat.y) * (1 + height * 0.13),
-    height,
-    uv,
-    upness: cos(eased * pi + bend),
-  }
-}
-
+// `progress` goes from 0 on the griddle to 1 on the plate.
 pub fn Served.draw(self, edit pass: RenderPass, progress: F32) {
-  flight = Flight { progress, landing: plate.center + direction(F32(@number) * 2.4) * scatter }
-  (camera, top, underside) = (pass.camera, @top, @underside)
-  pass.draw(
-    :triangle_strip,
-    2 * strip_count + 2,
-    1,
-    :alpha,
-    (number, _) => {
-      corner = flight.corner(number)
-      (camera.project(corner.at + shadow_slant * (0.02 + corner.height * 0.3)), corner)
-    },
-    (_, corner, _) => black.with_alpha(underside.sample(corner.uv, 4).a * 0.5),
-  )
-
-  pass.draw(
-    :triangle_strip,
-    2 * strip_count + 2,
-    1,
-    :premultiplied,
-    (number, _) => {
-      corner = flight.corner(number)
-      (camera.project(corner.at), corner)
-    },
-    (pixel, corner, _) => {
-      (above, below) =
-        (pixel.sample(top, corner.uv), pixel.sample_with_bias(underside, corner.uv, -0.5))
-      face = if corner.upness > 0 { above } else { below }
-      (face.rgb() * (0.45 + abs(corner.upness) * 0.55)).with_alpha(face.a)
-    },
-  )
+  landing = plate.center + direction(F32(@number) * 2.4) * scatter
+  @sheet.draw(edit pass, Pose { center: landing * smoothstep(0, 1, progress), turn: 1 })
 }

@@ -27,11 +27,12 @@ pub fn Steam.new() -> Steam { Steam { rng: random.new(1) } }
 pub fn Steam.follow(edit self, kitchen: Kitchen, seconds: F32) {
   for edit puff in @puffs { puff.age += seconds / life_seconds }
   @puffs.retain(puff => puff.age < 1)
-  if kitchen.stage == :served or @rng.float() > puff_chance { return }
+  side = kitchen.stage.side_on_iron else return
+  if @rng.float() > puff_chance { return }
 
   spot = @rng.choice(grid.iron_spots) else return
-  cell = kitchen.batter.cells[spot]
-  color = if cell.is_burnt_on(:first) { smoke } else if cell.is_steaming() { mist } else { return }
+  cell = kitchen.batter.cells[if side == :second { grid.mirrored(spot) } else { spot }]
+  color = if cell.is_burnt_on(side) { smoke } else if cell.is_steaming() { mist } else { return }
 
   @puffs.push(Puff { source: grid.place_of(spot), seed: F32(@rng.float() * 100), color })
 }

@@ -33,12 +33,13 @@ pub fn Surface.show_tray(self, tray: [Specks]) {
   @tray.fill((arc, _) => rgba(spills.items()[arc], 0, 0, 0))
 }
 
-// With no cells, it shows bare iron.
-pub fn Surface.show_cells(self, cells: [Cell], iron: Iron) {
+// With no cells, it shows bare iron. The iron is never mirrored.
+pub fn Surface.show_cells(self, cells: [Cell], iron: Iron, is_mirrored: Bool = false) {
   // A flat list of numbers is much quicker to send than one of records.
   var numbers = List.filled(cell_count * 4, F32(0))
   for spot in 0..cell_count { numbers[spot * 4 + 3] = F32(iron.degrees(spot)) }
-  for spot, cell in cells {
+  for number, cell in cells {
+    spot = if is_mirrored { grid.mirrored(number) } else { number }
     numbers[spot * 4] = F32(cell.raw) / F32(film)
     numbers[spot * 4 + 1] = F32(cell.cooked) / F32(film)
     numbers[spot * 4 + 2] = F32(cell.browning) / F32(golden)
