@@ -57,6 +57,8 @@ view Page() {
           verdict={verdict}
           maker={readout.cook?.title else "Your crepe"}
           best_score={play.best_score}
+          side_up={play.side_up}
+          on.show={play.show_side(value)}
         />
       }
       <Toolbar readout={readout}/>

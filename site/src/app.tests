@@ -450,6 +450,30 @@ test "a double click on Flip doesn't serve, and one on Serve doesn't clear the c
   expect tab.texts(css(".verdict h2")) == ["Your crepe"] and tab.is_enabled("Another ladle")
 }
 
+test "all of a side's mark can be pressed, and the next crepe is served spiral up again" {
+  set_time_limit(30m)
+  tab = open_kitchen()
+  for _ in 0..2 {
+    hold_at(tab, 480, 300, 1.3s)
+    flip_and_serve(tab)
+    wait(2s)
+    expect tab.texts(css(".mark [aria-pressed=true]")) == ["First side"]
+    for (number, side) in [(4, "Second side"), (4, "Second side"), (3, "First side")] {
+      tab.point_at(css(".mark:nth-of-type({number})"), 220, 12)
+      tab.pointer_down()
+      tab.pointer_up()
+      wait(200ms)
+      expect tab.texts(css(".mark [aria-pressed=true]")) == [side]
+    }
+
+    tab.press("t")
+    wait(200ms)
+    expect tab.texts(css(".mark [aria-pressed=true]")) == ["Second side"]
+    tab.click("Another ladle")
+    wait(600ms)
+  }
+}
+
 test "the controls fit a phone, and the help opens and closes" {
   set_time_limit(30m)
   tab = open_kitchen(360, 740)

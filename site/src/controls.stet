@@ -8,10 +8,11 @@ import ./rules/burner { Flame }
 import ./rules/readout { Readout }
 import ./sizzle
 
-pub type Control = flip_or_serve | new_ladle | watch | heat | sound | help
+pub type Control = flip_or_serve | turn_over | new_ladle | watch | heat | sound | help
 
 pub const commands: List<Command<Control>> = [
   Command { id: Control.flip_or_serve, label: "Flip the crepe, or serve it", keys: "f" },
+  Command { id: Control.turn_over, label: "Turn a served crepe over", keys: "t" },
   Command { id: Control.new_ladle, label: "Start with a new ladle", keys: "n" },
   Command { id: Control.watch, label: "Watch the next cook", keys: "w" },
   Command { id: Control.heat, label: "See the iron's heat", keys: "h" },
@@ -22,6 +23,7 @@ pub const commands: List<Command<Control>> = [
 pub fn run(control: Control) {
   match control {
     :flip_or_serve => play.give(:flip_or_serve)
+    :turn_over => play.turn_over()
     :new_ladle => play.give(:new_ladle)
     :watch => play.give(:watch)
     :heat => play.toggle_heat()
@@ -106,6 +108,7 @@ view Help() {
       </li>
       <li>"Flip when the button has filled with gold. Any sooner, and wet batter may splash."</li>
       <li>"Let the other side freckle, and serve when the button has filled again."</li>
+      <li>"Once it's on the plate, press either side's mark to see that side."</li>
     </ol>
     <p>
       "With a keyboard, Tab to the griddle and hold Space. Left and Right go round, Up goes out, and Down comes back in."

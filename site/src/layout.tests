@@ -79,10 +79,10 @@ fn is_in_view(disc: Disc, screen: Screen, boxes: [BoundingBox]) -> Bool {
   })
 }
 
-// The verdict's nine figures and lines, the four amounts and the nine buttons.
+// The verdict's nine figures and lines, the four amounts and the eleven buttons.
 fn is_all_readable(tab: BrowserTab, screen: Screen) -> Bool {
   boxes = tab.bounding_boxes(css(".verdict :is(h2, b, q, small), .ledger dd, button"))
-  boxes.size == 22 and boxes.all(box => screen.holds(box) and box.height > 10)
+  boxes.size == 24 and boxes.all(box => screen.holds(box) and box.height > 10)
 }
 
 // Takes the griddle from the cook, turns on the heat map, and finds the iron by it.
@@ -131,6 +131,57 @@ test "on a small phone that's held sideways, nothing covers the iron or the crep
   crepe = find_disc(tab, screen)
   expect is_in_view(crepe, screen, panels(tab)) and crepe.radius * 2 >= 160
   expect tab.has_text(css(".verdict"), "35 cm across")
+}
+
+// How bright the crepe is, at 100 points spread over its middle, from the darkest up.
+fn shades(tab: BrowserTab, crepe: Disc) -> List<Int> {
+  draw(tab)
+  List
+    .filled_by(100, k => {
+      (angle, radius) = (F64(k) * 2.4, (F64(k) / 100).sqrt() * crepe.radius * 0.8)
+      Int(pixel(tab, crepe.x + radius * angle.cos(), crepe.y + radius * angle.sin()).g)
+    })
+    .sorted()
+}
+
+test "on the smallest phone, a side's mark shows that side, and T turns the crepe back" {
+  set_time_limit(60m)
+  tab = open_kitchen(has_touch: true)
+  screen = resize(tab, 320, 568)
+  iron = take_over(tab, screen)
+  tab.press("h")
+  spread(tab, iron)
+  _ = wait_until_ready(tab)
+  tab.press("f")
+  _ = wait_until_freckled(tab)
+
+  // It's too soon, on the iron and on the way to the plate.
+  tab.press("t")
+  wait(200ms)
+  tab.press("f")
+  wait(900ms)
+  tab.press("t")
+  wait(1.1s)
+  expect tab.texts(css(".mark [aria-pressed=true]")) == ["First side"]
+  crepe = find_disc(tab, screen)
+  expect is_in_view(crepe, screen, panels(tab)) and is_all_readable(tab, screen)
+  expect tab.texts(css(".mark > :first-child"))
+    == ["Roundness", "Evenness", "First side", "Second side"]
+  (spiral, words) = (shades(tab, crepe), tab.texts(css(".verdict, .ledger")))
+  best = tab.stored(:local, "best score")
+
+  // Most of it is paler than nearly all of the spiral, and the rest is freckles.
+  tab.tap("Second side")
+  wait(600ms)
+  freckled = shades(tab, crepe)
+  expect freckled[50] > spiral[85] and freckled[5] < freckled[50] - 50
+  expect is_in_view(find_disc(tab, screen), screen, panels(tab))
+  expect tab.texts(css(".mark [aria-pressed=true]")) == ["Second side"]
+
+  tab.press("t")
+  wait(600ms)
+  expect shades(tab, crepe) == spiral
+  expect tab.texts(css(".verdict, .ledger")) == words and tab.stored(:local, "best score") == best
 }
 
 test "a cook's name doesn't cover the iron, and her verdict doesn't cover her crepe" {

@@ -1,6 +1,6 @@
 // The words and figures that lie over the picture.
 import ./rules/batter { Tally }
-import ./rules/cell { Percent }
+import ./rules/cell { Percent, Side }
 import ./rules/judge { Verdict }
 import ./rules/readout { Readout }
 import ./scene/heat_map { coldest, hottest }
@@ -41,24 +41,28 @@ pub view HeatLegend() {
   </p>
 }
 
-pub view VerdictCard(verdict: Verdict, maker: Str, best_score: Int) {
+pub view VerdictCard(verdict: Verdict, maker: Str, best_score: Int, side_up: Side, on.show: Side) {
   <section class="verdict light" role="status" aria-label="The verdict">
     <header>
       <hgroup><h2>{maker}</h2><small>"{verdict.width_cm} cm across"</small></hgroup>
       <p class="score"><b>"{verdict.score}"</b>"/100"</p>
     </header>
-    <Mark label="Roundness" percent={verdict.roundness}/>
-    <Mark label="Evenness" percent={verdict.evenness}/>
-    <Mark label="First side" percent={verdict.first_side}/>
-    <Mark label="Second side" percent={verdict.second_side}/>
+    <Mark percent={verdict.roundness}><span>"Roundness"</span></Mark>
+    <Mark percent={verdict.evenness}><span>"Evenness"</span></Mark>
+    <Mark percent={verdict.first_side}>
+      <button aria-pressed={side_up == :first} on.click={on.show(:first)}>"First side"</button>
+    </Mark>
+    <Mark percent={verdict.second_side}>
+      <button aria-pressed={side_up == :second} on.click={on.show(:second)}>"Second side"</button>
+    </Mark>
     <q>{verdict.remark.words}</q>
     if best_score > 0 { <small>"Your best so far is {best_score}."</small> }
   </section>
 }
 
-view Mark(label: Str, percent: Percent) {
+view Mark(percent: Percent, children: view()) {
   <div class="mark">
-    <span>{label}</span>
+    children()
     <span class="track"><span style.width="{percent}%"></span></span>
     <b>"{percent}"</b>
   </div>

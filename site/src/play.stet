@@ -5,6 +5,7 @@ import shading { Vec2, vec2 }
 import storage
 import ./pointer { Pointer }
 import ./rules/burner { Flame }
+import ./rules/cell { Side }
 import ./rules/kitchen { Hand, Stage, steps_per_second }
 import ./rules/readout { Readout }
 import ./rules/shift { Order, Shift }
@@ -20,6 +21,7 @@ pub var shown: Readout? = none
 pub var flame = Flame.medium
 pub var shows_heat = false
 pub var shows_help = false
+pub var side_up = Side.first
 pub live best_score = @saved_best.value
 
 live saved_best = storage.slot("best score", 0)
@@ -41,6 +43,14 @@ pub fn give(order: Order) {
 pub fn set_flame(chosen: Flame) { @flame = chosen }
 
 pub fn toggle_heat() { @shows_heat = not @shows_heat }
+
+// The kitchen never hears of this, so it's only for looking. `step` undoes it before it can be
+// drawn, unless the crepe is on the plate.
+pub fn show_side(side: Side) { @side_up = side }
+
+pub fn turn_over() {
+  show_side(if @side_up == :first { :second } else { :first })
+}
 
 // The hand lets go here, since its real lift may come while the griddle can't hear it.
 pub fn open_help() {
@@ -156,9 +166,11 @@ fn step(edit shift: Shift, edit scene: Scene) {
     @saved_best.change((edit best) => best = max(best, verdict.score))
   }
 
+  if not shift.kitchen.is_on_plate() { @side_up = :first }
   shift.set_flame(@flame)
   shift.step(players_hand(scene, shift.kitchen.stage))
   scene.shows_heat = @shows_heat
+  scene.side_up = @side_up
   scene.follow(shift.kitchen, F32(step_seconds))
 }
 

@@ -1,5 +1,5 @@
 // How batter looks, from wet cream to burnt lace.
-import shading { Rgb, mix, noise, saturate, smoothstep, srgb, vec2 }
+import shading { Rgb, mix, noise, saturate, smoothstep, sqrt, srgb, vec2 }
 import ./paint { Paint, bubbles, clouds, lit }
 import ./surface { Sample }
 
@@ -51,6 +51,20 @@ pub fn paint_underside(edit paint: Paint, here: Sample) {
 pub fn paint_flipped(edit paint: Paint, here: Sample) {
   paint.at.x = -paint.at.x
   paint_underside(edit paint, here)
+}
+
+// A set crepe touches the iron only at its bumps, so its second side browns there first, and the
+// rest stays pale until it's close to burning. `here` has that side's browning.
+pub fn paint_second_side(edit paint: Paint, here: Sample) {
+  if here.cover < 0.02 { return }
+  (browning, setness) = (max(here.browning, 0), here.cooked / max(here.depth(), 0.001))
+  wobble = vec2(clouds(paint.at * 17) - 0.5, clouds(paint.at * 17 + 50) - 0.5)
+  at = paint.at + wobble * 0.05
+  size = 0.05 + sqrt(browning) * (0.3 + clouds(at * 6) * 0.5)
+  to_bump = min(bubbles(at * 10), bubbles(at * 23 + 30) * 1.3)
+  freckle = smoothstep(size, size * 0.25, to_bump) * sqrt(browning) * 2.3
+  color = cream.mix(browned(browning * browning * 0.3 + freckle), smoothstep(0.5, 0.95, setness))
+  paint.wash(lit(color, wobble * 0.3), solidity(paint, here, setness))
 }
 
 // The color of set batter, for a browning that's 1 when it's golden.

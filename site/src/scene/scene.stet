@@ -3,6 +3,7 @@ import browser
 import graphics { Frame, RenderPass }
 import page
 import shading { Camera2d, Quad, Vec2, black, saturate, vec2 }
+import ../rules/cell { Side }
 import ../rules/kitchen { Kitchen, flight_steps }
 import ./counter
 import ./framing { Clearing, Framing }
@@ -18,10 +19,13 @@ import ./steam { Steam }
 import ./still_life
 import ./surface { Surface }
 
-// `pan` goes from 0 when the view is on the griddle to 1 when it's on the plate.
+// `pan` goes from 0 when the view is on the griddle to 1 when it's on the plate. `side_up` and
+// `turn` are those of the crepe on top of the pile.
 pub type Scene {
   pub shows_heat: Bool = false,
   heat_opacity: F32 = 0,
+  pub side_up: Side = :first,
+  turn: F32 = 1,
   surface: Surface,
   steam: Steam,
   in_air: Sheet? = none,
@@ -73,6 +77,7 @@ pub fn Scene.follow(edit self, kitchen: Kitchen, seconds: F32) {
     saturate(@pan - seconds * 2)
   }
 
+  @turn = saturate(@turn + seconds * (if @side_up == :first { 2 } else { -2 }))
   @heat_opacity = saturate(@heat_opacity + seconds * (if @shows_heat { 4 } else { -4 }))
 }
 
@@ -98,7 +103,7 @@ pub fn Scene.draw(edit self, canvas: HTMLCanvasElement, kitchen: Kitchen) {
     layer(edit pass, @ladle.area(), (edit paint) => @ladle.paint(edit paint))
     @draw_pile(edit pass, kitchen)
     if @in_air is some(flying) {
-      flying.draw(edit pass, Pose { center: Vec2.zero(), turn: flown(kitchen) })
+      flying.draw(edit pass, Pose { center: Vec2.zero(), turn: flown(kitchen), is_tossed: true })
     }
 
     @steam.draw(edit pass)
@@ -110,8 +115,7 @@ fn Scene.match_air(edit self, kitchen: Kitchen) {
   if kitchen.stage != :flying {
     @in_air = none
   } else if @in_air is none {
-    @surface.show_cells(kitchen.batter.cells, kitchen.iron)
-    @in_air = Sheet(@surface)
+    @in_air = Sheet.flipped(kitchen.batter.cells, @surface, kitchen.iron)
   }
 }
 
@@ -119,8 +123,10 @@ fn Scene.match_air(edit self, kitchen: Kitchen) {
 fn Scene.match_pile(edit self, kitchen: Kitchen) {
   @pile.retain(shown => kitchen.pile.any(crepe => crepe.number == shown.number))
   for crepe in kitchen.pile[@pile.size..] {
-    @surface.show_cells(crepe.cells, kitchen.iron)
-    @pile.push(Served { number: crepe.number, sheet: Sheet(@surface) })
+    @pile.push(Served {
+      number: crepe.number,
+      sheet: Sheet.finished(crepe.cells, @surface, kitchen.iron),
+    })
   }
 }
 
@@ -143,7 +149,8 @@ fn Scene.draw_griddle(self, edit pass: RenderPass, is_flipped: Bool) {
 
 fn Scene.draw_pile(self, edit pass: RenderPass, kitchen: Kitchen) {
   for k, crepe in @pile {
-    is_just_served = kitchen.stage == :served and k == @pile.size - 1
-    crepe.draw(edit pass, if is_just_served { flown(kitchen) } else { 1 })
+    is_on_top = k == @pile.size - 1
+    progress = if is_on_top and kitchen.stage == :served { flown(kitchen) } else { 1 }
+    crepe.draw(edit pass, progress, if is_on_top { @turn } else { 1 })
   }
 }

@@ -2,6 +2,8 @@
 import graphics { Extent, RenderPass, Sampler, Texture }
 import math { pi }
 import shading { Vec2, abs, black, cos, direction, sin, smoothstep, vec2 }
+import ../rules/cell { Cell }
+import ../rules/iron { Iron }
 import ./crepe
 import ./paint { Paint, shadow_slant }
 import ./surface { Surface }
@@ -15,27 +17,34 @@ const strip_count = 40
 // It doesn't change while it's off the iron, so each side is painted just once.
 pub type Sheet { top: Texture, underside: Texture }
 
-// `surface` has to be showing the crepe's cells.
-pub fn Sheet.new(surface: Surface) -> Sheet {
-  Sheet {
-    top: picture(surface, 512, is_underside: false),
-    underside: picture(surface, 1024, is_underside: true),
-  }
+type Face = top | underside | second_side
+
+// It goes by too fast to need a fine picture. This and the next paint by way of `surface`.
+pub fn Sheet.flipped(cells: [Cell], surface: Surface, iron: Iron) -> Sheet {
+  surface.show_cells(cells, iron)
+  Sheet { top: picture(surface, 512, :top), underside: picture(surface, 512, :underside) }
+}
+
+pub fn Sheet.finished(cells: [Cell], surface: Surface, iron: Iron) -> Sheet {
+  surface.show_cells(cells, iron)
+  underside = picture(surface, 1024, :underside)
+  surface.show_cells(cells, iron, browned: :second)
+  Sheet { top: picture(surface, 768, :second_side), underside }
 }
 
 // Has the browser compile the painting now, so that the first flip doesn't stutter.
-pub fn warm_up(surface: Surface) { _ = picture(surface, 1, is_underside: true) }
+pub fn warm_up(surface: Surface) { _ = picture(surface, 1, :underside) }
 
-fn picture(surface: Surface, pixels: Extent, is_underside: Bool) -> Texture {
+fn picture(surface: Surface, pixels: Extent, face: Face) -> Texture {
   texture = graphics.create_writable_texture(pixels, pixels, sampler: Sampler { repeats: false })
   pixel_size = 2 * reach / F32(pixels)
   texture.fill((x, y) => {
     var paint = Paint { at: (vec2(F32(x), F32(y)) + 0.5) * pixel_size - reach, pixel_size }
     here = surface.sample(paint.at)
-    if is_underside {
-      crepe.paint_underside(edit paint, here)
-    } else {
-      crepe.paint_top(edit paint, here)
+    match face {
+      :top => crepe.paint_top(edit paint, here)
+      :underside => crepe.paint_underside(edit paint, here)
+      :second_side => crepe.paint_second_side(edit paint, here)
     }
 
     paint.color
@@ -44,8 +53,9 @@ fn picture(surface: Surface, pixels: Extent, is_underside: Bool) -> Texture {
   texture
 }
 
-// `turn` goes from 0 as the crepe was spread, to 1 when it's over and its spiral is up.
-pub data Pose { center: Vec2, turn: F32 }
+// `turn` goes from 0 as the crepe was spread, to 1 when it's over and its spiral is up. One
+// that's tossed looms larger as it rises, and one that's only turned keeps clear of the panels.
+pub data Pose { center: Vec2, turn: F32, is_tossed: Bool = false }
 
 // `upness` is 1 where the top faces straight up, and -1 where the underside does.
 data Corner { at: Vec2, height: F32, uv: Vec2, upness: F32 }
@@ -59,7 +69,7 @@ fn Pose.corner(self, number: Size) -> Corner {
   chord = direction(eased * pi + bend / 2) * (flat.x * (1 - bend * bend / 24))
   height = max(sin(eased * pi) * 1.1 - chord.y, 0)
   Corner {
-    at: @center + vec2(chord.x, flat.y) * (1 + height * 0.13),
+    at: @center + vec2(chord.x, flat.y) * (if @is_tossed { 1 + height * 0.13 } else { 1 }),
     height,
     uv,
     upness: cos(eased * pi + bend),

@@ -4,7 +4,7 @@ import graphics { Texture }
 import math { tau }
 import shading { Rgba, Vec2, floor, rgba, saturate, vec2 }
 import ../rules/batter { arc_count, specks_per_ml }
-import ../rules/cell { Cell, Specks, film, golden }
+import ../rules/cell { Cell, Side, Specks, film, golden }
 import ../rules/grid { cell_count, cells_per_radius, side }
 import ../rules/iron { Iron }
 
@@ -33,8 +33,15 @@ pub fn Surface.show_tray(self, tray: [Specks]) {
   @tray.fill((arc, _) => rgba(spills.items()[arc], 0, 0, 0))
 }
 
-// With no cells, it shows bare iron. The iron is never mirrored.
-pub fn Surface.show_cells(self, cells: [Cell], iron: Iron, is_mirrored: Bool = false) {
+// With no cells, it shows bare iron. It has room for one side's browning, and never mirrors the
+// iron.
+pub fn Surface.show_cells(
+  self,
+  cells: [Cell],
+  iron: Iron,
+  browned: Side = :first,
+  is_mirrored: Bool = false,
+) {
   // A flat list of numbers is much quicker to send than one of records.
   var numbers = List.filled(cell_count * 4, F32(0))
   for spot in 0..cell_count { numbers[spot * 4 + 3] = F32(iron.degrees(spot)) }
@@ -42,7 +49,7 @@ pub fn Surface.show_cells(self, cells: [Cell], iron: Iron, is_mirrored: Bool = f
     spot = if is_mirrored { grid.mirrored(number) } else { number }
     numbers[spot * 4] = F32(cell.raw) / F32(film)
     numbers[spot * 4 + 1] = F32(cell.cooked) / F32(film)
-    numbers[spot * 4 + 2] = F32(cell.browning) / F32(golden)
+    numbers[spot * 4 + 2] = F32(cell.browning_on(browned)) / F32(golden)
   }
 
   sent = gpu.Buffer.of(numbers)
