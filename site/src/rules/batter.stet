@@ -178,9 +178,24 @@ pub fn Batter.cook_flipped(edit self, edit iron: Iron) {
 
   claim @scraps_on_rake == old @scraps_on_rake and @ladled == old @ladled
   claim @wet_on_rake == old @wet_on_rake and @tray == old @tray
+  claim every spot in 0..cell_count { iron.to_batter[spot] >= (old iron).to_batter[spot] }
   claim @heat_received() - old @heat_received() == iron.to_batter.sum() - (old iron).to_batter.sum()
 
-  for spot in grid.iron_spots {
+  for spot in 0..cell_count {
+    // A cell is met only once, so one that browns had no raw batter when the tick began.
+    invariant every later in spot..cell_count { @cells[later] == (old @cells)[later] }
+    invariant every other in 0..cell_count {
+      under = grid.mirrored(other)
+      heat = (old iron).heat[under] - iron.heat[under]
+      iron.to_batter[under] - (old iron).to_batter[under] == heat
+        and (other < spot or heat == 0)
+        and is_freckled_by(heat, (old iron).degrees(under), (old @cells)[other], @cells[other])
+    }
+
+    prove every other in 0..cell_count {
+      other == spot or grid.mirrored(other) != grid.mirrored(spot)
+    }
+
     if @cells[spot].depth() > 0 { @cook_flipped_cell(spot, edit iron) }
   }
 }

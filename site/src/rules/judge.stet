@@ -72,12 +72,28 @@ pub fn judge(lifted: Batter, served: Batter) -> Verdict {
   var verdict = at_best(lifted)
   verdict.second_side = color_mark(served, :second)
   verdict.score = score(verdict, lifted.scraps_on_rake)
+  proof worse_color_never_scores_more(
+    form(verdict.roundness, verdict.evenness, verdict.width_cm, lifted.scraps_on_rake),
+    min(verdict.first_side, verdict.second_side),
+    verdict.first_side,
+  )
+
   verdict.remark = remark_at_serving(verdict, served)
   verdict
 }
 
 // The verdict that a lifted crepe would get if its second side came out perfectly.
 pub fn at_best(lifted: Batter) -> Verdict {
+  claim result.second_side >= result.first_side
+    and result.score == score(result, lifted.scraps_on_rake)
+  claim if is_a_quarter_raw_or_burnt(lifted, :first) { result.first_side <= 85 }
+  claim if result.width_cm > 0 and is_burnt_over(25, lifted, :first) {
+    result.remark == :first_burnt
+  }
+
+  claim if is_burnt_over(10, lifted, :first) { result.remark is not :good | :superb }
+  claim result.remark is not :second_pale | :second_dark | :second_burnt | :both_burnt
+
   spots = in_crepe(lifted, grid.iron_spots)
   if spots.is_empty() { return Verdict {} }
   cells = spots.map(spot => lifted.cells[spot])
@@ -100,11 +116,34 @@ fn score(marks: Verdict, scraps: Specks) -> Percent {
   claim if marks.first_side <= 85 or marks.second_side <= 85 { result <= 90 }
   claim if marks.width_cm < 25 { result <= 70 }
 
-  shape = F32(marks.roundness + marks.evenness) / 200
-  spread = smoothstep(8, 33, F32(marks.width_cm))
+  with_color(
+    form(marks.roundness, marks.evenness, marks.width_cm, scraps),
+    min(marks.first_side, marks.second_side),
+  )
+}
+
+// The part of full marks that a crepe would get if both sides were perfect.
+fn form(round: Percent, even: Percent, width_cm: Int, scraps: Specks) -> F32 {
+  claim -1e11 <= result <= 1.001
+  claim if scraps >= 5 * specks_per_ml { result <= 0.901 }
+  claim if width_cm < 25 { result <= 0.7047 }
+
+  shape = F32(round + even) / 200
+  spread = smoothstep(8, 33, F32(width_cm))
   wholeness = 1 - F32(scraps) / F32(50 * specks_per_ml)
-  color = min(marks.first_side, marks.second_side)
-  percent(shape * spread * wholeness * (0.3 + F32(color) * 0.007))
+  shape * spread * wholeness
+}
+
+fn with_color(part: F32, color: Percent) -> Percent {
+  claim if -1e11 <= part <= 0.901 or (-1e11 <= part <= 1.001 and color <= 85) { result <= 90 }
+  claim if -1e11 <= part <= 0.7047 { result <= 70 }
+
+  percent(part * (0.3 + F32(color) * 0.007))
+}
+
+proof fn worse_color_never_scores_more(part: F32, worse: Percent, better: Percent) {
+  require -1e11 <= part <= 1.001, worse <= better
+  claim with_color(part, worse) <= with_color(part, better)
 }
 
 // The browning of one side of the crepe's median cell, which is 1 when it's golden. It's asked for
@@ -222,6 +261,9 @@ fn praise(points: Percent) -> Remark {
 type Burning = slight | dark | charcoal
 
 fn burning_on(batter: Batter, side: Side) -> Burning {
+  claim if is_burnt_over(25, batter, side) { result == :charcoal }
+  claim if is_burnt_over(10, batter, side) { result != :slight }
+
   browning = doneness(batter, side)
   all = batter.cells.sum(cell => cell.raw + cell.cooked)
   burnt = batter.cells.sum(cell => if cell.is_burnt_on(side) { cell.raw + cell.cooked } else { 0 })

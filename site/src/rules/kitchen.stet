@@ -4,6 +4,7 @@ import ./batter { Batter, ladleful }
 import ./burner { Flame }
 import ./cell { Cell, Side }
 import ./current { Current }
+import ./grid { cell_count }
 import ./iron { Heat, Iron }
 import ./judge { Verdict }
 import ./ladle
@@ -82,15 +83,19 @@ pub fn Kitchen.seconds_in_stage(self) -> F32 { F32(@steps_in_stage()) / F32(step
 pub fn Kitchen.is_on_plate(self) -> Bool { @stage == :served and @steps_in_stage() >= flight_steps }
 
 pub fn Kitchen.step(edit self, hand: Hand) {
-  claim if old @stage != :freckling { is_fair_step(old @batter, old @iron, @batter, @iron) }
+  claim if not old @stage.is_flipped { is_fair_step(old @batter, old @iron, @batter, @iron) }
   claim if old @stage == :freckling { is_fair_second_step(old @batter, old @iron, @batter, @iron) }
+  claim if old @stage is :flying | :served {
+    identical(@batter, old @batter) and @iron.to_batter == old @iron.to_batter
+  }
+
+  claim every spot in 0..cell_count { @iron.to_batter[spot] >= (old @iron).to_batter[spot] }
 
   // Only a rake that's held down tears, and only a ladle that's tipped pours.
   claim (hand.is_pressed and old @stage == :raking)
     or @batter.scraps_on_rake == old @batter.scraps_on_rake
   claim (hand.is_pressed and old @stage == :pouring) or @batter.ladled == old @batter.ladled
   claim @batter.ladled >= old @batter.ladled
-  claim if old @stage is :flying | :served { identical(@batter, old @batter) }
 
   // No step flips or serves a crepe, and one that's in the air lands after just 1.2 seconds.
   claim @stage.is_flipped == old @stage.is_flipped
@@ -105,6 +110,7 @@ pub fn Kitchen.step(edit self, hand: Hand) {
 
   @hand = hand
   if not @stage.is_flipped { @move_batter() }
+  spec raked = @batter
 
   @steps += 1
   if @steps % steps_per_tick == 0 {
@@ -115,6 +121,10 @@ pub fn Kitchen.step(edit self, hand: Hand) {
     }
 
     @iron.warm(@flame)
+  }
+
+  proof if not @stage.is_flipped {
+    laws.then_cooked(old @batter, raked, @batter, old @iron, @iron)
   }
 
   if @stage == :flying and @steps_in_stage() >= flight_steps {

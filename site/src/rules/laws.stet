@@ -101,9 +101,14 @@ pub spec fn is_fair_splash(before: Batter, after: Batter) -> Bool {
     and after.wet_on_rake == before.wet_on_rake
     and after.tray.sum() == before.tray.sum() + excess
     and every spot in 0..cell_count {
-      (had, gave) = (before.cells[spot].raw, before.cells[spot].raw - after.cells[spot].raw)
-      if excess == 0 { gave == 0 } else { gave >= 0 and -raw < gave * raw - had * excess < raw }
+      (had, has) = (before.cells[spot].raw, after.cells[spot].raw)
+      if excess == 0 { has == had } else { is_share(had, has, excess, raw) }
     }
+}
+
+// What's gone is `part` in every `whole` of what it had, rounded one way or the other.
+pub spec fn is_share(had: Int, has: Int, part: Int, whole: Int) -> Bool {
+  has <= had and -whole < (had - has) * whole - had * part < whole
 }
 
 // Raw batter has moved, and some half-set cells may have been torn off whole and stuck to the rake.
@@ -145,4 +150,21 @@ pub proof fn then_tore(start: Batter, raked: Batter, after: Batter, spot: Spot) 
     other => torn_from(start.cells[other], raked.cells[other]),
     other => torn_from(start.cells[other], after.cells[other]),
   )
+}
+
+pub proof fn then_cooked(
+  start: Batter,
+  raked: Batter,
+  after: Batter,
+  iron: Iron,
+  iron_after: Iron,
+) {
+  require only_raked(start, raked), after.scraps_on_rake == raked.scraps_on_rake
+  require every spot in 0..cell_count {
+    heat = given(iron, iron_after, spot)
+    heat <= iron.heat[spot]
+      and has_only_cooked(raked.cells[spot], after.cells[spot], heat, iron.degrees(spot))
+  }
+
+  claim is_fair_step(start, iron, after, iron_after)
 }

@@ -2,7 +2,7 @@
 import ./batter { Batter, only_raw_moved, specks_per_ml }
 import ./current
 import ./grid { cell_count }
-import ./laws { is_fair_splash }
+import ./laws { is_fair_splash, is_share }
 
 // This much raw batter clings to the crepe, and any more lands in the tray.
 const most_raw = 20 * specks_per_ml
@@ -17,6 +17,14 @@ pub fn splash(edit batter: Batter) {
   // What a cell's share is rounded down by is passed on to the next, so the total is exact.
   var owed = 0
   for spot in 0..cell_count {
+    invariant 0 <= owed < raw and only_raw_moved(old batter, batter)
+    invariant (batter.tray.sum() - (old batter).tray.sum()) * raw + owed
+      == excess * (old batter).cells[..spot].sum(cell => cell.raw)
+    invariant every later in spot..cell_count { batter.cells[later] == (old batter).cells[later] }
+    invariant every done in 0..spot {
+      is_share((old batter).cells[done].raw, batter.cells[done].raw, excess, raw)
+    }
+
     owed += batter.cells[spot].raw * excess
     batter.spill(spot, current.arc_below(grid.place_of(spot)), owed / raw)
     owed %= raw
