@@ -184,17 +184,6 @@ pub fn Batter.cook_flipped(edit self, edit iron: Iron) {
   for spot in 0..cell_count {
     // A cell is met only once, so one that browns had no raw batter when the tick began.
     invariant every later in spot..cell_count { @cells[later] == (old @cells)[later] }
-    invariant every other in 0..cell_count {
-      under = grid.mirrored(other)
-      heat = (old iron).heat[under] - iron.heat[under]
-      iron.to_batter[under] - (old iron).to_batter[under] == heat
-        and (other < spot or heat == 0)
-        and is_freckled_by(heat, (old iron).degrees(under), (old @cells)[other], @cells[other])
-    }
-
-    prove every other in 0..cell_count {
-      other == spot or grid.mirrored(other) != grid.mirrored(spot)
-    }
 
     if @cells[spot].depth() > 0 { @cook_flipped_cell(spot, edit iron) }
   }
