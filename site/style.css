@@ -56,7 +56,7 @@ h1 span { display: block; font-style: italic; font-weight: 400; color: var(--gol
 .verdict small { color: #75562f; }
 .score { margin: 0; font-family: var(--font-heading); white-space: nowrap; }
 .score b { font-size: 3.2rem; line-height: 1; color: #b04622; }
-.mark { position: relative; isolation: isolate; display: grid; grid-template-columns: 6rem 1fr 2.1rem; align-items: center; }
+.mark { position: relative; isolation: isolate; display: grid; grid-template-columns: 6rem 1fr 2.1rem; align-items: center; margin: -0.2rem -0.5rem; padding: 0.2rem 0.5rem; }
 .mark > :first-child { white-space: nowrap; }
 .mark b { text-align: right; }
 .track, .track span { display: block; height: 0.45rem; border-radius: 1rem; background: #e8d7ae; }
@@ -64,7 +64,7 @@ h1 span { display: block; font-style: italic; font-weight: 400; color: var(--gol
 
 /* A side's name is a button, which reaches over the whole of its mark. */
 .mark button { all: unset; white-space: nowrap; cursor: pointer; }
-.mark button::before, .mark button::after { content: ""; position: absolute; inset: var(--reach, -0.2rem -0.5rem); border-radius: 0.35rem; }
+.mark button::before, .mark button::after { content: ""; position: absolute; inset: 0; border-radius: 0.35rem; }
 .mark button::after { border: 1px solid #c9ad78; }
 .mark [aria-pressed="true"]::before { z-index: -1; background: #f8d98f; }
 .mark [aria-pressed="true"] + .track { background: var(--cream); }
@@ -91,8 +91,8 @@ main:has(dialog) .verdict { animation-play-state: paused; }
   .verdict q { margin: 0; font-size: 0.92rem; line-height: 1.15; }
   .verdict small { font-size: 0.75rem; }
   .score b { font-size: 2rem; }
-  .mark { grid-template-columns: 5.2rem 1fr 1.7rem; --reach: -1px -0.2rem; }
-  .mark:has(button) { min-height: 1.4rem; }
+  .mark { grid-template-columns: 5.2rem 1fr 1.7rem; margin: -1px -0.2rem; padding: 1px 0.2rem; }
+  .mark:has(button) { min-height: 1.5rem; }
 }
 
 /* In a tall window, the panels go above and below the griddle. */

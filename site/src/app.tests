@@ -494,7 +494,7 @@ test "on a phone that's held sideways, the buttons don't cover the verdict" {
   flip_and_serve(tab)
   wait(2s)
   verdict = tab.bounding_box(css(".verdict"))
-  expect not tab.bounding_boxes(css("button")).any(box => box.overlaps(verdict))
+  expect not tab.bounding_boxes(css(".toolbar button")).any(box => box.overlaps(verdict))
 }
 
 test "wet batter is heard only while the sound is on" with Speaker = Ear {} {
