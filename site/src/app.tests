@@ -106,7 +106,9 @@ test "four turns of the rake come out as four turns of brown, and the crepe is j
   wait(18s)
   expect tab.texts(css(".caption")) == ["It smells ready. Flip it!"]
   tab.click("Flip")
-  wait(1.2s)
+  wait(1.4s)
+  draw(tab)
+  expect bands_below(tab, 480, 300) == 4 and tab.count(css(".verdict")) == 0
   _ = wait_until_freckled(tab)
   tab.click("Serve")
   wait(2s)
