@@ -49,6 +49,11 @@ h1 span { display: block; font-style: italic; font-weight: 400; color: var(--gol
 .main { width: 10.5rem; height: 2.9rem; border: 0; background: linear-gradient(#f8cd6c, var(--gold)) no-repeat var(--cream); box-shadow: 0 3px 12px #0007; color: var(--ink); font: 700 1.25rem var(--font-heading); transition: background-size 0.2s linear; }
 .main.ready { animation: beckon 0.9s infinite; }
 
+/* The dark gap sets the ring off from a button that has filled with gold. */
+@media (prefers-reduced-motion: reduce) {
+  .main.ready { animation: none; box-shadow: 0 0 0 2px var(--ink), 0 0 0 5px var(--gold); }
+}
+
 .verdict { position: fixed; top: 50%; right: max(1rem, 50vw - 31vh - 17.5rem); translate: 0 -50%; display: grid; gap: 0.55rem; width: 17.5rem; padding: 1.2rem 1.3rem; border-radius: 0.3rem; background: var(--cream); box-shadow: 8px 12px 24px #0008; color: var(--ink); rotate: 1.5deg; animation: arrive 0.5s 1.2s backwards; }
 .verdict header { display: flex; justify-content: space-between; align-items: center; gap: 0.5rem; padding-bottom: 0.6rem; border-bottom: 3px double #c9ad78; }
 .verdict h2 { margin: 0; font: 700 1.25rem/1.1 var(--font-heading); }

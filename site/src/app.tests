@@ -2,6 +2,7 @@ import math { tau }
 import test_tabs { BrowserTab, TestColor, css, wait }
 import ./helpers {
   Ear, draw, flip_and_serve, hold_at, ledger, loudness, open_kitchen, pixel, wait_until_freckled,
+  wait_until_ready,
 }
 import ./sizzle { Speaker }
 
@@ -185,6 +186,23 @@ test "a crepe steams while it sets, and then turns yellow, and at last smokes" {
 
   // The smoke begins at the hot spots, which are this far out.
   expect ring(tab, 135).count(over_crepe => over_crepe.r < 195 and over_crepe.b > 80) > 4
+}
+
+// test/ready_button.py checks that a ready button pulses, or has a ring in place of that.
+test "the main button is marked as ready with the advice to flip, with or without reduced motion" {
+  set_time_limit(60m)
+  tab = open_kitchen()
+  spread_on_a_high_flame(tab)
+  for is_reduced in [false, true] {
+    tab.set_reduced_motion(is_reduced)
+    expect tab.is_enabled("Flip") and tab.count(css(".main.ready")) == 0
+  }
+
+  _ = wait_until_ready(tab)
+  for is_reduced in [false, true] {
+    tab.set_reduced_motion(is_reduced)
+    expect tab.texts(css(".toolbar .main.ready")) == ["Flip"]
+  }
 }
 
 // Whether the plate shows again after the crepe begins, on a line that runs down over its top edge.

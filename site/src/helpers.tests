@@ -8,6 +8,7 @@ pub fn open_kitchen(width: Int = 960, height: Int = 600, has_touch: Bool = false
   tab = open_blank_tab()
   if has_touch { tab.add_touch_screen() }
   tab.add_gpu()
+  tab.set_reduced_motion(true)  // The main button's pulse is slow to draw on a test's GPU.
   tab.resize(width, height)
   tab.set_frame_rate(15)
   tab.visit("/")
