@@ -7,10 +7,11 @@ import ./current { Current }
 import ./grid { cell_count }
 import ./iron { Heat, Iron }
 import ./judge { Verdict }
+import ./knock
 import ./ladle
 import ./laws {
-  has_no_freckles, is_all_on_iron, is_clean, is_fair_second_step, is_fair_splash, is_fair_step,
-  is_finished_from, only_raked,
+  has_no_freckles, is_all_on_iron, is_clean, is_fair_knock, is_fair_second_step, is_fair_splash,
+  is_fair_step, is_finished_from, only_raked,
 }
 import ./rake { Rake }
 import ./splash
@@ -68,7 +69,7 @@ pub type Kitchen {
   claim if @stage is :pouring | :raking | :flying { has_no_freckles(@batter) }
   // So the iron stays as cool as it was left, whatever else is done, and a served crepe is safe.
   claim every pub method except [step] { identical(@iron, old @iron) }
-  claim every pub method except [step, flip, refill] { identical(@batter, old @batter) }
+  claim every pub method except [step, knock, flip, refill] { identical(@batter, old @batter) }
   claim every pub method except [flip] { identical(@lifted, old @lifted) }
   claim every pub method except [serve] { identical(@pile, old @pile) }
 
@@ -150,6 +151,23 @@ fn Kitchen.move_batter(edit self) {
   }
 
   @current.step(edit @batter)
+}
+
+pub fn Kitchen.can_knock(self) -> Bool { @stage == :raking and @batter.wet_on_rake > 0 }
+
+// Drops the rake's wet batter where it last touched the griddle, if the whole ladle has been poured
+// and it hasn't been flipped yet.
+pub fn Kitchen.knock(edit self) {
+  claim if old @stage == :raking and old @batter.wet_on_rake > 0 {
+    is_fair_knock(old @batter, @batter)
+  } else {
+    identical(self, old self)
+  }
+
+  // The rake stays as it was held, so a stroke goes on.
+  claim identical(self, Kitchen { ..old self, batter: @batter })
+
+  if @can_knock() { knock.knock(edit @batter, @rake.last_touch) }
 }
 
 // Tosses the crepe over, if the whole ladle has been poured and it hasn't been flipped yet.

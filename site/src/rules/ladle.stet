@@ -7,7 +7,7 @@ import ./laws { is_all_on_iron }
 // It takes a second and a quarter to empty the ladle.
 pub const steps_to_empty = 75
 
-const splash_radius: F32 = 0.11
+pub const splash_radius: F32 = 0.11
 
 // Pours for one step. If any of the stream would miss the griddle, the cook holds it back.
 pub fn pour(edit batter: Batter, at: Vec2) {

@@ -111,6 +111,25 @@ pub spec fn is_share(had: Int, has: Int, part: Int, whole: Int) -> Bool {
   has <= had and -whole < (had - has) * whole - had * part < whole
 }
 
+// All the wet batter on the rake has gone to the cells, and nothing else has changed. Those that
+// got any got the same, to within a speck.
+pub spec fn is_fair_knock(before: Batter, after: Batter) -> Bool {
+  only_raw_moved(before, after)
+    and after.ladled == before.ladled
+    and after.tray == before.tray
+    and after.wet_on_rake == 0
+    and every spot in 0..cell_count {
+      gained(before, after, spot) >= 0 and every other in 0..cell_count {
+        gained(before, after, other) == 0
+          or gained(before, after, spot) <= gained(before, after, other) + 1
+      }
+    }
+}
+
+pub spec fn gained(before: Batter, after: Batter, spot: Spot) -> Int {
+  after.cells[spot].raw - before.cells[spot].raw
+}
+
 // Raw batter has moved, and some half-set cells may have been torn off whole and stuck to the rake.
 pub spec fn only_raked(before: Batter, after: Batter) -> Bool {
   after.scraps_on_rake == before.scraps_on_rake + torn_off(before, after)

@@ -22,10 +22,12 @@ pub const full_coat = 2 * specks_per_ml
 // It can't scrape a cooked layer any cleaner than this.
 const least_raw = film / 5
 
-// `speed` is in griddle radii for each step.
+// `last_touch` is where the bar's middle last touched the griddle. `speed` is in griddle radii for
+// each step.
 pub type Rake {
   pub readonly bar: Bar,
   pub readonly is_down: Bool = false,
+  pub readonly last_touch: Vec2 = Vec2.zero(),
   speed: F32 = 0,
   traveled: F32 = 0,
 }
@@ -50,6 +52,7 @@ pub fn Rake.drag(edit self, edit batter: Batter, toward: Vec2) {
   motion = pull * (top_speed / max(pull.length(), top_speed))
   before = @bar.leading(motion)
   @bar = before.dragged(motion)
+  @last_touch = @bar.center
   @speed = mix(@speed, motion.length(), 0.3)
   @traveled += motion.length()
   @sweep(edit batter, before)

@@ -5,7 +5,7 @@ import ./cooks { Cook }
 import ./grid { cell_count }
 import ./judge { Verdict }
 import ./kitchen { Hand, Kitchen }
-import ./laws { is_clean, is_fair_second_step, is_fair_splash, is_fair_step }
+import ./laws { is_clean, is_fair_knock, is_fair_second_step, is_fair_splash, is_fair_step }
 
 // How long a cook's crepe is admired before the next cook begins.
 const admiring_seconds: F32 = 8
@@ -14,7 +14,7 @@ const admiring_seconds: F32 = 8
 const steps_per_peek = 30
 
 // What the player can ask for, by a button or a key.
-pub type Order = flip_or_serve | new_ladle | watch
+pub type Order = knock | flip_or_serve | new_ladle | watch
 
 // A press is spent once its crepe is flipped or served, or if it asked for the next ladle. It does
 // nothing more until it's lifted.
@@ -45,11 +45,26 @@ pub fn Shift.set_flame(edit self, flame: Flame) {
   @kitchen.flame = flame
 }
 
+pub fn Shift.can_knock(self) -> Bool { @cook is none and @kitchen.can_knock() }
+
 // Returns the verdict if the player has just served a crepe of their own.
 pub fn Shift.obey(edit self, order: Order) -> Verdict? {
   spec was = old @kitchen
   spec flips = order == :flip_or_serve and old @cook is none and was.stage == :raking
   spec serves = order == :flip_or_serve and old @cook is none and was.stage == :freckling
+  spec knocks =
+    order == :knock and old @cook is none and was.stage == :raking and was.batter.wet_on_rake > 0
+
+  claim if knocks { is_fair_knock(was.batter, @kitchen.batter) }
+  claim if order == :knock and not knocks { identical(self, old self) }
+
+  // A knock doesn't lift the rake or spend the press, so a stroke goes on.
+  claim if order == :knock {
+    identical(@kitchen.rake, was.rake)
+      and @kitchen.stage == was.stage
+      and @press == old @press
+      and @cook == old @cook
+  }
 
   claim if flips {
     @kitchen.stage == :flying and identical(@kitchen.lifted, was.batter) and @cook is none
@@ -64,14 +79,15 @@ pub fn Shift.obey(edit self, order: Order) -> Verdict? {
 
   claim if serves { identical(@kitchen.batter, was.batter) }
   claim if order == :flip_or_serve and not flips and not serves { identical(self, old self) }
-  claim if order != :flip_or_serve {
+  claim if order is :new_ladle | :watch {
     is_clean(@kitchen.batter) and (@cook is none) == (order == :new_ladle)
   }
 
   claim if result is none { identical(@kitchen.pile, was.pile) }
 
-  if order != :flip_or_serve and @press == :held { @press = :spent }
+  if order is :new_ladle | :watch and @press == :held { @press = :spent }
   match order {
+    :knock => if @can_knock() { @kitchen.knock() }
     :new_ladle => @hand_over(none)
     :watch => @hand_over(@cook.map(cook => cook.next()) else Cook.soizic)
     :flip_or_serve => if @cook is none and @kitchen.stage is :raking | :freckling {
@@ -96,6 +112,9 @@ fn Shift.hand_over(edit self, cook: Cook?) {
 
 pub fn Shift.step(edit self, player: Hand) {
   spec was = old @kitchen
+
+  // Only the player's order knocks, so a cook never does.
+  claim never uses Kitchen.knock
 
   // Until it's served, a crepe is never thrown away, unless the player takes over from a cook.
   claim if was.stage != :served and @cook != old @cook {

@@ -129,7 +129,7 @@ test "a press counts just when it began after the last ladle was asked for" (
       }
       :order(order) => {
         _ = shift.obey(order)
-        if order != :flip_or_serve {
+        if order is :new_ladle | :watch {
           (is_stale, is_players, pours) = (is_down, order == :new_ladle, 0)
         }
       }
