@@ -8,9 +8,10 @@ import ./rules/burner { Flame }
 import ./rules/readout { Readout }
 import ./sizzle
 
-pub type Control = flip_or_serve | turn_over | new_ladle | watch | heat | sound | help
+pub type Control = knock | flip_or_serve | turn_over | new_ladle | watch | heat | sound | help
 
 pub const commands: List<Command<Control>> = [
+  Command { id: Control.knock, label: "Knock the batter off the rake", keys: "k" },
   Command { id: Control.flip_or_serve, label: "Flip the crepe, or serve it", keys: "f" },
   Command { id: Control.turn_over, label: "Turn a served crepe over", keys: "t" },
   Command { id: Control.new_ladle, label: "Start with a new ladle", keys: "n" },
@@ -22,6 +23,7 @@ pub const commands: List<Command<Control>> = [
 
 pub fn run(control: Control) {
   match control {
+    :knock => play.give(:knock)
     :flip_or_serve => play.give(:flip_or_serve)
     :turn_over => play.turn_over()
     :new_ladle => play.give(:new_ladle)
@@ -106,6 +108,7 @@ view Help() {
       <li>
         "Keep moving. The rake sinks wherever you slow down, and tears what has begun to set."
       </li>
+      <li>"To fill a bare spot, tap it, and press K to knock the rake's wet batter onto it."</li>
       <li>"Flip when the button has filled with gold. Any sooner, and wet batter may splash."</li>
       <li>"Let the other side freckle, and serve when the button has filled again."</li>
       <li>"Once it's on the plate, press either side's mark to see that side."</li>

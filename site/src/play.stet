@@ -16,6 +16,9 @@ import ./steering { Steering, key_named }
 const step_seconds = 1.0 / F64(steps_per_second)
 const ms_per_readout = 120.0
 
+// An order that the kitchen has yet to hear.
+data Pending { order: Order, steps_to_wait: Size }
+
 pub var has_gpu: Bool? = none
 pub var shown: Readout? = none
 pub var flame = Flame.medium
@@ -27,7 +30,7 @@ pub live best_score = @saved_best.value
 live saved_best = storage.slot("best score", 0)
 var screen: HTMLCanvasElement? = none
 var pointer = Pointer()
-var orders: List<Order> = []
+var orders: List<Pending> = []
 var undrawn_frame: F64? = none
 
 // The keys have the hand from when one is pressed on the griddle, until a click or a loss of focus.
@@ -35,8 +38,10 @@ var keys: Steering? = none
 
 pub fn draw_on(canvas: HTMLCanvasElement) { @screen = canvas }
 
+// A knock waits for a tap that came just before it, since that says where the dab goes.
 pub fn give(order: Order) {
-  @orders.push(order)
+  steps_to_wait = if order == :knock { @pointer.steps_behind() } else { 0 }
+  @orders.push(Pending { order, steps_to_wait })
   if order == :new_ladle { Window.focus("griddle") }
 }
 
@@ -161,9 +166,13 @@ task animate {
 fn step(edit shift: Shift, edit scene: Scene) {
   proved require not @shows_help
 
-  while not @orders.is_empty() {
-    verdict = shift.obey(@orders.remove(0)) else continue
+  while @orders.first()?.steps_to_wait == 0 {
+    verdict = shift.obey(@orders.remove(0).order) else continue
     @saved_best.change((edit best) => best = max(best, verdict.score))
+  }
+
+  for edit pending in @orders {
+    if pending.steps_to_wait > 0 { pending.steps_to_wait -= 1 }
   }
 
   if not shift.kitchen.is_on_plate() { @side_up = :first }

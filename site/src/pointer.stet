@@ -27,6 +27,9 @@ pub fn Pointer.next(edit self) -> Touch? {
   if @unseen.is_empty() { @latest } else { @unseen.remove(0) }
 }
 
+// How many steps it will take to see every press and lift so far.
+pub fn Pointer.steps_behind(self) -> Size { @unseen.size }
+
 pub fn Pointer.forget_unseen(edit self) { @unseen.clear() }
 
 // The next step sees a lift, and only a new press counts after it.

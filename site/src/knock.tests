@@ -1,0 +1,239 @@
+// What the page shows when the rake is knocked. rules/knock.tests has the dab's exact cells.
+import math { tau }
+import test_tabs { BrowserTab, TestColor, css, wait }
+import ./helpers {
+  Disc, draw, hold_at, ledger, open_kitchen, pixel, wait_until_freckled, wait_until_ready,
+}
+
+with test_tabs
+
+const iron = Disc { x: 480, y: 300, radius: 200 }
+const wet_rake: List<Text> = ["0.0 ml", "118.0 ml", "2.0 ml", "0.0 ml"]
+const clean_rake: List<Text> = ["0.0 ml", "120.0 ml", "0.0 ml", "0.0 ml"]
+
+// Pours the whole ladle in the middle, on a low flame, and leaves the pointer down.
+fn open_and_pour() -> BrowserTab {
+  tab = open_kitchen()
+  tab.resize(960, 600, pixel_ratio: 0.5)
+  tab.click("Low")
+  tab.point_at(css("canvas"), iron.x, iron.y)
+  tab.pointer_down()
+  wait(1.3s)
+  tab
+}
+
+// Spirals out at one turn a second, to a part of the way to the rim.
+fn spiral(disc: Disc, turns: Int, reach: F64, move_to: fn(F64, F64)) {
+  for frame in 0..=turns * 15 {
+    angle = F64(frame) / 15 * tau
+    radius = (0.1 + (reach - 0.1) * F64(frame) / F64(turns * 15)) * disc.radius
+    move_to(disc.x + radius * angle.cos(), disc.y + radius * angle.sin())
+    wait(1s / 15)
+  }
+}
+
+fn rake(tab: BrowserTab, turns: Int, reach: F64) {
+  spiral(iron, turns, reach, (x, y) => tab.point_at(css("canvas"), x, y))
+}
+
+// A small crepe, and a wet rake that has been lifted.
+fn open_with_one_turn() -> BrowserTab {
+  tab = open_and_pour()
+  rake(tab, 1, 0.25)
+  tab.pointer_up()
+  wait(200ms)
+  tab
+}
+
+// The rake goes back to the counter, where it hides nothing.
+fn move_away(tab: BrowserTab) { tab.point_at(css("canvas"), 100, 400) }
+
+fn knock(tab: BrowserTab) {
+  tab.press("k")
+  wait(200ms)
+}
+
+fn ml_on_rake(tab: BrowserTab) -> F64 {
+  ledger(tab)[2].cut(' ').0.to_float() else panic("an amount is a number")
+}
+
+// The color at a place that's given in the iron's radii.
+fn color_on(tab: BrowserTab, disc: Disc, x: F64, y: F64) -> TestColor {
+  pixel(tab, disc.x + x * disc.radius, disc.y + y * disc.radius)
+}
+
+// Batter is warm in color. The iron is gray, and so is the steam that drifts over it.
+fn is_bare(color: TestColor) -> Bool { color.r < color.b + 10 }
+
+fn is_batter(color: TestColor) -> Bool { color.r > 130 and color.r > color.b + 20 }
+
+// Whether batter covers a circle of 3.2 cm, and bare iron lies above and below one of 5.6 cm.
+fn has_dab_at(tab: BrowserTab, disc: Disc, x: F64, y: F64) -> Bool {
+  [(0.0, 0.0), (0.08, 0.0), (-0.08, 0.0), (0.0, 0.08), (0.0, -0.08)].all(((right, down)) => {
+    is_batter(color_on(tab, disc, x + right, y + down))
+  }) and [0.14, -0.14].all(down => is_bare(color_on(tab, disc, x, y + down)))
+}
+
+fn finish_for_score(tab: BrowserTab) -> Int {
+  wait(10s)
+  _ = wait_until_ready(tab)
+  tab.press("f")
+  _ = wait_until_freckled(tab)
+  tab.press("f")
+  wait(200ms)
+  expect tab.has_text(css(".verdict"), "35 cm across")
+  tab.texts(css(".score b"))[0].to_int() else panic("a score is a number")
+}
+
+test "K empties the rake once, and the crepe scores about what it would have" {
+  set_time_limit(96m)
+  scores = [true, false].map(knocks => {
+    tab = open_and_pour()
+    rake(tab, 4, 0.75)
+    tab.pointer_up()
+    wait(200ms)
+    expect ledger(tab) == wet_rake
+    for _ in 0..2 {
+      if knocks { tab.press("k") }
+      wait(200ms)
+      expect ledger(tab) == if knocks { clean_rake } else { wet_rake }
+    }
+
+    score = finish_for_score(tab)
+    tab.close()
+    score
+  })
+
+  expect (scores[0] - scores[1]).abs() <= 3
+}
+
+// How many of 20 points along the resting rake's edge have batter on them.
+fn wet_points_on_rake(tab: BrowserTab) -> Int {
+  List.filled_by(20, k => F64(k - 10) * 0.02).count(along => {
+    color_on(tab, iron, 1.3 + along * 0.6 - 0.016, -0.82 + along * 0.8 + 0.012).b > 130
+  })
+}
+
+test "a dab appears where the rake was tapped, sets, and lies opposite after the flip" {
+  set_time_limit(60m)
+  tab = open_with_one_turn()
+  hold_at(tab, 630, 300, 100ms)
+  move_away(tab)
+  wait(500ms)
+  draw(tab)
+  coat = wet_points_on_rake(tab)
+  expect is_bare(color_on(tab, iron, 0.75, 0))
+  knock(tab)
+  draw(tab)
+  expect has_dab_at(tab, iron, 0.75, 0) and ledger(tab) == clean_rake
+  expect coat > 5 and wet_points_on_rake(tab) == 0
+  wet = color_on(tab, iron, 0.75, 0)
+
+  wait(20s)
+  draw(tab)
+  expect color_on(tab, iron, 0.75, 0).b < wet.b - 20
+  tab.press("f")
+  wait(1.4s)
+  draw(tab)
+  expect has_dab_at(tab, iron, -0.75, 0) and is_bare(color_on(tab, iron, 0.75, 0))
+}
+
+test "after a tap on the rim, the whole dab lands just inside it" {
+  set_time_limit(30m)
+  tab = open_with_one_turn()
+  hold_at(tab, 680, 300, 100ms)
+  move_away(tab)
+  wait(500ms)
+  knock(tab)
+  expect ledger(tab) == clean_rake
+  draw(tab)
+  expect has_dab_at(tab, iron, 0.89, 0) and is_bare(color_on(tab, iron, 0.75, 0))
+}
+
+test "within one frame, a dab goes to the tap before the knock, and not to the one after it" {
+  set_time_limit(30m)
+  tab = open_with_one_turn()
+  hold_at(tab, 630, 300, 0ms)
+  tab.press("k")
+  hold_at(tab, 330, 300, 0ms)
+  move_away(tab)
+  wait(500ms)
+  draw(tab)
+  expect has_dab_at(tab, iron, 0.75, 0) and is_bare(color_on(tab, iron, -0.75, 0))
+}
+
+test "a flip that comes in the same frame as a tap and a knock waits for them" {
+  set_time_limit(30m)
+  tab = open_with_one_turn()
+  hold_at(tab, 630, 300, 0ms)
+  for key in ["k", "f"] { tab.press(key) }
+  wait(200ms)
+  expect ledger(tab)[2] == "0.0 ml" and tab.is_disabled("Serve")
+}
+
+test "a stroke goes on through a knock, and wets the rake for another" {
+  set_time_limit(30m)
+  tab = open_and_pour()
+  rake(tab, 1, 0.25)
+  expect ml_on_rake(tab) > 1
+  knock(tab)
+  expect ml_on_rake(tab) < 0.5  // It's standing in the dab, and gets wet again at once.
+  rake(tab, 1, 0.25)
+  expect ml_on_rake(tab) > 1
+  tab.pointer_up()
+  knock(tab)
+  expect ledger(tab) == clean_rake
+}
+
+test "K does nothing with the help open, in the air, on the second side or on the plate" {
+  set_time_limit(30m)
+  tab = open_and_pour()
+  rake(tab, 4, 0.75)
+  tab.pointer_up()
+  tab.press("?")
+  expect tab.has_text(css("dialog ol"), "press K")
+  expect tab.has_text(css("dialog dl"), "Knock the batter off the rake")
+  knock(tab)
+  tab.press("escape")
+  wait(200ms)
+  expect ledger(tab) == wet_rake
+
+  tab.press("f")
+  for (pause, has_landed) in [(200ms, false), (1s, true)] {
+    wait(pause)
+    knock(tab)
+    expect ledger(tab)[2] == "2.0 ml" and tab.is_enabled("Serve") == has_landed
+  }
+
+  tab.press("f")
+  wait(1.4s)
+  knock(tab)
+  expect ledger(tab)[2] == "2.0 ml" and tab.count(css(".verdict")) == 1
+}
+
+// The figures while Madame Soizic rakes, and then halfway through the player's pour and after it.
+fn figures_while_waiting(knocks: Bool) -> List<List<Text>> {
+  tab = open_kitchen()
+  wait(4s)
+  if knocks { tab.press("k") }
+  wait(200ms)
+  var seen: List<List<Text>> = [ledger(tab)]
+  expect tab.texts(css(".caption b")) == ["Madame Soizic"] and ml_on_rake(tab) == 2
+
+  tab.point_at(css("canvas"), iron.x, iron.y)
+  tab.pointer_down()
+  wait(600ms)
+  if knocks { tab.press("k") }
+  for pause in [200ms, 800ms] {
+    wait(pause)
+    seen.push(ledger(tab))
+  }
+
+  tab.close()
+  seen
+}
+
+test "K does nothing while Madame Soizic rakes, or halfway through a pour" {
+  set_time_limit(30m)
+  expect figures_while_waiting(knocks: true) == figures_while_waiting(knocks: false)
+}
