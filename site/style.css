@@ -31,6 +31,15 @@ h1 span { display: block; font-style: italic; font-weight: 400; color: var(--gol
 .ledger :is(dt, dd) { margin: 0; color: inherit; font: inherit; font-variant-numeric: tabular-nums; white-space: nowrap; }
 .ledger .nothing { opacity: 0.6; }
 
+/* The rake's figure takes a press even while it's no button, or a second tap would fall through and
+   put the rake down. It reaches a little above and below its outline, and further for a finger. */
+.ledger .rake { --reach: 0.25rem; position: relative; isolation: isolate; margin: calc(-1 * var(--reach)) -0.35rem; padding: var(--reach) 0.35rem; pointer-events: auto; touch-action: none; }
+.rake button { all: unset; cursor: pointer; }
+.rake button::before, .rake button::after { content: ""; position: absolute; inset: 0; }
+.rake button::before { z-index: -1; inset-block: calc(var(--reach) - 1px); border: 1px solid var(--gold); border-radius: 0.35rem; background: rgb(240 184 72 / 0.22); }
+.rake button:focus-visible::before { outline: 2px solid var(--cream); }
+@media (any-pointer: coarse) { .ledger .rake { --reach: 0.9rem; } }
+
 .legend { display: flex; justify-content: space-between; margin: 0.4rem 0 0; padding-top: 0.6rem; background: linear-gradient(to right in srgb-linear, #14206b, #6a2590, #cc3f58, #f99a1c, #fff7b8) top / 100% 0.5rem no-repeat; font-size: 0.72rem; line-height: 1; }
 
 .caption { top: 0.7rem; left: 50%; translate: -50%; width: max-content; max-width: calc(100vw - 28rem); margin: 0; padding: 0.35rem 1.3rem; border-radius: 1.5rem; background: var(--slate); text-align: center; line-height: 1.15; }
@@ -108,6 +117,7 @@ main:has(dialog) .verdict { animation-play-state: paused; }
   h1 span { display: inline; }
   .ledger { grid-template-columns: repeat(4, 1fr); margin-top: 0.3rem; font-size: 0.72rem; line-height: 1.3; }
   .ledger div { display: block; }
+  .ledger .rake { --reach: 0.45rem; margin-inline: 0.1rem; padding-inline: 0; }
   .caption { top: calc(var(--masthead) + 0.2rem); max-width: 94vw; }
   .caption:has(+ .verdict) { display: none; }
   .verdict { inset: auto 0 var(--toolbar); grid-template-columns: repeat(4, auto); column-gap: 0.5rem; width: min(24rem, 95vw); margin: auto; translate: none; }

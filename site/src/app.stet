@@ -44,7 +44,12 @@ view Page() {
     <header class="masthead">
       <h1>"One Ladle " <span>"of Batter"</span></h1>
       if play.shown is some(readout) {
-        <Ledger tenths={readout.tenths} is_served={readout.stage == :served}/>
+        <Ledger
+          tenths={readout.tenths}
+          is_served={readout.stage == :served}
+          can_knock={readout.can_knock}
+          on.knock={play.give(:knock)}
+        />
       }
       if play.shows_heat { <HeatLegend/> }
     </header>

@@ -108,7 +108,9 @@ view Help() {
       <li>
         "Keep moving. The rake sinks wherever you slow down, and tears what has begun to set."
       </li>
-      <li>"To fill a bare spot, tap it, and press K to knock the rake's wet batter onto it."</li>
+      <li>
+        "To fill a bare spot, tap it, and knock the rake's wet batter onto it: press K, or “On the rake”."
+      </li>
       <li>"Flip when the button has filled with gold. Any sooner, and wet batter may splash."</li>
       <li>"Let the other side freckle, and serve when the button has filled again."</li>
       <li>"Once it's on the plate, press either side's mark to see that side."</li>

@@ -53,6 +53,33 @@ pub fn spread(tab: BrowserTab, iron: Disc) {
   tab.pointer_up()
 }
 
+// Spirals out at one turn a second, to a part of the way to the rim.
+pub fn spiral(disc: Disc, turns: Int, reach: F64, move_to: fn(F64, F64)) {
+  for frame in 0..=turns * 15 {
+    angle = F64(frame) / 15 * tau
+    radius = (0.1 + (reach - 0.1) * F64(frame) / F64(turns * 15)) * disc.radius
+    move_to(disc.x + radius * angle.cos(), disc.y + radius * angle.sin())
+    wait(1s / 15)
+  }
+}
+
+// The color at a place that's given in the iron's radii.
+pub fn color_on(tab: BrowserTab, disc: Disc, x: F64, y: F64) -> TestColor {
+  pixel(tab, disc.x + x * disc.radius, disc.y + y * disc.radius)
+}
+
+// Batter is warm in color. The iron is gray, and so is the steam that drifts over it.
+pub fn is_bare(color: TestColor) -> Bool { color.r < color.b + 10 }
+
+fn is_batter(color: TestColor) -> Bool { color.r > 130 and color.r > color.b + 20 }
+
+// Whether batter covers a circle of 3.2 cm, and bare iron lies above and below one of 5.6 cm.
+pub fn has_dab_at(tab: BrowserTab, disc: Disc, x: F64, y: F64) -> Bool {
+  [(0.0, 0.0), (0.08, 0.0), (-0.08, 0.0), (0.0, 0.08), (0.0, -0.08)].all(((right, down)) => {
+    is_batter(color_on(tab, disc, x + right, y + down))
+  }) and [0.14, -0.14].all(down => is_bare(color_on(tab, disc, x, y + down)))
+}
+
 // Returns how many seconds it took.
 pub fn wait_until_told(tab: BrowserTab, advice: Str) -> F64 {
   for fifths in 0..150 {

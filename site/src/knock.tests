@@ -1,8 +1,8 @@
 // What the page shows when the rake is knocked. rules/knock.tests has the dab's exact cells.
-import math { tau }
-import test_tabs { BrowserTab, TestColor, css, wait }
+import test_tabs { BrowserTab, css, wait }
 import ./helpers {
-  Disc, draw, hold_at, ledger, open_kitchen, pixel, wait_until_freckled, wait_until_ready,
+  Disc, color_on, draw, has_dab_at, hold_at, is_bare, ledger, open_kitchen, spiral,
+  wait_until_freckled, wait_until_ready,
 }
 
 with test_tabs
@@ -20,16 +20,6 @@ fn open_and_pour() -> BrowserTab {
   tab.pointer_down()
   wait(1.3s)
   tab
-}
-
-// Spirals out at one turn a second, to a part of the way to the rim.
-fn spiral(disc: Disc, turns: Int, reach: F64, move_to: fn(F64, F64)) {
-  for frame in 0..=turns * 15 {
-    angle = F64(frame) / 15 * tau
-    radius = (0.1 + (reach - 0.1) * F64(frame) / F64(turns * 15)) * disc.radius
-    move_to(disc.x + radius * angle.cos(), disc.y + radius * angle.sin())
-    wait(1s / 15)
-  }
 }
 
 fn rake(tab: BrowserTab, turns: Int, reach: F64) {
@@ -55,23 +45,6 @@ fn knock(tab: BrowserTab) {
 
 fn ml_on_rake(tab: BrowserTab) -> F64 {
   ledger(tab)[2].cut(' ').0.to_float() else panic("an amount is a number")
-}
-
-// The color at a place that's given in the iron's radii.
-fn color_on(tab: BrowserTab, disc: Disc, x: F64, y: F64) -> TestColor {
-  pixel(tab, disc.x + x * disc.radius, disc.y + y * disc.radius)
-}
-
-// Batter is warm in color. The iron is gray, and so is the steam that drifts over it.
-fn is_bare(color: TestColor) -> Bool { color.r < color.b + 10 }
-
-fn is_batter(color: TestColor) -> Bool { color.r > 130 and color.r > color.b + 20 }
-
-// Whether batter covers a circle of 3.2 cm, and bare iron lies above and below one of 5.6 cm.
-fn has_dab_at(tab: BrowserTab, disc: Disc, x: F64, y: F64) -> Bool {
-  [(0.0, 0.0), (0.08, 0.0), (-0.08, 0.0), (0.0, 0.08), (0.0, -0.08)].all(((right, down)) => {
-    is_batter(color_on(tab, disc, x + right, y + down))
-  }) and [0.14, -0.14].all(down => is_bare(color_on(tab, disc, x, y + down)))
 }
 
 fn finish_for_score(tab: BrowserTab) -> Int {
@@ -236,4 +209,107 @@ fn figures_while_waiting(knocks: Bool) -> List<List<Text>> {
 test "K does nothing while Madame Soizic rakes, or halfway through a pour" {
   set_time_limit(30m)
   expect figures_while_waiting(knocks: true) == figures_while_waiting(knocks: false)
+}
+
+fn looks_like_button(tab: BrowserTab) -> Bool { tab.count(css(".ledger button")) == 1 }
+
+// This works whether or not it looks like a button.
+fn press_figure(tab: BrowserTab) {
+  tab.point_at(css(".ledger .rake"), 150, 12)
+  tab.pointer_down()
+  tab.pointer_up()
+  wait(200ms)
+}
+
+test "the rake's figure is a button just while a knock would do something, and else takes no press" {
+  set_time_limit(30m)
+  tab = open_kitchen()
+  wait(4s)
+  expect ml_on_rake(tab) == 2 and not looks_like_button(tab)
+  press_figure(tab)
+  expect ml_on_rake(tab) == 2 and tab.texts(css(".caption b")) == ["Madame Soizic"]
+
+  tab.point_at(css("canvas"), iron.x, iron.y)
+  tab.pointer_down()
+  wait(600ms)
+  expect not looks_like_button(tab)
+  wait(700ms)
+  rake(tab, 1, 0.25)
+  tab.pointer_up()
+  expect looks_like_button(tab)
+  press_figure(tab)
+  expect ledger(tab) == clean_rake and not looks_like_button(tab)
+
+  tab.point_at(css("canvas"), iron.x, iron.y)
+  tab.pointer_down()
+  rake(tab, 1, 0.25)
+  tab.pointer_up()
+  wait(200ms)
+  coat = ml_on_rake(tab)
+  expect coat > 1 and looks_like_button(tab)
+  for _ in 0..2 {
+    tab.press("f")
+    wait(1.4s)
+    expect not looks_like_button(tab)
+    press_figure(tab)
+    expect ml_on_rake(tab) == coat
+  }
+
+  expect tab.count(css(".verdict")) == 1
+}
+
+test "a stroke that's dragged over the rake's figure doesn't knock, and goes on" {
+  set_time_limit(30m)
+  tab = open_and_pour()
+  rake(tab, 1, 0.25)
+  figure = tab.bounding_box(css(".ledger .rake"))
+  tab.point_at(css("canvas"), figure.x + 50, figure.y + 12)
+  wait(1s)
+  spilled = ledger(tab)[3]
+  tab.point_at(css("canvas"), 700, 300)
+  wait(1s)
+  expect ml_on_rake(tab) == 2 and ledger(tab)[3] != spilled
+}
+
+test "a second finger knocks once, and the first goes on raking" {
+  set_time_limit(30m)
+  tab = open_kitchen(has_touch: true)
+  tab.finger_down(css("canvas"), iron.x, iron.y)
+  wait(1.3s)
+  spiral(iron, 1, 0.25, (x, y) => tab.finger_move(css("canvas"), x, y))
+  expect ml_on_rake(tab) > 1
+  tab.finger_down(css(".ledger .rake"), 50, 20, finger: 2)
+  wait(200ms)
+  expect ml_on_rake(tab) < 0.5
+  tab.finger_up(finger: 2)
+  spiral(iron, 1, 0.25, (x, y) => tab.finger_move(css("canvas"), x, y))
+  expect ml_on_rake(tab) > 1
+}
+
+test "a click on the figure knocks once while the keys rake on, and Enter on it knocks too" {
+  set_time_limit(30m)
+  tab = open_kitchen()
+  tab.press("tab")
+  tab.key_down("space")
+  wait(1.4s)
+  for key in ["right", "up"] { tab.key_down(key) }
+  wait(1s)
+  tab.key_up("up")
+  expect ml_on_rake(tab) > 1
+
+  tab.hover("On the rake")
+  tab.pointer_down()
+  wait(140ms)
+  expect ml_on_rake(tab) < 1
+  wait(1s)
+  tab.pointer_up()
+  wait(140ms)
+  expect ml_on_rake(tab) == 2 and tab.is_focused(css("canvas"))
+
+  for key in ["space", "right"] { tab.key_up(key) }
+  tab.press("tab")
+  expect tab.is_focused("On the rake")
+  tab.press("enter")
+  wait(200ms)
+  expect ml_on_rake(tab) == 0
 }

@@ -2,8 +2,8 @@
 // pixels, so these tests don't take the camera's word for where they are.
 import test_tabs { BoundingBox, BrowserTab, becomes_true, css, wait }
 import ./helpers {
-  Disc, draw, flip_and_serve, hold_at, ledger, open_kitchen, pixel, spread, wait_until_freckled,
-  wait_until_ready,
+  Disc, draw, flip_and_serve, has_dab_at, hold_at, ledger, open_kitchen, pixel, spiral, spread,
+  wait_until_freckled, wait_until_ready,
 }
 
 with test_tabs
@@ -184,6 +184,30 @@ test "on the smallest phone, a side's mark shows that side, and T turns the crep
   expect tab.texts(css(".verdict, .ledger")) == words and tab.stored(:local, "best score") == best
 }
 
+test "on the smallest phone, a finger knocks a dab to where it tapped, and the view stays put" {
+  set_time_limit(60m)
+  tab = open_kitchen(has_touch: true)
+  screen = resize(tab, 320, 568)
+  iron = take_over(tab, screen)
+  tab.tap("Low")
+  tab.finger_down(css("canvas"), iron.x, iron.y)
+  wait(1.3s)
+  spiral(iron, 1, 0.25, (x, y) => tab.finger_move(css("canvas"), x, y))
+  tab.finger_up()
+  tab.finger_down(css("canvas"), iron.x + 0.75 * iron.radius, iron.y)
+  tab.finger_up()
+  wait(200ms)
+  tab.tap("On the rake")
+  wait(200ms)
+  expect ledger(tab) == ["0.0 ml", "120.0 ml", "0.0 ml", "0.0 ml"]
+  expect is_still_at(tab, screen, iron) and is_in_view(iron, screen, panels(tab))
+
+  tab.press("h")
+  wait(300ms)
+  draw(tab)
+  expect has_dab_at(tab, iron, 0.75, 0)
+}
+
 test "a cook's name doesn't cover the iron, and her verdict doesn't cover her crepe" {
   set_time_limit(60m)
   tab = open_kitchen()
@@ -281,6 +305,29 @@ test "from a small phone to a desktop, the iron is large and uncovered, and the 
   for k, (width, height) in windows {
     _ = resize(tab, width, height)
     expect pours_where_it_points(tab, irons[k])
+  }
+}
+
+test "from a small phone to a desktop, a finger can knock, and the figure doesn't move the others" {
+  set_time_limit(96m)
+  tab = open_kitchen(has_touch: true)
+  for (width, height) in windows {
+    // Every window has the iron at its middle, so a stroke across that wets the rake.
+    screen = resize(tab, width, height)
+    tab.press("n")
+    tab.finger_down(css("canvas"), screen.width / 2, screen.height / 2)
+    wait(1.4s)
+    tab.finger_move(css("canvas"), screen.width / 2 + screen.shorter_side() / 8, screen.height / 2)
+    wait(200ms)
+    tab.finger_up()
+    expect ledger(tab)[2] != "0.0 ml" and is_roomy(tab, screen)
+
+    (figure, labels) =
+      (tab.bounding_box(css(".ledger .rake")), tab.bounding_boxes(css(".ledger dt")))
+    expect screen.holds(figure) and min(figure.width, figure.height) >= 44
+    tab.tap("On the rake")
+    wait(200ms)
+    expect ledger(tab)[2] == "0.0 ml" and tab.bounding_boxes(css(".ledger dt")) == labels
   }
 }
 

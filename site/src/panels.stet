@@ -16,21 +16,40 @@ pub view Caption(readout: Readout) {
   </div>
 }
 
-pub view Ledger(tenths: Tally, is_served: Bool) {
+pub view Ledger(tenths: Tally, is_served: Bool, can_knock: Bool, on.knock) {
   <dl class="ledger" aria-label="Where the 120 ml of batter is">
-    <Amount label="In the ladle" tenths={tenths.in_ladle}/>
+    <Amount tenths={tenths.in_ladle}>"In the ladle"</Amount>
+    <Amount tenths={tenths.on_griddle}>
+      if is_served { "On the plate" } else { "On the griddle" }
+    </Amount>
     <Amount
-      label={if is_served { "On the plate" } else { "On the griddle" }}
-      tenths={tenths.on_griddle}
-    />
-    <Amount label="On the rake" tenths={tenths.on_rake}/>
-    <Amount label="Over the edge" tenths={tenths.over_edge}/>
+      tenths={tenths.on_rake}
+      class="rake"
+      // A finger gets no click while another one is raking, so the press itself knocks.
+      on.pointerdown={if event.button == 0 { on.knock() }}
+      // If the griddle lost the focus, the keys would let go of the rake.
+      on.mousedown={event.prevent_default()}
+    >
+      if can_knock {
+        <button
+          data-tip="Knock the batter off the rake"
+          data-tip-keys="K"
+          // Only a click that came from a key hasn't knocked already.
+          on.click={if event.click_count == 0 { on.knock() }}
+        >
+          "On the rake"
+        </button>
+      } else {
+        "On the rake"
+      }
+    </Amount>
+    <Amount tenths={tenths.over_edge}>"Over the edge"</Amount>
   </dl>
 }
 
-view Amount(label: Str, tenths: Int) {
-  <div class.nothing={tenths == 0}>
-    <dt>{label}</dt>
+view Amount(tenths: Int, children: view(), ...div) {
+  <div class.nothing={tenths == 0} ...>
+    <dt>children()</dt>
     <dd>"{tenths / 10}.{tenths % 10} ml"</dd>
   </div>
 }

@@ -32,6 +32,7 @@ pub data Readout {
   advice: Advice,
   verdict: Verdict?,
   offer: Order?,
+  can_knock: Bool,
 }
 
 pub fn Readout.of(shift: Shift) -> Readout {
@@ -68,6 +69,10 @@ pub fn Readout.of(shift: Shift) -> Readout {
     == (shift.cook is not none
       or (shift.kitchen.stage == :served and shift.kitchen.steps_in_stage() >= 72))
 
+  // The rake's figure is a button just when a knock would do something.
+  claim result.can_knock
+    == (shift.cook is none and shift.kitchen.stage == :raking and poured.wet_on_rake > 0)
+
   kitchen = shift.kitchen
   doneness = judge.doneness(kitchen.batter, if kitchen.stage.is_flipped { :second } else { :first })
   Readout {
@@ -79,6 +84,7 @@ pub fn Readout.of(shift: Shift) -> Readout {
     advice: advise(kitchen, doneness),
     verdict: if kitchen.stage == :served { kitchen.pile.last()?.verdict } else { none },
     offer: offer(shift),
+    can_knock: shift.can_knock(),
   }
 }
 
