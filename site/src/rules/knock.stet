@@ -3,7 +3,7 @@ import shading { Vec2 }
 import ./batter { Batter }
 import ./grid
 import ./ladle { splash_radius }
-import ./laws { is_all_on_iron, is_fair_knock }
+import ./laws { gained, is_all_on_iron, is_fair_knock }
 
 // Drops all the wet batter on the rake round a place, or as near to it as the rim allows. Scraps
 // stay stuck, since they never flow again.
@@ -18,6 +18,15 @@ pub fn knock(edit batter: Batter, at: Vec2) {
   spots = grid.spots_within(center, splash_radius).filter(grid.is_on_iron)
   (share, left_over) = (batter.wet_on_rake / spots.size, batter.wet_on_rake % spots.size)
   for k, spot in spots {
+    invariant batter.wet_on_rake == share * (spots.size - k) + max(left_over - k, 0)
+
+    // A cell is met only once, so it gets no more than one share.
+    invariant every later in k..spots.size { gained(old batter, batter, spots[later]) == 0 }
+    invariant every other in 0..grid.cell_count {
+      gained(old batter, batter, other) == 0
+        or share <= gained(old batter, batter, other) <= share + 1
+    }
+
     batter.wipe_rake(spot, if k < left_over { share + 1 } else { share })
   }
 }

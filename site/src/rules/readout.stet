@@ -4,6 +4,7 @@ import ./cooks { Cook }
 import ./grid
 import ./judge { Verdict }
 import ./kitchen { Kitchen, Stage }
+import ./laws { is_fair_knock }
 import ./shift { Order, Shift }
 
 const specks_per_tenth = specks_per_ml / 10
@@ -112,6 +113,17 @@ fn in_tenths(tally: Tally) -> Tally {
     on_griddle: first_two - first,
     on_rake: first_three - first_two,
     over_edge: all - first_three,
+  }
+}
+
+// However they're rounded, the griddle's figure rises at a knock by just what the rake's falls by.
+pub proof fn knock_moves_figures_alike(before: Batter, after: Batter) {
+  require is_fair_knock(before, after)
+  claim if in_tenths(before.tally()) returns was {
+    if in_tenths(after.tally()) returns now {
+      now.on_griddle - was.on_griddle == was.on_rake - now.on_rake >= 0
+        and (now.in_ladle, now.over_edge) == (was.in_ladle, was.over_edge)
+    }
   }
 }
 
