@@ -1,0 +1,35 @@
+// What a player is told while they make a whole crepe.
+import ./helpers { Player }
+import ./batter
+
+test "after a narrow spiral, the warning comes before a second one tears the crepe" {
+  set_time_limit(2m)
+  var player = Player()
+  player.rake(4, 5, 0.5)
+  player.rest(300ms)
+  expect player.advice() == :setting and player.torn_ml() < 2
+  player.rake(4, 5, 0.5)
+  expect player.torn_ml() > 20
+  player.wait_until_told()
+  expect player.heard == [:sweep, :setting, :wait, :flip]
+}
+
+test "after a big spill, the warning still comes, and then the advice to keep hands off" {
+  set_time_limit(2m)
+  var player = Player(pours_at: 0.85)
+  player.rake(4, 4, 1)
+  expect player.shift.kitchen.batter.tray.sum() > 40 * batter.specks_per_ml
+  player.rest(4s)
+  expect player.advice() != :sweep
+  player.wait_until_told()
+  expect player.heard == [:sweep, :setting, :wait, :flip]
+}
+
+// Its film sets through while its ridge is still raw, so for a while hardly any of it is half set.
+test "after one slow turn, the warning comes once, and stays" {
+  set_time_limit(2m)
+  var player = Player()
+  player.rake(1, 5, 0.4)
+  player.rest(20s)
+  expect player.heard == [:sweep, :setting]
+}
