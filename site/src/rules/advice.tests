@@ -1,6 +1,7 @@
 // What a player is told while they make a whole crepe.
 import ./helpers { Player }
 import ./batter
+import ./burner { Flame }
 
 test "after a narrow spiral, the warning comes before a second one tears the crepe" {
   set_time_limit(2m)
@@ -32,4 +33,27 @@ test "after one slow turn, the warning comes once, and stays" {
   player.rake(1, 5, 0.4)
   player.rest(20s)
   expect player.heard == [:sweep, :setting]
+}
+
+type Few = Int where 1 <= it <= 5
+type Tenths = Int where 0 <= it <= 8
+
+data Stroke { turns: Few, seconds: Few, reach: Tenths, knocks: Bool, pause: Few }
+
+test "whatever their hand does, a player who has torn 2 ml or been warned isn't told to drag" (
+  flame: Flame,
+  pours_at: Tenths,
+  strokes: [Stroke; 3],
+) {
+  set_time_limit(10m)
+  var player = Player(flame: flame, pours_at: F32(pours_at) / 10)
+  for stroke in strokes {
+    player.rake(stroke.turns, stroke.seconds, 0.2 + F32(stroke.reach) / 10)
+    if stroke.knocks { _ = player.shift.obey(:knock) }
+    expect player.torn_ml() < 2 or player.advice() != :sweep
+    player.rest(500ms * stroke.pause)
+  }
+
+  warned_at = player.heard.find_where(advice => advice is :setting | :wait) else player.heard.size
+  expect not player.heard[warned_at..].has(:sweep)
 }

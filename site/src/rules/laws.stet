@@ -1,7 +1,7 @@
 // What may happen to the batter, in words for claims to use. None of this ever runs, and it calls
 // none of the code that it judges.
 import ./batter { Batter, is_freckled_by, only_raw_moved, specks_per_ml }
-import ./cell { Cell }
+import ./cell { Cell, film }
 import ./grid { Spot, cell_count }
 import ./iron { Iron }
 
@@ -128,6 +128,25 @@ pub spec fn is_fair_knock(before: Batter, after: Batter) -> Bool {
 
 pub spec fn gained(before: Batter, after: Batter, spot: Spot) -> Int {
   after.cells[spot].raw - before.cells[spot].raw
+}
+
+// How many cells of the crepe can be seen. One with under an eighth of a film is only a smear.
+pub spec fn area_of(batter: Batter) -> Int { batter.cells.count(cell => is_seen(cell)) }
+
+spec fn is_seen(cell: Cell) -> Bool { 8 * (cell.raw + cell.cooked) >= film }
+
+// Over a tenth of its area is half set, 2 ml has been torn off, or half of its batter is cooked.
+pub spec fn calls_for_warning(batter: Batter) -> Bool {
+  half_set = batter.cells.count(cell => is_seen(cell) and cell.cooked >= 3 * cell.raw > 0)
+  10 * half_set > area_of(batter)
+    or batter.scraps_on_rake >= 2 * specks_per_ml
+    or is_cooked_to(50, batter)
+}
+
+// At least this much of the batter on the griddle is cooked, however much was spilled.
+pub spec fn is_cooked_to(percent: Int, batter: Batter) -> Bool {
+  100 * batter.cells.sum(cell => cell.cooked)
+    >= percent * batter.cells.sum(cell => cell.raw + cell.cooked)
 }
 
 // Raw batter has moved, and some half-set cells may have been torn off whole and stuck to the rake.

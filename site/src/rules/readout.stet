@@ -4,7 +4,7 @@ import ./cooks { Cook }
 import ./grid
 import ./judge { Verdict }
 import ./kitchen { Kitchen, Stage }
-import ./laws { is_fair_knock }
+import ./laws { calls_for_warning, is_cooked_to, is_fair_knock }
 import ./shift { Order, Shift }
 
 const specks_per_tenth = specks_per_ml / 10
@@ -47,6 +47,12 @@ pub fn Readout.of(shift: Shift) -> Readout {
   claim is_close(result.tenths.over_edge, poured.tray.sum())
   claim (result.verdict is not none) == (shift.kitchen.stage == :served)
   claim if result.verdict is some(verdict) { verdict == shift.kitchen.pile.last()?.verdict }
+
+  // Nobody is told to drag a crepe that's setting, or that the rake has begun to tear.
+  claim if result.advice == :sweep { not calls_for_warning(poured) }
+  claim if result.advice is :sweep | :setting | :wait {
+    shift.kitchen.stage == :raking and (result.advice == :wait) == is_cooked_to(80, poured)
+  }
 
   // Whoever flips or serves when they're told to isn't then told that they should have waited.
   claim if not shift.kitchen.stage.is_flipped and result.advice is :flip | :burning {
