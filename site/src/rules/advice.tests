@@ -1,5 +1,7 @@
 // What a player is told while they make a whole crepe.
+import shading { vec2 }
 import ./helpers { Player }
+import ./kitchen { Hand }
 import ./batter
 import ./burner { Flame }
 
@@ -33,6 +35,25 @@ test "after one slow turn, the warning comes once, and stays" {
   player.rake(1, 5, 0.4)
   player.rest(20s)
   expect player.heard == [:sweep, :setting]
+}
+
+fn pour(edit player: Player, steps: Int) {
+  for _ in 0..steps { player.shift.step(Hand { at: vec2(0, 0), is_pressed: true }) }
+}
+
+test "the next ladle isn't warned about, even if its first drop has set before the rest is poured" {
+  set_time_limit(2m)
+  var player = Player()
+  player.rake(4, 5, 0.5)
+  player.rest(300ms)
+  expect player.advice() == :setting
+
+  _ = player.shift.obey(:new_ladle)
+  pour(edit player, 1)
+  player.rest(10s)
+  expect player.shift.kitchen.batter.cells.all(cell => cell.raw == 0) and player.advice() == :pour
+  pour(edit player, 75)
+  expect player.advice() == :sweep
 }
 
 type Few = Int where 1 <= it <= 5

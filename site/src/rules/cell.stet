@@ -40,6 +40,9 @@ pub data Cell {
 
 pub fn Cell.depth(self) -> Specks { @raw + @cooked }
 
+// The faintest smears are only crumbs, and don't count toward a crepe's area.
+pub fn Cell.is_in_crepe(self) -> Bool { @depth() >= film / 8 }
+
 // Mostly cooked, but not yet through. It's too stiff to smooth, and too weak to be pulled on.
 pub fn Cell.is_half_set(self) -> Bool {
   claim if result { @cooked > @raw > 0 }

@@ -2,7 +2,7 @@
 import math { pi }
 import shading { Vec2, smoothstep, sqrt }
 import ./batter { Batter, specks_per_ml }
-import ./cell { Cell, Percent, Side, Specks, film, golden }
+import ./cell { Cell, Percent, Side, Specks, golden }
 import ./grid { Spot, cells_per_radius }
 
 // A crepe is ready to be flipped once its `doneness` is over this.
@@ -154,9 +154,8 @@ pub fn doneness(batter: Batter, side: Side) -> F32 {
   if brownings.is_empty() { 0 } else { F32(brownings[brownings.size / 2]) / F32(golden) }
 }
 
-// The faintest smears are only crumbs, and don't count.
 fn in_crepe(batter: Batter, spots: [Spot]) -> List<Spot> {
-  spots.filter(spot => batter.cells[spot].depth() >= film / 8)
+  spots.filter(spot => batter.cells[spot].is_in_crepe())
 }
 
 // The radius of a circle that has the same area.

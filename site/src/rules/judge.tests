@@ -1,5 +1,5 @@
 import shading { vec2 }
-import ./cell { Specks }
+import ./cell { Specks, film }
 import ./iron { Iron }
 
 // Lays batter on the griddle by a formula, and cooks it along with what was there.

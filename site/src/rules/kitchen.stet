@@ -1,6 +1,6 @@
 // The whole world, without its picture. It's moved on by a hand, one step at a time.
 import shading { Vec2, vec2 }
-import ./batter { Batter, ladleful }
+import ./batter { Batter, ladleful, specks_per_ml }
 import ./burner { Flame }
 import ./cell { Cell, Side }
 import ./current { Current }
@@ -10,8 +10,8 @@ import ./judge { Verdict }
 import ./knock
 import ./ladle
 import ./laws {
-  has_no_freckles, is_all_on_iron, is_clean, is_fair_knock, is_fair_second_step, is_fair_splash,
-  is_fair_step, is_finished_from, only_raked,
+  calls_for_warning, has_no_freckles, is_all_on_iron, is_clean, is_fair_knock, is_fair_second_step,
+  is_fair_splash, is_fair_step, is_finished_from, only_raked,
 }
 import ./rake { Rake }
 import ./splash
@@ -57,6 +57,7 @@ pub type Kitchen {
   steps: Int = 0,
   stage_began: Int = 0,
   heat_in_earlier_ladles: Heat = 0,
+  was_setting: Bool = false,
 }
   // The batter has received just what this kitchen's own iron has given.
   claim @iron.to_batter.sum() == @heat_in_earlier_ladles + @batter.heat_received()
@@ -72,6 +73,12 @@ pub type Kitchen {
   claim every pub method except [step, knock, flip, refill] { identical(@batter, old @batter) }
   claim every pub method except [flip] { identical(@lifted, old @lifted) }
   claim every pub method except [serve] { identical(@pile, old @pile) }
+  // Only a flip or a new ladle takes back the warning that a crepe is setting.
+  claim every pub method except [flip, refill] {
+    if old @stage == :raking and (old @was_setting or calls_for_warning(old @batter)) {
+      @stage == :raking and (@was_setting or calls_for_warning(@batter))
+    }
+  }
 
 pub fn Kitchen.new() -> Kitchen {
   Kitchen { batter: Batter(), lifted: Batter(), iron: Iron(), rake: Rake(), current: Current() }
@@ -82,6 +89,30 @@ pub fn Kitchen.steps_in_stage(self) -> Int { @steps - @stage_began }
 pub fn Kitchen.seconds_in_stage(self) -> F32 { F32(@steps_in_stage()) / F32(steps_per_second) }
 
 pub fn Kitchen.is_on_plate(self) -> Bool { @stage == :served and @steps_in_stage() >= flight_steps }
+
+// Whether it's too late to rake this crepe. The signs of that can pass, as when a film sets through
+// beside a ridge that's still raw, so whatever changes the batter first notes them in
+// `was_setting`.
+pub fn Kitchen.is_setting(self) -> Bool {
+  @stage == :raking and (@was_setting or shows_setting(@batter))
+}
+
+fn shows_setting(batter: Batter) -> Bool {
+  claim result == calls_for_warning(batter)
+
+  // It's asked in every step of a stroke, so it goes over the cells only once.
+  var area = 0, half_set = 0, raw = 0, cooked = 0
+  for cell in batter.cells {
+    raw += cell.raw
+    cooked += cell.cooked
+    if cell.is_in_crepe() {
+      area += 1
+      if cell.is_half_set() { half_set += 1 }
+    }
+  }
+
+  10 * half_set > area or batter.scraps_on_rake >= 2 * specks_per_ml or cooked >= raw
+}
 
 pub fn Kitchen.step(edit self, hand: Hand) {
   claim if not old @stage.is_flipped { is_fair_step(old @batter, old @iron, @batter, @iron) }
@@ -98,6 +129,9 @@ pub fn Kitchen.step(edit self, hand: Hand) {
   claim (hand.is_pressed and old @stage == :pouring) or @batter.ladled == old @batter.ladled
   claim @batter.ladled >= old @batter.ladled
 
+  // The warning never comes early, or from the crepe before.
+  claim if @is_setting() { old @is_setting() or calls_for_warning(@batter) }
+
   // No step flips or serves a crepe, and one that's in the air lands after just 1.2 seconds.
   claim @stage.is_flipped == old @stage.is_flipped
   claim if old @stage is :freckling | :served { @stage == old @stage }
@@ -109,7 +143,7 @@ pub fn Kitchen.step(edit self, hand: Hand) {
     }
   }
 
-  @hand = hand
+  (@hand, @was_setting) = (hand, @is_setting())
   if not @stage.is_flipped { @move_batter() }
   spec raked = @batter
 
@@ -165,9 +199,11 @@ pub fn Kitchen.knock(edit self) {
   }
 
   // The rake stays as it was held, so a stroke goes on.
-  claim identical(self, Kitchen { ..old self, batter: @batter })
+  claim identical(self, Kitchen { ..old self, batter: @batter, was_setting: @was_setting })
 
-  if @can_knock() { knock.knock(edit @batter, @rake.last_touch) }
+  if not @can_knock() { return }
+  @was_setting = @is_setting()
+  knock.knock(edit @batter, @rake.last_touch)
 }
 
 // Tosses the crepe over, if the whole ladle has been poured and it hasn't been flipped yet.

@@ -51,7 +51,9 @@ pub fn Readout.of(shift: Shift) -> Readout {
   // Nobody is told to drag a crepe that's setting, or that the rake has begun to tear.
   claim if result.advice == :sweep { not calls_for_warning(poured) }
   claim if result.advice is :sweep | :setting | :wait {
-    shift.kitchen.stage == :raking and (result.advice == :wait) == is_cooked_to(80, poured)
+    shift.kitchen.stage == :raking
+      and (result.advice == :wait) == is_cooked_to(80, poured)
+      and (result.advice != :sweep) == shift.kitchen.is_setting()
   }
 
   // Whoever flips or serves when they're told to isn't then told that they should have waited.
@@ -158,9 +160,7 @@ fn advise(kitchen: Kitchen, doneness: F32) -> Advice {
   }
 
   if doneness > judge.ready { return :flip }
-  match kitchen.batter.cells.sum(cell => cell.cooked) * 100 / batter.ladleful {
-    0..=49 => :sweep
-    50..=79 => :setting
-    else => :wait
-  }
+  if not kitchen.is_setting() { return :sweep }
+  cells = kitchen.batter.cells
+  if cells.sum(cell => cell.cooked) >= 4 * cells.sum(cell => cell.raw) { :wait } else { :setting }
 }

@@ -66,6 +66,7 @@ pub fn Shift.obey(edit self, order: Order) -> Verdict? {
       and @cook == old @cook
   }
 
+  claim if order == :knock and was.is_setting() { @kitchen.is_setting() }
   claim if flips {
     @kitchen.stage == :flying and identical(@kitchen.lifted, was.batter) and @cook is none
   }
@@ -142,6 +143,9 @@ pub fn Shift.step(edit self, player: Hand) {
   claim if old @cook is none and was.stage != :served {
     @kitchen.stage.is_flipped == was.stage.is_flipped and @kitchen.stage != :served
   }
+
+  // Once they've been warned that it's setting, no step takes that back.
+  claim if old @cook is none and was.is_setting() { @kitchen.is_setting() }
 
   // While the player's hand is lifted, nothing of theirs is poured, torn or cleared away.
   claim if old @cook is none and not player.is_pressed {
