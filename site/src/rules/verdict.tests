@@ -1,5 +1,7 @@
 // The verdicts on whole crepes, which are made by hand. judge.tests lays its own out by formulas.
+import ./batter { Batter }
 import ./burner { Flame }
+import ./cell { Side, film }
 import ./helpers { Player }
 import ./judge { Remark, Verdict }
 import ./kitchen { Hand }
@@ -39,4 +41,51 @@ test "each cook's crepe gets just these marks" {
     (62, 76, 100, 68, 53, 32, :lopsided),
     (53, 88, 56, 57, 42, 34, :torn),
   ]
+}
+
+// The part of the crepe that's black, as it would be seen.
+fn percent_black(batter: Batter, side: Side) -> Int {
+  seen = batter.cells.filter(cell => cell.depth() >= film / 8)
+  (100 * seen.count(cell => cell.is_burnt_on(side)) + seen.size / 2) / seen.size
+}
+
+test "a first side that's two fifths black is said to burn, and is charcoal" {
+  set_time_limit(2m)
+  var player = Player()
+  player.rake(1, 5, 0.4)
+  player.rest(27s)
+  expect player.heard == [:sweep, :setting, :wait]
+  player.rest(2s)
+  expect player.heard == [:sweep, :setting, :wait, :burning]
+  player.rest(11s)
+  player.flip()
+  player.wait_until_told()
+  verdict = player.serve()
+  expect percent_black(player.shift.kitchen.lifted, :first) == 42
+  expect (verdict.first_side, verdict.remark) == (68, :first_burnt)
+}
+
+test "a second side that's two fifths black is said to burn, and is charcoal" {
+  set_time_limit(2m)
+  var player = Player(flame: :high, pours_at: 0.7)
+  player.rest(3s)
+  player.rake(2, 3, 0.9)
+  player.rest(15s)
+  player.flip()
+  player.rest(25s)
+  expect percent_black(player.shift.kitchen.batter, :second) == 43
+  expect player.advice() == :burning
+  verdict = player.serve()
+  expect (verdict.second_side, verdict.remark) == (67, :second_burnt)
+}
+
+test "a crepe whose first side is just over a tenth black isn't praised" {
+  set_time_limit(2m)
+  var player = Player(flame: :high)
+  player.rake(2, 2, 0.75)
+  player.wait_until_told()
+  player.rest(4s)
+  verdict = player.finish()
+  expect percent_black(player.shift.kitchen.lifted, :first) == 12
+  expect verdict.remark == :first_dark
 }
