@@ -4,6 +4,7 @@ import shading { Vec2, smoothstep, sqrt }
 import ./batter { Batter, specks_per_ml }
 import ./cell { Cell, Percent, Side, Specks, golden }
 import ./grid { Spot, cells_per_radius }
+import ./laws { is_a_quarter_raw_or_burnt, is_burnt_over, percent_black }
 
 // A crepe is ready to be flipped once its `doneness` is over this.
 pub const ready: F32 = 0.88
@@ -59,7 +60,9 @@ pub fn judge(lifted: Batter, served: Batter) -> Verdict {
   claim if is_a_quarter_raw_or_burnt(lifted, :first) { result.score <= 90 }
   claim if is_a_quarter_raw_or_burnt(served, :second) { result.score <= 90 }
 
-  // However golden the rest is, charcoal doesn't go unmentioned.
+  // However golden the rest is, charcoal doesn't go unmarked or unmentioned.
+  claim result.first_side <= 110 - percent_black(lifted, :first)
+  claim result.second_side <= 110 - percent_black(served, :second)
   claim if result.width_cm > 0 and is_burnt_over(25, lifted, :first) {
     result.remark is :first_burnt | :both_burnt
   }
@@ -87,6 +90,7 @@ pub fn at_best(lifted: Batter) -> Verdict {
   claim result.second_side >= result.first_side
     and result.score == score(result, lifted.scraps_on_rake)
   claim if is_a_quarter_raw_or_burnt(lifted, :first) { result.first_side <= 85 }
+  claim result.first_side <= 110 - percent_black(lifted, :first)
   claim if result.width_cm > 0 and is_burnt_over(25, lifted, :first) {
     result.remark == :first_burnt
   }
@@ -197,22 +201,6 @@ fn fitness(batter: Batter, side: Side) -> Percent {
   unfit =
     batter.cells.sum(cell => if cell.is_burnt_on(side) { cell.raw + cell.cooked } else { cell.raw })
   min(110 - (100 * unfit + all / 2) / all, 100)
-}
-
-// Burnt is two and a half times as brown as golden.
-spec fn is_burnt(cell: Cell, side: Side) -> Bool {
-  2 * (if side == :second { cell.second_browning } else { cell.browning }) > 5 * golden
-}
-
-spec fn is_a_quarter_raw_or_burnt(batter: Batter, side: Side) -> Bool {
-  raw_or_burnt =
-    batter.cells.sum(cell => cell.raw + (if is_burnt(cell, side) { cell.cooked } else { 0 }))
-  4 * raw_or_burnt >= batter.cells.sum(cell => cell.raw + cell.cooked)
-}
-
-spec fn is_burnt_over(percent_burnt: Int, batter: Batter, side: Side) -> Bool {
-  burnt = batter.cells.sum(cell => if is_burnt(cell, side) { cell.raw + cell.cooked } else { 0 })
-  100 * burnt > percent_burnt * batter.cells.sum(cell => cell.raw + cell.cooked)
 }
 
 // The mean distance from the mean, as a fraction of it.

@@ -1,7 +1,7 @@
 // What may happen to the batter, in words for claims to use. None of this ever runs, and it calls
 // none of the code that it judges.
 import ./batter { Batter, is_freckled_by, only_raw_moved, specks_per_ml }
-import ./cell { Cell, film }
+import ./cell { Cell, Side, film, golden }
 import ./grid { Spot, cell_count }
 import ./iron { Iron }
 
@@ -147,6 +147,35 @@ pub spec fn calls_for_warning(batter: Batter) -> Bool {
 pub spec fn is_cooked_to(percent: Int, batter: Batter) -> Bool {
   100 * batter.cells.sum(cell => cell.cooked)
     >= percent * batter.cells.sum(cell => cell.raw + cell.cooked)
+}
+
+// Burnt is two and a half times as brown as golden.
+spec fn is_burnt(cell: Cell, side: Side) -> Bool {
+  2 * (if side == :second { cell.second_browning } else { cell.browning }) > 5 * golden
+}
+
+pub spec fn black_area(batter: Batter, side: Side) -> Int {
+  batter.cells.count(cell => is_seen(cell) and is_burnt(cell, side))
+}
+
+// It's the part that's seen, rounded to the nearest percent.
+pub spec fn percent_black(batter: Batter, side: Side) -> Int {
+  area = area_of(batter)
+  if area == 0 { 0 } else { (100 * black_area(batter, side) + area / 2) / area }
+}
+
+// Thin places burn first and hold little batter, so a side is measured by its area too.
+pub spec fn is_burnt_over(percent: Int, batter: Batter, side: Side) -> Bool {
+  burnt = batter.cells.sum(cell => if is_burnt(cell, side) { cell.raw + cell.cooked } else { 0 })
+  100 * burnt > percent * batter.cells.sum(cell => cell.raw + cell.cooked)
+    or 100 * black_area(batter, side) > percent * area_of(batter)
+}
+
+pub spec fn is_a_quarter_raw_or_burnt(batter: Batter, side: Side) -> Bool {
+  raw_or_burnt =
+    batter.cells.sum(cell => cell.raw + (if is_burnt(cell, side) { cell.cooked } else { 0 }))
+  4 * raw_or_burnt >= batter.cells.sum(cell => cell.raw + cell.cooked)
+    or percent_black(batter, side) >= 25
 }
 
 // Raw batter has moved, and some half-set cells may have been torn off whole and stuck to the rake.

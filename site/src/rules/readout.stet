@@ -4,7 +4,7 @@ import ./cooks { Cook }
 import ./grid
 import ./judge { Verdict }
 import ./kitchen { Kitchen, Stage }
-import ./laws { calls_for_warning, is_cooked_to, is_fair_knock }
+import ./laws { calls_for_warning, is_burnt_over, is_cooked_to, is_fair_knock }
 import ./shift { Order, Shift }
 
 const specks_per_tenth = specks_per_ml / 10
@@ -54,6 +54,15 @@ pub fn Readout.of(shift: Shift) -> Readout {
     shift.kitchen.stage == :raking
       and (result.advice == :wait) == is_cooked_to(80, poured)
       and (result.advice != :sweep) == shift.kitchen.is_setting()
+  }
+
+  // Nobody is left to wait while a quarter of the side on the iron is black.
+  claim if shift.kitchen.stage == :raking and is_burnt_over(25, poured, :first) {
+    result.advice == :burning
+  }
+
+  claim if shift.kitchen.stage == :freckling and is_burnt_over(25, poured, :second) {
+    result.advice == :burning
   }
 
   // Whoever flips or serves when they're told to isn't then told that they should have waited.
