@@ -195,12 +195,39 @@ fn mark_for(browning: F32, side: Side) -> Percent {
 // higher than this. A tenth is free, for the ridges and the lace.
 fn fitness(batter: Batter, side: Side) -> Percent {
   claim if is_a_quarter_raw_or_burnt(batter, side) { result <= 85 }
+  claim result <= 110 - percent_black(batter, side)
 
   all = batter.cells.sum(cell => cell.raw + cell.cooked)
   if all == 0 { return 0 }  // It all went over the edge, or onto the rake.
   unfit =
     batter.cells.sum(cell => if cell.is_burnt_on(side) { cell.raw + cell.cooked } else { cell.raw })
-  min(110 - (100 * unfit + all / 2) / all, 100)
+  (black, area) = black_and_area(batter, side)
+  min(cap_for(unfit, all), cap_for(black, area))
+}
+
+// The highest mark for a side that has this part of it spoiled.
+fn cap_for(part: Int, whole: Int) -> Percent {
+  claim if 0 <= 10 * part <= whole { result == 100 }
+
+  if whole == 0 { 100 } else { min(110 - (100 * part + whole / 2) / whole, 100) }
+}
+
+// How many of the crepe's cells are burnt on this side, and how many it has.
+fn black_and_area(batter: Batter, side: Side) -> (Int, Int) {
+  (
+    batter.cells.count(cell => cell.is_in_crepe() and cell.is_burnt_on(side)),
+    batter.cells.count(cell => cell.is_in_crepe()),
+  )
+}
+
+// Whether more than this much of a side is burnt, as a part of its batter or of its area.
+pub fn has_burnt(percent_burnt: Percent, batter: Batter, side: Side) -> Bool {
+  claim result == is_burnt_over(percent_burnt, batter, side)
+
+  all = batter.cells.sum(cell => cell.raw + cell.cooked)
+  burnt = batter.cells.sum(cell => if cell.is_burnt_on(side) { cell.raw + cell.cooked } else { 0 })
+  (black, area) = black_and_area(batter, side)
+  100 * burnt > percent_burnt * all or 100 * black > percent_burnt * area
 }
 
 // The mean distance from the mean, as a fraction of it.
@@ -252,10 +279,8 @@ fn burning_on(batter: Batter, side: Side) -> Burning {
   claim if is_burnt_over(10, batter, side) { result != :slight }
 
   browning = doneness(batter, side)
-  all = batter.cells.sum(cell => cell.raw + cell.cooked)
-  burnt = batter.cells.sum(cell => if cell.is_burnt_on(side) { cell.raw + cell.cooked } else { 0 })
-  if browning > 2.5 or 4 * burnt > all { return :charcoal }
-  if browning > 1.4 or 10 * burnt > all { :dark } else { :slight }
+  if browning > 2.5 or has_burnt(25, batter, side) { return :charcoal }
+  if browning > 1.4 or has_burnt(10, batter, side) { :dark } else { :slight }
 }
 
 fn percent(fraction: F32) -> Percent { (fraction * 100).round().to_int_clamped(0, 100) }

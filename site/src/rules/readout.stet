@@ -1,5 +1,6 @@
 // The figures and the advice that the page shows.
 import ./batter { Batter, Tally, specks_per_ml }
+import ./cell { Side }
 import ./cooks { Cook }
 import ./grid
 import ./judge { Verdict }
@@ -92,14 +93,15 @@ pub fn Readout.of(shift: Shift) -> Readout {
     == (shift.cook is none and shift.kitchen.stage == :raking and poured.wet_on_rake > 0)
 
   kitchen = shift.kitchen
-  doneness = judge.doneness(kitchen.batter, if kitchen.stage.is_flipped { :second } else { :first })
+  side: Side = if kitchen.stage.is_flipped { :second } else { :first }
+  doneness = judge.doneness(kitchen.batter, side)
   Readout {
     stage: kitchen.stage,
     cook: shift.cook,
     tenths: in_tenths(kitchen.batter.tally()),
     progress: if kitchen.stage.is_flipped { doneness / judge.freckled } else { doneness },
     steaming: steaming_part(kitchen),
-    advice: advise(kitchen, doneness),
+    advice: advise(kitchen, side, doneness),
     verdict: if kitchen.stage == :served { kitchen.pile.last()?.verdict } else { none },
     offer: offer(shift),
     can_knock: shift.can_knock(),
@@ -159,11 +161,11 @@ fn steaming_part(kitchen: Kitchen) -> F64 {
   F64(kitchen.batter.cells.count(cell => cell.is_steaming())) / F64(grid.iron_spots.size)
 }
 
-fn advise(kitchen: Kitchen, doneness: F32) -> Advice {
+fn advise(kitchen: Kitchen, side: Side, doneness: F32) -> Advice {
   if kitchen.stage == :served { return :admire }
   if kitchen.stage == :pouring { return :pour }
   if kitchen.stage == :flying { return :freckle }
-  if doneness > 1.6 { return :burning }
+  if doneness > 1.6 or judge.has_burnt(25, kitchen.batter, side) { return :burning }
   if kitchen.stage == :freckling {
     return if doneness >= judge.freckled { :serve } else { :freckle }
   }
