@@ -89,3 +89,28 @@ test "a crepe whose first side is just over a tenth black isn't praised" {
   expect percent_black(player.shift.kitchen.lifted, :first) == 12
   expect verdict.remark == :first_dark
 }
+
+test "a ring whose middle was torn out is called torn, though it measures as a pancake" {
+  set_time_limit(2m)
+  var player = Player()
+  for (turns, seconds, reach) in [(7, 6, 0.5), (5, 2, 1.0), (5, 2, 0.7)] {
+    player.rake(turns, seconds, F32(reach))
+    player.rest(300ms)
+  }
+
+  verdict = player.finish()
+  expect player.torn_ml().is_near(29, 2)
+  expect all_of(verdict) == (0, 14, 96, 100, 2, 24, :torn)
+}
+
+test "a heap with a nick in it is called thick and thin" {
+  set_time_limit(2m)
+  var player = Player()
+  player.rake(4, 5, 0.3)
+  player.rest(30s)
+  player.flip()
+  player.wait_until_told()
+  verdict = player.serve()
+  expect 2 < player.torn_ml() < 3
+  expect all_of(verdict) == (67, 0, 85, 97, 22, 25, :lumpy)
+}
