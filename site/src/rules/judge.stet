@@ -72,6 +72,16 @@ pub fn judge(lifted: Batter, served: Batter) -> Verdict {
     result.remark is not :good | :superb
   }
 
+  // Only charcoal is worse than a bad tear. A nick is never praised, and never hides a heap.
+  claim if lifted.scraps_on_rake >= 5 * specks_per_ml {
+    result.remark is :torn | :first_burnt | :second_burnt | :both_burnt
+  }
+
+  claim if lifted.scraps_on_rake > 2 * specks_per_ml { result.remark is not :good | :superb }
+  claim if result.remark == :torn and lifted.scraps_on_rake < 5 * specks_per_ml {
+    lifted.scraps_on_rake > 2 * specks_per_ml and result.evenness >= 50
+  }
+
   var verdict = at_best(lifted)
   verdict.second_side = color_mark(served, :second)
   verdict.score = score(verdict, lifted.scraps_on_rake)
