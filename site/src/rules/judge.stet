@@ -12,6 +12,9 @@ pub const ready: F32 = 0.88
 // It's ready to be served once its second side's is at least this.
 pub const freckled: F32 = 0.5
 
+// Losing this much to the rake is worse than any fault but charcoal.
+const bad_tear = 5 * specks_per_ml
+
 const griddle_cm = 40
 const sample_spots: List<Spot> = grid.iron_spots.filter(spot => spot % 13 == 0)
 
@@ -109,7 +112,10 @@ pub fn at_best(lifted: Batter) -> Verdict {
   claim result.remark is not :second_pale | :second_dark | :second_burnt | :both_burnt
 
   spots = in_crepe(lifted, grid.iron_spots)
-  if spots.is_empty() { return Verdict {} }
+  if spots.is_empty() {
+    return Verdict { remark: if lifted.scraps_on_rake >= bad_tear { :torn } else { :pancake } }
+  }
+
   cells = spots.map(spot => lifted.cells[spot])
   var verdict = Verdict {
     roundness: roundness(spots),
@@ -250,12 +256,13 @@ fn variation(amounts: [Int]) -> F32 {
 fn remark_at_flip(verdict: Verdict, lifted: Batter) -> Remark {
   (browning, burning) = (doneness(lifted, :first), burning_on(lifted, :first))
   if burning == :charcoal { return :first_burnt }
+  if lifted.scraps_on_rake >= bad_tear { return :torn }
   if verdict.width_cm < 25 { return :pancake }
   if lifted.cells.sum(cell => cell.raw) > 20 * specks_per_ml {
     return if browning > ready { :soggy } else { :runny }
   }
 
-  if lifted.scraps_on_rake > 2 * specks_per_ml { return :torn }
+  if lifted.scraps_on_rake > 2 * specks_per_ml and verdict.evenness >= 50 { return :torn }
   if lifted.tray.sum() > 6 * specks_per_ml { return :spilled }
   if verdict.roundness < min(verdict.evenness, 80) { return :lopsided }
   if verdict.evenness < 80 { return :lumpy }

@@ -116,8 +116,8 @@ test "a crepe that's mostly golden loses marks for the part that's burnt, and is
     == [(87, :first_burnt), (92, :first_dark), (100, :superb)]
 }
 
-// A perfect crepe, which was made after this much batter had been torn off the middle.
-fn after_tearing(ml: Int) -> Batter {
+// A bare griddle, from which this much batter has been torn off.
+fn all_torn(ml: Int) -> Batter {
   var batter = Batter(), iron = Iron()
   spots = grid.spots_within(vec2(0, 0), 0.5)[..ml * 100].list()
   for spot in spots { batter.pour(spot, film) }
@@ -129,6 +129,12 @@ fn after_tearing(ml: Int) -> Batter {
     }
   }
 
+  batter
+}
+
+// A perfect crepe, which was made after this much batter had been torn off the middle.
+fn after_tearing(ml: Int) -> Batter {
+  var batter = all_torn(ml)
   fry(edit batter, seconds_to_golden, thin_disc)
   batter
 }
@@ -137,6 +143,17 @@ test "each milliliter that's torn off costs two marks, and more than two are rem
   expect marks(after_tearing(2)) == (96, :superb)
   expect marks(after_tearing(3)) == (94, :torn)
   expect marks(after_tearing(25)) == (50, :torn)
+}
+
+test "from 5 ml on, a tear comes before any fault but charcoal, even if no crepe is left" {
+  remarks = [4, 5].map(ml => {
+    var raw = all_torn(ml), burnt = all_torn(ml)
+    fry(edit raw, 0, thin_disc)
+    fry(edit burnt, 30, thin_disc)
+    [at_best(all_torn(ml)).remark, at_best(raw).remark, at_best(burnt).remark]
+  })
+
+  expect remarks == [[:pancake, :runny, :first_burnt], [:torn, :torn, :first_burnt]]
 }
 
 fn after_spilling(ml: Int) -> Batter {
