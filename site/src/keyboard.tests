@@ -1,0 +1,38 @@
+// The keyboard keeps its place: its hand over the griddle, and its focus on the main button.
+import test_tabs { BrowserTab, css, wait }
+import ./helpers { color_on, draw, Disc, is_bare, ledger, open_kitchen }
+
+with test_tabs
+
+const iron = Disc { x: 480, y: 300, radius: 200 }
+
+fn hold_keys(tab: BrowserTab, keys: [Str], time: Duration) {
+  for key in keys { tab.key_down(key) }
+  wait(time)
+  for key in keys { tab.key_up(key) }
+}
+
+test "after N or W, Space pours the whole ladle in the middle, wherever the last stroke ended" {
+  set_time_limit(60m)
+  tab = open_kitchen()
+  tab.resize(960, 600, pixel_ratio: 0.5)
+  tab.press("tab")
+  for (key, stroke) in [("n", 3.2s), ("n", 2.6s), ("w", 3.2s), ("w", 2.6s)] {
+    tab.key_down("space")
+    wait(1.4s)
+    hold_keys(tab, ["right", "up"], stroke)
+    tab.key_up("space")
+    tab.press(key)
+    wait(200ms)
+    hold_keys(tab, ["space"], 3s)
+    expect (ledger(tab)[0], ledger(tab)[3]) == ("0.0 ml", "0.0 ml")
+    draw(tab)
+    for (x, y) in [(1.0, 0.0), (-1.0, 0.0), (0.0, 1.0), (0.0, -1.0)] {
+      expect not is_bare(color_on(tab, iron, x * 0.3, y * 0.3))
+      expect is_bare(color_on(tab, iron, x * 0.7, y * 0.7))
+    }
+
+    tab.press("n")
+    wait(200ms)
+  }
+}
