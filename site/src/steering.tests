@@ -1,5 +1,6 @@
 import ./rules/judge { Remark }
 import ./rules/kitchen { Kitchen }
+import ./rules/shift { Order, Shift }
 
 fn steer(edit kitchen: Kitchen, keys: [Key], edit steering: Steering, steps: Int) {
   for key in keys { steering.hold(key) }
@@ -41,4 +42,35 @@ test "the hand stays over the griddle, and goes back to the middle for the next 
   kitchen.flip()
   steer(edit kitchen, [], edit steering, 1)
   expect kitchen.hand.at.length() == 0
+}
+
+type Gesture = hold(Key) | let_go(Key) | order(Order) | wait_for_landing
+
+test "however a ladle is begun, and whatever keys are down, the hand begins it in the middle" (
+  pours_first: Bool,
+  gestures: [Gesture; 12],
+) {
+  set_time_limit(10m)
+  var shift = Shift(), steering = Steering()
+  if pours_first { steering.hold(:press) }
+  for _ in 0..75 { shift.step(steering.next(shift.kitchen.stage)) }
+
+  // It begins with a hand that's on its way out, and ends with a press on whatever is left.
+  for gesture in [Gesture.hold(:outward)] + gestures.list() + [:let_go(:press), :hold(:press)] {
+    match gesture {
+      :hold(key) => steering.hold(key)
+      :let_go(key) => steering.let_go(key)
+      :order(order) => _ = shift.obey(order)
+      :wait_for_landing => {}
+    }
+
+    for _ in 0..(if gesture == :wait_for_landing { kitchen.flight_steps } else { 3 }) {
+      shift.step(steering.next(shift.kitchen.stage))
+      if shift.cook is none
+          and shift.kitchen.stage == :pouring
+          and shift.kitchen.steps_in_stage() == 1 {
+        expect shift.kitchen.hand.at.length() == 0
+      }
+    }
+  }
 }
