@@ -6,7 +6,7 @@ import storage
 import ./pointer { Pointer }
 import ./rules/burner { Flame }
 import ./rules/cell { Side }
-import ./rules/kitchen { Hand, Stage, steps_per_second }
+import ./rules/kitchen { Hand, steps_per_second }
 import ./rules/readout { Readout }
 import ./rules/shift { Order, Shift }
 import ./scene/scene { Scene }
@@ -177,14 +177,14 @@ fn step(edit shift: Shift, edit scene: Scene) {
 
   if not shift.kitchen.is_on_plate() { @side_up = :first }
   shift.set_flame(@flame)
-  shift.step(players_hand(scene, shift.kitchen.stage))
+  shift.step(players_hand(scene, shift))
   scene.shows_heat = @shows_heat
   scene.side_up = @side_up
   scene.follow(shift.kitchen, F32(step_seconds))
 }
 
-fn players_hand(scene: Scene, stage: Stage) -> Hand {
-  if edit @keys is some(steering) { return steering.next(stage) }
+fn players_hand(scene: Scene, shift: Shift) -> Hand {
+  if edit @keys is some(steering) { return steering.next(shift) }
   touch = @pointer.next() else return Hand {}
   Hand { at: scene.place_at(touch.at), is_pressed: touch.is_pressed }
 }
