@@ -1,6 +1,9 @@
 // The keyboard keeps its place: its hand over the griddle, and its focus on the main button.
 import test_tabs { BrowserTab, css, wait }
-import ./helpers { color_on, draw, Disc, is_bare, ledger, open_kitchen }
+import ./helpers {
+  color_on, draw, Disc, is_bare, ledger, open_kitchen, spread, wait_until_freckled,
+  wait_until_ready,
+}
 
 with test_tabs
 
@@ -35,4 +38,42 @@ test "after N or W, Space pours the whole ladle in the middle, wherever the last
     tab.press("n")
     wait(200ms)
   }
+}
+
+fn tab_to(tab: BrowserTab, label: Str) {
+  for _ in 0..8 {
+    if not tab.is_focused(label) { tab.press("tab") }
+  }
+
+  expect tab.is_focused(label)
+}
+
+fn is_waiting_in_focus(tab: BrowserTab) -> Bool {
+  tab.is_focused("Serve") and tab.is_disabled("Serve")
+}
+
+test "Enter on the main button flips, then serves, and then begins another ladle" {
+  set_time_limit(96m)
+  tab = open_kitchen()
+  spread(tab, iron)
+  tab_to(tab, "Flip")
+  _ = wait_until_ready(tab)
+  tab.press("enter")
+  wait(400ms)
+  expect is_waiting_in_focus(tab)
+  tab.press("enter")
+  _ = wait_until_freckled(tab)
+  expect tab.is_focused("Serve") and tab.is_enabled("Serve") and tab.count(css(".verdict")) == 0
+
+  tab.press("enter")
+  wait(400ms)
+  expect is_waiting_in_focus(tab)
+  tab.press("enter")
+  wait(1.4s)
+  expect tab.texts(css(".verdict q")) == ["Round, golden and edged with lace. Magnifique!"]
+  expect tab.is_focused("Another ladle")
+
+  tab.press("enter")
+  wait(200ms)
+  expect tab.is_focused(css("canvas")) and ledger(tab)[0] == "120.0 ml"
 }
