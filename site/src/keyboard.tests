@@ -77,3 +77,46 @@ test "Enter on the main button flips, then serves, and then begins another ladle
   wait(200ms)
   expect tab.is_focused(css("canvas")) and ledger(tab)[0] == "120.0 ml"
 }
+
+// The key repeats for longer than any flight, and the button has the focus all the while.
+fn lean_on(tab: BrowserTab, key: Str) {
+  tab.key_down(key)
+  for _ in 0..8 {
+    wait(200ms)
+    expect tab.is_focused(css(".main"))
+    tab.key_repeat(key)
+  }
+
+  tab.key_up(key)
+}
+
+// The button's words, and whether the crepe has been served.
+fn course(tab: BrowserTab) -> (Text, Bool) {
+  (tab.texts(css(".main"))[0], tab.count(css(".verdict")) == 1)
+}
+
+test "the main button keeps the focus, and a press counts once, or not at all if it was too soon" {
+  set_time_limit(60m)
+  tab = open_kitchen()
+  tab.press("n")
+  for key in ["enter", "space"] {
+    for is_too_soon in [false, true] {
+      wait(200ms)
+      hold_keys(tab, ["space"], 1.4s)
+      tab_to(tab, "Flip")
+      for expected in [("Serve", false), ("Another ladle", true)] {
+        if is_too_soon {
+          tab.press(key)
+          wait(200ms)
+        }
+
+        lean_on(tab, key)
+        wait(1.4s)
+        expect course(tab) == expected and tab.is_focused(expected.0) and tab.is_enabled(expected.0)
+      }
+
+      tab.press(key)
+      expect tab.is_focused(css("canvas"))
+    }
+  }
+}
