@@ -65,9 +65,17 @@ view MainButton(readout: Readout) {
   <button
     class="main"
     class.ready={@is_cooking and readout.advice is :flip | :serve | :burning}
-    disabled={readout.offer is none}
+    // A disabled button loses the focus, so during a flight it only says that it's unavailable.
+    disabled={readout.offer is none and not readout.stage.is_flipped}
+    aria-disabled={readout.offer is none}
     style.background-size="{@filled.to_int_clamped()}% 100%"
     on.click={if readout.offer is some(order) { play.give(order) }}
+    // Enter would click at each repeat, and Space as it's let go, when the flight may be over.
+    on.keydown={
+      if event.key is "Enter" | " " and (event.repeat or readout.offer is none) {
+        event.prevent_default()
+      }
+    }
   >
     if @is_cooking {
       if readout.stage.is_flipped { "Serve" } else { "Flip" }
