@@ -131,7 +131,7 @@ pub spec fn gained(before: Batter, after: Batter, spot: Spot) -> Int {
 }
 
 // How many cells of the crepe can be seen. One with under an eighth of a film is only a smear.
-pub spec fn area_of(batter: Batter) -> Int { batter.cells.count(cell => is_seen(cell)) }
+spec fn area_of(batter: Batter) -> Int { batter.cells.count(cell => is_seen(cell)) }
 
 spec fn is_seen(cell: Cell) -> Bool { 8 * (cell.raw + cell.cooked) >= film }
 
@@ -154,7 +154,7 @@ spec fn is_burnt(cell: Cell, side: Side) -> Bool {
   2 * (if side == :second { cell.second_browning } else { cell.browning }) > 5 * golden
 }
 
-pub spec fn black_area(batter: Batter, side: Side) -> Int {
+spec fn black_area(batter: Batter, side: Side) -> Int {
   batter.cells.count(cell => is_seen(cell) and is_burnt(cell, side))
 }
 

@@ -51,6 +51,10 @@ pub fn Readout.of(shift: Shift) -> Readout {
 
   // Nobody is told to drag a crepe that's setting, or that the rake has begun to tear.
   claim if result.advice == :sweep { not calls_for_warning(poured) }
+  claim if shift.kitchen.stage == :raking {
+    result.advice is :sweep | :setting | :wait | :flip | :burning
+  }
+
   claim if result.advice is :sweep | :setting | :wait {
     shift.kitchen.stage == :raking
       and (result.advice == :wait) == is_cooked_to(80, poured)
