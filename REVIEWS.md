@@ -1,5 +1,9 @@
 # Reviews
 
+Each review is as it was written. Since then, bugs 1 to 3 of the first and bugs 1, 2 and 4 of the
+second have been fixed, and the second side's charcoal goes by what shows too. The owner has left
+all the rest as it is, and README.md gives the other two bugs as limits.
+
 ## 2027-01-08, after the knock (d07ca7c)
 
 I played the built page in headless Chromium, on a software GPU at 15 frames a second, with a mouse,

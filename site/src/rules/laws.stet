@@ -1,5 +1,5 @@
-// What may happen to the batter, in words for claims to use. None of this ever runs, and it calls
-// none of the code that it judges.
+// What may happen to the batter, and what it can look like, in words for claims to use. None of
+// this ever runs, and it calls none of the code that it judges.
 import ./batter { Batter, is_freckled_by, only_raw_moved, specks_per_ml }
 import ./cell { Cell, Side, film, golden }
 import ./grid { Spot, cell_count }
