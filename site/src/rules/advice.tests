@@ -1,30 +1,29 @@
 // What a player is told while they make a whole crepe.
 import shading { vec2 }
 import ./helpers { Player }
-import ./kitchen { Hand }
 import ./batter
 import ./burner { Flame }
 
 test "after a narrow spiral, the warning comes before a second one tears the crepe" {
   set_time_limit(2m)
   var player = Player()
-  player.rake(4, 5, 0.5)
+  player.rake(4, 5s, 0.5)
   player.rest(300ms)
   expect player.advice() == :setting and player.torn_ml() < 2
-  player.rake(4, 5, 0.5)
+  player.rake(4, 5s, 0.5)
   expect player.torn_ml() > 20
-  player.wait_until_told()
+  player.wait_for(:flip)
   expect player.heard == [:sweep, :setting, :wait, :flip]
 }
 
 test "after a big spill, the warning still comes, and then the advice to keep hands off" {
   set_time_limit(2m)
   var player = Player(pours_at: 0.85)
-  player.rake(4, 4, 1)
+  player.rake(4, 4s, 1)
   expect player.shift.kitchen.batter.tray.sum() > 40 * batter.specks_per_ml
   player.rest(4s)
   expect player.advice() != :sweep
-  player.wait_until_told()
+  player.wait_for(:flip)
   expect player.heard == [:sweep, :setting, :wait, :flip]
 }
 
@@ -32,27 +31,23 @@ test "after a big spill, the warning still comes, and then the advice to keep ha
 test "after one slow turn, the warning comes once, and stays" {
   set_time_limit(2m)
   var player = Player()
-  player.rake(1, 5, 0.4)
+  player.rake(1, 5s, 0.4)
   player.rest(20s)
   expect player.heard == [:sweep, :setting]
-}
-
-fn pour(edit player: Player, steps: Int) {
-  for _ in 0..steps { player.shift.step(Hand { at: vec2(0, 0), is_pressed: true }) }
 }
 
 test "the next ladle isn't warned about, even if its first drop has set before the rest is poured" {
   set_time_limit(2m)
   var player = Player()
-  player.rake(4, 5, 0.5)
+  player.rake(4, 5s, 0.5)
   player.rest(300ms)
   expect player.advice() == :setting
 
   _ = player.shift.obey(:new_ladle)
-  pour(edit player, 1)
+  player.press(vec2(0, 0))
   player.rest(10s)
   expect player.shift.kitchen.batter.cells.all(cell => cell.raw == 0) and player.advice() == :pour
-  pour(edit player, 75)
+  player.press(vec2(0, 0), steps: 75)
   expect player.advice() == :sweep
 }
 
@@ -69,7 +64,7 @@ test "whatever their hand does, a player who has torn 2 ml or been warned isn't 
   set_time_limit(10m)
   var player = Player(flame: flame, pours_at: F32(pours_at) / 10)
   for stroke in strokes {
-    player.rake(stroke.turns, stroke.seconds, 0.2 + F32(stroke.reach) / 10)
+    player.rake(F32(stroke.turns), 1s * stroke.seconds, 0.2 + F32(stroke.reach) / 10)
     if stroke.knocks { _ = player.shift.obey(:knock) }
     expect player.torn_ml() < 2 or player.advice() != :sweep
     player.rest(500ms * stroke.pause)

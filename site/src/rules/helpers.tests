@@ -1,10 +1,10 @@
-// A player who makes whole crepes by the rules, and reads the advice as they go.
+// The one player of the rules' tests, who makes whole crepes and reads the advice as they go.
 import math { tau }
-import shading { direction, vec2 }
-import ./batter { specks_per_ml }
+import shading { Vec2, direction, vec2 }
+import ./batter { Tally, specks_per_ml }
 import ./burner { Flame }
 import ./judge { Verdict }
-import ./kitchen { Hand, steps_per_second }
+import ./kitchen { Crepe, Hand, steps_per_second }
 import ./readout { Advice, Readout }
 import ./shift { Shift }
 
@@ -14,52 +14,77 @@ const steps_per_look = 6
 // `heard` has each piece of advice once for each time that it came up.
 pub data Player { shift: Shift, heard: List<Advice> = [] }
 
-// Pours the whole ladle, at this part of the way to the right rim.
-pub fn Player.new(flame: Flame = :medium, pours_at: F32 = 0) -> Player {
+// Hasn't touched the griddle, so the cooks have it.
+pub fn Player.watching(flame: Flame = :medium) -> Player {
   var shift = Shift()
   shift.set_flame(flame)
-  while shift.kitchen.stage == :pouring {
-    shift.step(Hand { at: vec2(pours_at, 0), is_pressed: true })
-  }
-
   Player { shift }
 }
 
-pub fn Player.advice(self) -> Advice { Readout.of(@shift).advice }
+// Has poured the whole ladle, at this part of the way to the right rim, and heard nothing yet.
+pub fn Player.new(flame: Flame = :medium, pours_at: F32 = 0) -> Player {
+  var player = Player.watching(flame: flame)
+  while player.shift.kitchen.stage == :pouring {
+    player.shift.step(Hand { at: vec2(pours_at, 0), is_pressed: true })
+  }
+
+  player
+}
+
+pub fn Player.readout(self) -> Readout { Readout.of(@shift) }
+
+pub fn Player.advice(self) -> Advice { @readout().advice }
+
+// In tenths of a milliliter.
+pub fn Player.figures(self) -> Tally { @readout().tenths }
 
 pub fn Player.torn_ml(self) -> F64 {
   F64(@shift.kitchen.batter.scraps_on_rake) / F64(specks_per_ml)
 }
 
-fn Player.step(edit self, hand: Hand) {
+pub fn Player.step(edit self, hand: Hand) {
   @shift.step(hand)
   if @shift.kitchen.steps_in_stage() % steps_per_look != 0 { return }
   advice = @advice()
   if @heard.last() != advice { @heard.push(advice) }
 }
 
-// A spiral from a tenth of the way to the rim, out to `reach`.
-pub fn Player.rake(edit self, turns: Int, seconds: Int, reach: F32) {
-  steps = seconds * steps_per_second
+// Holds the ladle or the rake down at one place, and leaves it down.
+pub fn Player.press(edit self, at: Vec2, steps: Int = 1) {
+  for _ in 0..steps { @step(Hand { at, is_pressed: true }) }
+}
+
+// A spiral from a tenth of the way to the rim, out to `reach`, which leaves the rake down.
+// knock.tests pins a crepe to the speck, so even the way that this rounds matters.
+pub fn Player.rake(edit self, turns: F32, time: Duration, reach: F32) {
+  steps = steps_in(time)
   for step in 0..=steps {
-    progress = F32(step) / F32(steps)
-    radius = 0.1 + progress * (reach - 0.1)
-    @step(Hand { at: direction(progress * F32(turns) * tau) * radius, is_pressed: true })
+    angle = turns * F32(step) / F32(steps) * tau
+    @press(direction(angle) * (0.1 + (reach - 0.1) * F32(step) / F32(steps)))
   }
 }
 
+// Takes the hand away for one step.
+pub fn Player.lift(edit self) { @step(Hand {}) }
+
 pub fn Player.rest(edit self, time: Duration) {
-  for _ in 0..time.ms() * steps_per_second / 1000 { @step(Hand {}) }
+  for _ in 0..steps_in(time) { @lift() }
 }
 
-// Waits until they're told to flip or serve, or that it's burning.
-pub fn Player.wait_until_told(edit self) {
-  while @heard.last() is not some(:flip | :serve | :burning) { @rest(100ms) }
+fn steps_in(time: Duration) -> Int { time.ms() * steps_per_second / 1000 }
+
+// Rests until this is the last advice that they've heard.
+pub fn Player.wait_for(edit self, advice: Advice) {
+  while @heard.last() != advice {
+    if @shift.kitchen.seconds_in_stage() > 120 { panic("the advice never came") }
+    @rest(100ms)
+  }
 }
 
-// Flips at once, and waits for the crepe to land.
-pub fn Player.flip(edit self) {
-  expect @shift.obey(:flip_or_serve) is none
+pub fn Player.flip(edit self) { expect @shift.obey(:flip_or_serve) is none }
+
+pub fn Player.flip_and_land(edit self) {
+  @flip()
   @rest(1.2s)
 }
 
@@ -69,8 +94,14 @@ pub fn Player.serve(edit self) -> Verdict {
 
 // Flips and serves when told to.
 pub fn Player.finish(edit self) -> Verdict {
-  @wait_until_told()
-  @flip()
-  @wait_until_told()
+  @wait_for(:flip)
+  @flip_and_land()
+  @wait_for(:serve)
   @serve()
+}
+
+// Leaves the cooks to work until the pile has this many crepes, and returns it.
+pub fn Player.watch(edit self, crepes: Int) -> List<Crepe> {
+  while @shift.kitchen.pile.size < crepes { @lift() }
+  @shift.kitchen.pile
 }

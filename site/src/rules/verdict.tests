@@ -4,8 +4,6 @@ import ./burner { Flame }
 import ./cell { Side, film }
 import ./helpers { Player }
 import ./judge { Remark, Verdict }
-import ./kitchen { Hand }
-import ./shift { Shift }
 
 // Roundness, evenness, each side, the score, the width and the remark.
 fn all_of(verdict: Verdict) -> (Int, Int, Int, Int, Int, Int, Remark) {
@@ -17,7 +15,7 @@ test "a good spiral that's flipped and served when told to is superb on every fl
   set_time_limit(3m)
   verdicts = Flame.all.map(flame => {
     var player = Player(flame: flame)
-    player.rake(4, 5, 0.75)
+    player.rake(4, 5s, 0.75)
     if flame != :high { expect player.heard == [:sweep] }
     verdict = player.finish()
     expect player.heard == [:sweep, :setting, :wait, :flip, :freckle, :serve]
@@ -33,9 +31,8 @@ test "a good spiral that's flipped and served when told to is superb on every fl
 
 test "each cook's crepe gets just these marks" {
   set_time_limit(3m)
-  var shift = Shift()
-  while shift.kitchen.pile.size < 4 { shift.step(Hand {}) }
-  expect shift.kitchen.pile.map(crepe => all_of(crepe.verdict)) == [
+  var player = Player.watching()
+  expect player.watch(4).map(crepe => all_of(crepe.verdict)) == [
     (96, 94, 100, 100, 95, 35, :superb),
     (89, 77, 96, 100, 80, 34, :lumpy),
     (62, 76, 100, 68, 53, 32, :lopsided),
@@ -52,14 +49,14 @@ fn percent_black(batter: Batter, side: Side) -> Int {
 test "a first side that's two fifths black is said to burn, and is charcoal" {
   set_time_limit(2m)
   var player = Player()
-  player.rake(1, 5, 0.4)
+  player.rake(1, 5s, 0.4)
   player.rest(27s)
   expect player.heard == [:sweep, :setting, :wait]
   player.rest(2s)
   expect player.heard == [:sweep, :setting, :wait, :burning]
   player.rest(11s)
-  player.flip()
-  player.wait_until_told()
+  player.flip_and_land()
+  player.wait_for(:serve)
   verdict = player.serve()
   expect percent_black(player.shift.kitchen.lifted, :first) == 42
   expect (verdict.first_side, verdict.remark) == (68, :first_burnt)
@@ -69,9 +66,9 @@ test "a second side that's two fifths black is said to burn, and is charcoal" {
   set_time_limit(2m)
   var player = Player(flame: :high, pours_at: 0.7)
   player.rest(3s)
-  player.rake(2, 3, 0.9)
+  player.rake(2, 3s, 0.9)
   player.rest(15s)
-  player.flip()
+  player.flip_and_land()
   player.rest(25s)
   expect percent_black(player.shift.kitchen.batter, :second) == 43
   expect player.advice() == :burning
@@ -82,8 +79,8 @@ test "a second side that's two fifths black is said to burn, and is charcoal" {
 test "a crepe whose first side is just over a tenth black isn't praised" {
   set_time_limit(2m)
   var player = Player(flame: :high)
-  player.rake(2, 2, 0.75)
-  player.wait_until_told()
+  player.rake(2, 2s, 0.75)
+  player.wait_for(:flip)
   player.rest(4s)
   verdict = player.finish()
   expect percent_black(player.shift.kitchen.lifted, :first) == 12
@@ -93,8 +90,8 @@ test "a crepe whose first side is just over a tenth black isn't praised" {
 test "a ring whose middle was torn out is called torn, though it measures as a pancake" {
   set_time_limit(2m)
   var player = Player()
-  for (turns, seconds, reach) in [(7, 6, 0.5), (5, 2, 1.0), (5, 2, 0.7)] {
-    player.rake(turns, seconds, F32(reach))
+  for (turns, time, reach) in [(7, 6s, 0.5), (5, 2s, 1.0), (5, 2s, 0.7)] {
+    player.rake(F32(turns), time, F32(reach))
     player.rest(300ms)
   }
 
@@ -106,10 +103,10 @@ test "a ring whose middle was torn out is called torn, though it measures as a p
 test "a heap with a nick in it is called thick and thin" {
   set_time_limit(2m)
   var player = Player()
-  player.rake(4, 5, 0.3)
+  player.rake(4, 5s, 0.3)
   player.rest(30s)
-  player.flip()
-  player.wait_until_told()
+  player.flip_and_land()
+  player.wait_for(:serve)
   verdict = player.serve()
   expect 2 < player.torn_ml() < 3
   expect all_of(verdict) == (67, 0, 85, 97, 22, 25, :lumpy)
