@@ -1,8 +1,39 @@
 // What a player is told while they make a whole crepe.
 import shading { vec2 }
-import ./helpers { Player }
-import ./batter
+import ./batter { specks_per_ml }
 import ./burner { Flame }
+import ./helpers { Player }
+
+test "the advice follows a crepe from the ladle to the plate" {
+  var player = Player.watching()
+  player.wait_for(:admire)
+  expect player.heard == [:pour, :sweep, :setting, :wait, :flip, :freckle, :serve, :admire]
+}
+
+test "a crepe that's left alone is said to be ready, and then burning, and is judged only once served" {
+  var player = Player(flame: :high)
+  for _ in 0..60 {
+    player.rest(1s)
+    expect player.readout().verdict is none
+  }
+
+  expect player.heard[player.heard.size - 2..] == [:flip, :burning]
+  player.flip_and_land()
+  expect player.readout().verdict is none
+  verdict = player.serve()
+  expect player.readout().verdict == verdict
+}
+
+test "a player who flips when they're told to isn't then told to wait" {
+  var player = Player(flame: :high)
+
+  // One slow turn leaves a thick ridge, which is still wet when the rest is golden.
+  player.rake(1.2, 6.34s, 0.5)
+  player.wait_for(:flip)
+  expect player.shift.kitchen.batter.cells.sum(cell => cell.raw) > 30 * specks_per_ml
+  player.flip_and_land()
+  expect player.serve().remark == :soggy
+}
 
 test "after a narrow spiral, the warning comes before a second one tears the crepe" {
   set_time_limit(2m)
@@ -20,7 +51,7 @@ test "after a big spill, the warning still comes, and then the advice to keep ha
   set_time_limit(2m)
   var player = Player(pours_at: 0.85)
   player.rake(4, 4s, 1)
-  expect player.shift.kitchen.batter.tray.sum() > 40 * batter.specks_per_ml
+  expect player.shift.kitchen.batter.tray.sum() > 40 * specks_per_ml
   player.rest(4s)
   expect player.advice() != :sweep
   player.wait_for(:flip)

@@ -1,19 +1,13 @@
-import math { tau }
-import shading { Vec2, direction, vec2 }
-import ./kitchen { Crepe, Stage, flight_steps }
-import ./readout { Readout }
+import shading { Vec2, vec2 }
+import ./helpers { Player }
+import ./kitchen { Stage }
 
-const press = Hand { at: vec2(0, 0), is_pressed: true }
-
-fn watch(crepes: Int) -> List<Crepe> {
-  var shift = Shift()
-  while shift.kitchen.pile.size < crepes { shift.step(Hand {}) }
-  shift.kitchen.pile
-}
+const middle = vec2(0, 0)
 
 test "left alone, the cooks take turns, and their faults show in their crepes" {
   set_time_limit(3m)
-  [soizic, yann, lou, gaspard] = watch(4) else panic("there are four crepes")
+  var player = Player.watching()
+  [soizic, yann, lou, gaspard] = player.watch(4) else panic("there are four crepes")
   expect soizic.verdict.remark == :superb and soizic.verdict.score >= 90
   expect yann.verdict.evenness < soizic.verdict.evenness - 10
   expect lou.verdict.roundness < 70
@@ -26,87 +20,91 @@ test "left alone, the cooks take turns, and their faults show in their crepes" {
 }
 
 test "a press takes the griddle from a cook, and starts to pour" {
-  var shift = Shift()
-  for _ in 0..200 { shift.step(Hand {}) }
-  shift.step(press)
-  expect shift.cook is none and shift.kitchen.stage == :pouring and shift.kitchen.batter.ladled > 0
+  var player = Player.watching()
+  player.rest(3.34s)
+  player.press(middle)
+  expect player.shift.cook is none
+    and player.shift.kitchen.stage == :pouring
+    and player.shift.kitchen.batter.ladled > 0
 }
 
 test "a press takes the griddle from a cook whose crepe is flipped, and gets a clean one" {
   set_time_limit(2m)
-  var shift = Shift()
+  var player = Player.watching()
   for stage in [Stage.flying, :freckling] {
-    while shift.kitchen.stage != stage { shift.step(Hand {}) }
-    var taken = copy shift
-    taken.step(Hand { at: vec2(0, 0.95), is_pressed: true })
-    expect taken.cook is none and taken.kitchen.batter == Batter() and taken.kitchen.pile.is_empty()
+    while player.shift.kitchen.stage != stage { player.lift() }
+    var taken = copy player
+    taken.press(vec2(0, 0.95))
+    expect taken.shift.cook is none
+      and taken.shift.kitchen.batter == Batter()
+      and taken.shift.kitchen.pile.is_empty()
 
-    expect shift.obey(:flip_or_serve) is none and shift.kitchen.stage == stage
+    expect player.shift.obey(:flip_or_serve) is none and player.shift.kitchen.stage == stage
   }
 }
 
 test "only a new press leaves a served crepe, and it pours nothing" {
-  var shift = Shift()
-  for _ in 0..100 { shift.step(press) }
-  _ = shift.obey(:flip_or_serve)
-  rest(edit shift, flight_steps)
-  shift.step(press)
-  _ = shift.obey(:flip_or_serve)
-  shift.step(press)
-  expect shift.kitchen.stage == :served
+  var player = Player.watching()
+  player.press(middle, steps: 100)
+  player.flip_and_land()
+  player.press(middle)
+  _ = player.serve()
+  player.press(middle)
+  expect player.shift.kitchen.stage == :served
 
-  shift.step(Hand {})
-  for _ in 0..10 { shift.step(press) }
-  expect shift.kitchen.stage == :pouring and shift.kitchen.batter.ladled == 0
+  player.lift()
+  player.press(middle, steps: 10)
+  expect player.shift.kitchen.stage == :pouring and player.shift.kitchen.batter.ladled == 0
 }
 
 test "a rake that's still held down doesn't send the cook away, or pour the new ladle" {
   order = each(Order.watch, Order.new_ladle)
-  var shift = Shift()
-  for _ in 0..100 { shift.step(press) }
-  _ = shift.obey(order)
-  for _ in 0..10 { shift.step(press) }
-  expect (shift.cook is none) == (order == :new_ladle) and shift.kitchen.batter.ladled == 0
+  var player = Player.watching()
+  player.press(middle, steps: 100)
+  _ = player.shift.obey(order)
+  player.press(middle, steps: 10)
+  expect (player.shift.cook is none) == (order == :new_ladle)
+    and player.shift.kitchen.batter.ladled == 0
 
-  shift.step(Hand {})
-  shift.step(press)
-  expect shift.cook is none and shift.kitchen.batter.ladled > 0
+  player.lift()
+  player.press(middle)
+  expect player.shift.cook is none and player.shift.kitchen.batter.ladled > 0
 }
 
 test "a press that comes straight after a new ladle pours it" {
-  var shift = Shift()
-  _ = shift.obey(:new_ladle)
-  shift.step(press)
-  expect shift.kitchen.batter.ladled > 0
+  var player = Player.watching()
+  _ = player.shift.obey(:new_ladle)
+  player.press(middle)
+  expect player.shift.kitchen.batter.ladled > 0
 }
 
 test "the player can't flip a cook's crepe, or half a ladle, or the same crepe twice" {
-  var shift = Shift()
-  for _ in 0..200 { shift.step(Hand {}) }
-  expect shift.obey(:flip_or_serve) is none and shift.kitchen.stage == :raking
-  for _ in 0..40 { shift.step(press) }
-  expect shift.obey(:flip_or_serve) is none and shift.kitchen.stage == :pouring
-  for _ in 0..40 { shift.step(press) }
+  var player = Player.watching()
+  player.rest(3.34s)
+  expect player.shift.obey(:flip_or_serve) is none and player.shift.kitchen.stage == :raking
+  player.press(middle, steps: 40)
+  expect player.shift.obey(:flip_or_serve) is none and player.shift.kitchen.stage == :pouring
+  player.press(middle, steps: 40)
   for _ in 0..2 {
-    expect shift.obey(:flip_or_serve) is none and shift.kitchen.stage == :flying
+    expect player.shift.obey(:flip_or_serve) is none and player.shift.kitchen.stage == :flying
   }
 
-  rest(edit shift, flight_steps)
-  expect shift.obey(:flip_or_serve)?.remark == :pancake
-  expect shift.obey(:flip_or_serve) is none and shift.kitchen.pile.size == 1
+  player.rest(1.2s)
+  expect player.shift.obey(:flip_or_serve)?.remark == :pancake
+  expect player.shift.obey(:flip_or_serve) is none and player.shift.kitchen.pile.size == 1
 }
 
 test "watching brings each cook in turn, and begins again after the player's turn" {
-  var shift = Shift()
+  var player = Player.watching()
   for cook in [Cook.yann, :lou, :gaspard, :soizic, :yann] {
-    _ = shift.obey(:watch)
-    expect shift.cook == cook
+    _ = player.shift.obey(:watch)
+    expect player.shift.cook == cook
   }
 
-  _ = shift.obey(:new_ladle)
-  expect shift.cook is none
-  _ = shift.obey(:watch)
-  expect shift.cook == Cook.soizic
+  _ = player.shift.obey(:new_ladle)
+  expect player.shift.cook is none
+  _ = player.shift.obey(:watch)
+  expect player.shift.cook == Cook.soizic
 }
 
 type Gesture = hold | lift | order(Order)
@@ -115,27 +113,28 @@ type Gesture = hold | lift | order(Order)
 test "a press counts just when it began after the last ladle was asked for" (
   gestures: [Gesture; 12],
 ) {
-  var shift = Shift(), is_down = false, is_stale = false, is_players = false, pours = 0
+  var player = Player.watching(), is_down = false, is_stale = false, is_players = false, pours = 0
   for gesture in gestures {
     match gesture {
       :hold => {
-        shift.step(press)
+        player.press(middle)
         is_down = true
         if not is_stale { (is_players, pours) = (true, pours + 1) }
       }
       :lift => {
-        shift.step(Hand {})
+        player.lift()
         (is_down, is_stale) = (false, false)
       }
       :order(order) => {
-        _ = shift.obey(order)
+        _ = player.shift.obey(order)
         if order is :new_ladle | :watch {
           (is_stale, is_players, pours) = (is_down, order == :new_ladle, 0)
         }
       }
     }
 
-    expect (shift.cook is none) == is_players and shift.kitchen.batter.ladled / 16_000_000 == pours
+    expect (player.shift.cook is none) == is_players
+      and player.shift.kitchen.batter.ladled / 16_000_000 == pours
   }
 }
 
@@ -148,28 +147,22 @@ type Move = press(Hundredths, Hundredths) | lift | wait(Seconds) | turn_flame(Fl
 
 fn place(x: Hundredths, y: Hundredths) -> Vec2 { vec2(F32(x), F32(y)) / 100 }
 
-fn rest(edit shift: Shift, steps: Int) {
-  for _ in 0..steps { shift.step(Hand {}) }
-}
-
-fn play(edit shift: Shift, move: Move) {
+fn play(edit player: Player, move: Move) {
   match move {
-    :press(x, y) => {
-      for _ in 0..6 { shift.step(Hand { at: place(x, y), is_pressed: true }) }
-    }
-    :lift => rest(edit shift, 1)
-    :wait(seconds) => rest(edit shift, seconds * 60)
-    :turn_flame(flame) => shift.set_flame(flame)
-    :order(order) => _ = shift.obey(order)
+    :press(x, y) => player.press(place(x, y), steps: 6)
+    :lift => player.lift()
+    :wait(seconds) => player.rest(1s * seconds)
+    :turn_flame(flame) => player.shift.set_flame(flame)
+    :order(order) => _ = player.shift.obey(order)
   }
 }
 
-fn expect_all_accounted_for(shift: Shift) {
-  shown = Readout.of(shift).tenths
+fn expect_all_accounted_for(player: Player) {
+  shown = player.figures()
   figures = [shown.in_ladle, shown.on_griddle, shown.on_rake, shown.over_edge]
   expect figures.sum() == 1200 and figures.all(tenths => tenths >= 0)
   expect every spot in 0..grid.cell_count {
-    grid.is_on_iron(spot) or shift.kitchen.batter.cells[spot].depth() == 0
+    grid.is_on_iron(spot) or player.shift.kitchen.batter.cells[spot].depth() == 0
   }
 }
 
@@ -178,36 +171,27 @@ test "whatever a player does, the page accounts for 120 ml, and none lies beside
   moves: [Move; 10],
 ) {
   set_time_limit(10m)
-  var shift = Shift()
-  while shift.kitchen.stage == :pouring { play(edit shift, :press(poured_at * 2 / 3, 0)) }
+  var player = Player.watching()
+  while player.shift.kitchen.stage == :pouring { play(edit player, :press(poured_at * 2 / 3, 0)) }
   for move in moves {
-    play(edit shift, move)
-    expect_all_accounted_for(shift)
+    play(edit player, move)
+    expect_all_accounted_for(player)
   }
 }
 
 // The player's own crepe, spread in four turns on a high flame, at the moment that it's half set.
-fn half_set_crepe() -> Shift {
-  var shift = Shift()
-  shift.set_flame(:high)
-  while shift.kitchen.stage == :pouring { shift.step(press) }
-  for step in 0..240 {
-    progress = F32(step) / 240
-    shift.step(Hand {
-      at: direction(progress * 4 * tau) * (0.1 + progress * 0.65),
-      is_pressed: true,
-    })
-  }
-
-  rest(edit shift, 150)
-  shift
+fn half_set_crepe() -> Player {
+  var player = Player(flame: :high)
+  player.rake(4, 4s, 0.75)
+  player.rest(2.5s)
+  player
 }
 
 // One step with the rake down. Returns how many cells it tore.
-fn rake_toward(edit shift: Shift, goal: Vec2) -> Int {
-  before = copy shift.kitchen.batter
-  shift.step(Hand { at: goal, is_pressed: true })
-  (after, bar) = (shift.kitchen.batter, shift.kitchen.rake.bar)
+fn rake_toward(edit player: Player, goal: Vec2) -> Int {
+  before = copy player.shift.kitchen.batter
+  player.press(goal)
+  (after, bar) = (player.shift.kitchen.batter, player.shift.kitchen.rake.bar)
   torn = grid.iron_spots.filter(spot => after.cells[spot].cooked < before.cells[spot].cooked)
   for spot in torn {
     (was, from_bar) = (before.cells[spot], bar.locate(grid.place_of(spot)))
@@ -227,17 +211,17 @@ test "a half-set crepe tears only just behind the rake, and play goes on from th
   moves: [Move; 4],
 ) {
   set_time_limit(30m)
-  var shift = half_set_crepe(), torn = 0
+  var player = half_set_crepe(), torn = 0
 
   // The last two cross the whole crepe, so that every run meets a tear.
   for (x, y) in strokes.list() + [(-70, 0), (70, 0)] {
-    for _ in 0..20 { torn += rake_toward(edit shift, place(x, y)) }
-    expect_all_accounted_for(shift)
+    for _ in 0..20 { torn += rake_toward(edit player, place(x, y)) }
+    expect_all_accounted_for(player)
   }
 
   expect torn > 0
   for move in moves {
-    play(edit shift, move)
-    expect_all_accounted_for(shift)
+    play(edit player, move)
+    expect_all_accounted_for(player)
   }
 }
