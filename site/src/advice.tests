@@ -1,25 +1,19 @@
 // The warnings, as the page shows them. rules/advice.tests and rules/verdict.tests have more hands.
-import math { tau }
 import test_tabs { BrowserTab, css, wait }
-import ./helpers { Disc, hold_at, ledger, open_kitchen }
+import ./helpers { hold_at, iron, ml, open_kitchen, spiral }
 
 with test_tabs
 
-const iron = Disc { x: 480, y: 300, radius: 200 }
-
 fn advice(tab: BrowserTab) -> Text { tab.texts(css(".caption"))[0] }
 
-// A spiral from a tenth of the way to the rim. Returns the advice at each frame of it.
-fn rake(tab: BrowserTab, turns: Int, seconds: Int, reach: F64) -> List<Text> {
+// Puts the rake down for one spiral. Returns the advice at each frame of it.
+fn stroke(tab: BrowserTab, turns: Int, time: Duration, reach: F64) -> List<Text> {
   var seen = List<Text>()
-  for frame in 0..=seconds * 15 {
-    progress = F64(frame) / F64(seconds * 15)
-    (angle, radius) = (progress * F64(turns) * tau, (0.1 + progress * (reach - 0.1)) * iron.radius)
-    tab.point_at(css("canvas"), iron.x + radius * angle.cos(), iron.y + radius * angle.sin())
-    if frame == 0 { tab.pointer_down() }
+  spiral(iron, turns, time, reach, (x, y) => {
+    tab.point_at(css("canvas"), x, y)
+    if seen.is_empty() { tab.pointer_down() }
     seen.push(advice(tab))
-    wait(1s / 15)
-  }
+  })
 
   tab.pointer_up()
   seen
@@ -29,10 +23,10 @@ test "after a narrow spiral, the warning shows all through a second one" {
   set_time_limit(60m)
   tab = open_kitchen()
   hold_at(tab, iron.x, iron.y, 1.4s)
-  expect rake(tab, 4, 5, 0.5)[0] == "Drag round and round, from the middle outward."
+  expect stroke(tab, 4, 5s, 0.5)[0] == "Drag round and round, from the middle outward."
   wait(300ms)
-  expect (ledger(tab)[2].cut(' ').0.to_float() else 120) < 4  // 2 ml of that is the wet coat.
-  expect rake(tab, 4, 5, 0.5).all(words => {
+  expect ml(tab).on_rake < 4  // 2 ml of that is the wet coat.
+  expect stroke(tab, 4, 5s, 0.5).all(words => {
     words == "It's setting. The rake will tear the dull patches."
   })
 }
@@ -43,7 +37,7 @@ test "a second side that's two fifths black is said to burn, and is marked as ch
   tab.click("High")
   hold_at(tab, iron.x + 0.7 * iron.radius, iron.y, 1.3s)
   wait(3s)
-  _ = rake(tab, 2, 3, 0.9)
+  _ = stroke(tab, 2, 3s, 0.9)
   wait(15s)
   tab.press("f")
   wait(26.2s)

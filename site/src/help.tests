@@ -1,46 +1,37 @@
 // The kitchen stands still while the help is open.
 import test_tabs { BrowserTab, css, wait }
 import ./helpers {
-  Disc, Ear, hold_at, ledger, loudness, open_kitchen, spread, wait_until_freckled, wait_until_ready,
+  Ear, finish, hold_at, ledger, loudness, ml, open_kitchen, press_at, score, spread,
+  wait_until_ready,
 }
 import ./sizzle { Speaker }
 
 with test_tabs
 
-const iron = Disc { x: 480, y: 300, radius: 200 }
-
-fn finish_for_score(tab: BrowserTab) -> Int {
-  tab.press("f")
-  _ = wait_until_freckled(tab)
-  tab.press("f")
-  wait(300ms)
-  tab.texts(css(".score b"))[0].to_int() else panic("a score is a number")
-}
-
 test "a crepe that waits 40 seconds for the help is as good as one that doesn't" {
   set_time_limit(96m)
   tab = open_kitchen()
-  spread(tab, iron)
+  spread(tab)
   tab.click("How to make a crepe")
   wait(40s)
   tab.click("Back to the griddle")
   wait(200ms)
   expect tab.texts(css(".caption")) != ["It's burning!"]
   expect 13 <= wait_until_ready(tab) <= 17
-  with_help = finish_for_score(tab)
+  finish(tab)
+  with_help = score(tab)
   tab.close()
 
   other = open_kitchen()
-  spread(other, iron)
-  _ = wait_until_ready(other)
-  expect with_help >= 90 and (with_help - finish_for_score(other)).abs() <= 2
+  spread(other)
+  finish(other)
+  expect with_help >= 90 and (with_help - score(other)).abs() <= 2
 }
 
 test "the ladle stops when the help opens, and pours no more until it's pressed again" {
   set_time_limit(30m)
   tab = open_kitchen()
-  tab.point_at(css("canvas"), 480, 300)
-  tab.pointer_down()
+  press_at(tab, 480, 300)
   wait(400ms)
   tab.press("?")
   at_opening = ledger(tab)
@@ -55,8 +46,9 @@ test "the ladle stops when the help opens, and pours no more until it's pressed 
   tab.pointer_up()
   tab.pointer_down()
   wait(1.2s)
-  ml = ledger(tab).filter_map(text => text.cut(' ').0.to_float())
-  expect ml[0] == 0 and ml.sum().is_near(120, 0.01)
+  shown = ml(tab)
+  expect shown.in_ladle == 0
+  expect (shown.on_griddle + shown.on_rake + shown.over_edge).is_near(120, 0.01)
 }
 
 test "a cook waits in silence for a minute, and then rakes on" with Speaker = Ear {} {
@@ -133,10 +125,7 @@ type Grip = mouse | finger | space
 
 fn put_down(tab: BrowserTab, grip: Grip) {
   match grip {
-    :mouse => {
-      tab.point_at(css("canvas"), 480, 300)
-      tab.pointer_down()
-    }
+    :mouse => press_at(tab, 480, 300)
     :finger => tab.finger_down(css("canvas"), 480, 300)
     :space => tab.key_down("space")
   }
@@ -197,8 +186,7 @@ test "a rake that was down as the help opened isn't dragged across to the next p
   tab = open_kitchen()
   hold_at(tab, 480, 300, 1.3s)
   wait(200ms)
-  tab.point_at(css("canvas"), 320, 300)
-  tab.pointer_down()
+  press_at(tab, 320, 300)
   wait(200ms)
   tab.press("?")
   before = ledger(tab)

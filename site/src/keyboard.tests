@@ -1,13 +1,11 @@
 // The keyboard keeps its place: its hand over the griddle, and its focus on the main button.
 import test_tabs { BrowserTab, css, wait }
 import ./helpers {
-  color_on, draw, Disc, is_bare, ledger, open_kitchen, spread, wait_until_freckled,
-  wait_until_ready,
+  color_on, draw, iron, is_bare, ledger, open_coarse_kitchen, open_kitchen, spread,
+  wait_until_freckled, wait_until_ready,
 }
 
 with test_tabs
-
-const iron = Disc { x: 480, y: 300, radius: 200 }
 
 fn hold_keys(tab: BrowserTab, keys: [Str], time: Duration) {
   for key in keys { tab.key_down(key) }
@@ -17,8 +15,7 @@ fn hold_keys(tab: BrowserTab, keys: [Str], time: Duration) {
 
 test "after N or W, Space pours the whole ladle in the middle, wherever the last stroke ended" {
   set_time_limit(60m)
-  tab = open_kitchen()
-  tab.resize(960, 600, pixel_ratio: 0.5)
+  tab = open_coarse_kitchen()
   tab.press("tab")
   for (key, stroke) in [("n", 3.2s), ("n", 2.6s), ("w", 3.2s), ("w", 2.6s)] {
     tab.key_down("space")
@@ -55,7 +52,7 @@ fn is_waiting_in_focus(tab: BrowserTab) -> Bool {
 test "Enter on the main button flips, then serves, and then begins another ladle" {
   set_time_limit(96m)
   tab = open_kitchen()
-  spread(tab, iron)
+  spread(tab)
   tab_to(tab, "Flip")
   _ = wait_until_ready(tab)
   tab.press("enter")

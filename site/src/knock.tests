@@ -1,35 +1,27 @@
 // What the page shows when the rake is knocked. rules/knock.tests has the dab's exact cells.
 import test_tabs { BrowserTab, css, wait }
 import ./helpers {
-  Disc, color_on, draw, has_dab_at, hold_at, is_bare, ledger, open_kitchen, spiral,
-  wait_until_freckled, wait_until_ready,
+  color_on, draw, finish, has_dab_at, hold_at, iron, is_bare, ledger, ml, open_coarse_kitchen,
+  open_kitchen, pour, press_at, rake, score, spiral,
 }
 
 with test_tabs
 
-const iron = Disc { x: 480, y: 300, radius: 200 }
 const wet_rake: List<Text> = ["0.0 ml", "118.0 ml", "2.0 ml", "0.0 ml"]
 const clean_rake: List<Text> = ["0.0 ml", "120.0 ml", "0.0 ml", "0.0 ml"]
 
 // Pours the whole ladle in the middle, on a low flame, and leaves the pointer down.
 fn open_and_pour() -> BrowserTab {
-  tab = open_kitchen()
-  tab.resize(960, 600, pixel_ratio: 0.5)
+  tab = open_coarse_kitchen()
   tab.click("Low")
-  tab.point_at(css("canvas"), iron.x, iron.y)
-  tab.pointer_down()
-  wait(1.3s)
+  pour(tab)
   tab
-}
-
-fn rake(tab: BrowserTab, turns: Int, reach: F64) {
-  spiral(iron, turns, reach, (x, y) => tab.point_at(css("canvas"), x, y))
 }
 
 // A small crepe, and a wet rake that has been lifted.
 fn open_with_one_turn() -> BrowserTab {
   tab = open_and_pour()
-  rake(tab, 1, 0.25)
+  rake(tab, 1, 1s, 0.25)
   tab.pointer_up()
   wait(200ms)
   tab
@@ -43,26 +35,11 @@ fn knock(tab: BrowserTab) {
   wait(200ms)
 }
 
-fn ml_on_rake(tab: BrowserTab) -> F64 {
-  ledger(tab)[2].cut(' ').0.to_float() else panic("an amount is a number")
-}
-
-fn finish_for_score(tab: BrowserTab) -> Int {
-  wait(10s)
-  _ = wait_until_ready(tab)
-  tab.press("f")
-  _ = wait_until_freckled(tab)
-  tab.press("f")
-  wait(200ms)
-  expect tab.has_text(css(".verdict"), "35 cm across")
-  tab.texts(css(".score b"))[0].to_int() else panic("a score is a number")
-}
-
 test "K empties the rake once, and the crepe scores about what it would have" {
   set_time_limit(96m)
   scores = [true, false].map(knocks => {
     tab = open_and_pour()
-    rake(tab, 4, 0.75)
+    rake(tab, 4, 4s, 0.75)
     tab.pointer_up()
     wait(200ms)
     expect ledger(tab) == wet_rake
@@ -72,9 +49,12 @@ test "K empties the rake once, and the crepe scores about what it would have" {
       expect ledger(tab) == if knocks { clean_rake } else { wet_rake }
     }
 
-    score = finish_for_score(tab)
+    wait(10s)  // A low flame is slow.
+    finish(tab)
+    expect tab.has_text(css(".verdict"), "35 cm across")
+    points = score(tab)
     tab.close()
-    score
+    points
   })
 
   expect (scores[0] - scores[1]).abs() <= 3
@@ -147,12 +127,12 @@ test "a flip that comes in the same frame as a tap and a knock waits for them" {
 test "a stroke goes on through a knock, and wets the rake for another" {
   set_time_limit(30m)
   tab = open_and_pour()
-  rake(tab, 1, 0.25)
-  expect ml_on_rake(tab) > 1
+  rake(tab, 1, 1s, 0.25)
+  expect ml(tab).on_rake > 1
   knock(tab)
-  expect ml_on_rake(tab) < 0.5  // It's standing in the dab, and gets wet again at once.
-  rake(tab, 1, 0.25)
-  expect ml_on_rake(tab) > 1
+  expect ml(tab).on_rake < 0.5  // It's standing in the dab, and gets wet again at once.
+  rake(tab, 1, 1s, 0.25)
+  expect ml(tab).on_rake > 1
   tab.pointer_up()
   knock(tab)
   expect ledger(tab) == clean_rake
@@ -161,7 +141,7 @@ test "a stroke goes on through a knock, and wets the rake for another" {
 test "K does nothing with the help open, in the air, on the second side or on the plate" {
   set_time_limit(30m)
   tab = open_and_pour()
-  rake(tab, 4, 0.75)
+  rake(tab, 4, 4s, 0.75)
   tab.pointer_up()
   tab.press("?")
   expect tab.has_text(css("dialog ol"), "press K")
@@ -191,10 +171,9 @@ fn figures_while_waiting(knocks: Bool) -> List<List<Text>> {
   if knocks { tab.press("k") }
   wait(200ms)
   var seen: List<List<Text>> = [ledger(tab)]
-  expect tab.texts(css(".caption b")) == ["Madame Soizic"] and ml_on_rake(tab) == 2
+  expect tab.texts(css(".caption b")) == ["Madame Soizic"] and ml(tab).on_rake == 2
 
-  tab.point_at(css("canvas"), iron.x, iron.y)
-  tab.pointer_down()
+  press_at(tab, iron.x, iron.y)
   wait(600ms)
   if knocks { tab.press("k") }
   for pause in [200ms, 800ms] {
@@ -225,34 +204,32 @@ test "the rake's figure is a button just while a knock would do something, and e
   set_time_limit(30m)
   tab = open_kitchen()
   wait(4s)
-  expect ml_on_rake(tab) == 2 and not looks_like_button(tab)
+  expect ml(tab).on_rake == 2 and not looks_like_button(tab)
   press_figure(tab)
-  expect ml_on_rake(tab) == 2 and tab.texts(css(".caption b")) == ["Madame Soizic"]
+  expect ml(tab).on_rake == 2 and tab.texts(css(".caption b")) == ["Madame Soizic"]
 
-  tab.point_at(css("canvas"), iron.x, iron.y)
-  tab.pointer_down()
+  press_at(tab, iron.x, iron.y)
   wait(600ms)
   expect not looks_like_button(tab)
   wait(700ms)
-  rake(tab, 1, 0.25)
+  rake(tab, 1, 1s, 0.25)
   tab.pointer_up()
   expect looks_like_button(tab)
   press_figure(tab)
   expect ledger(tab) == clean_rake and not looks_like_button(tab)
 
-  tab.point_at(css("canvas"), iron.x, iron.y)
-  tab.pointer_down()
-  rake(tab, 1, 0.25)
+  press_at(tab, iron.x, iron.y)
+  rake(tab, 1, 1s, 0.25)
   tab.pointer_up()
   wait(200ms)
-  coat = ml_on_rake(tab)
+  coat = ml(tab).on_rake
   expect coat > 1 and looks_like_button(tab)
   for _ in 0..2 {
     tab.press("f")
     wait(1.4s)
     expect not looks_like_button(tab)
     press_figure(tab)
-    expect ml_on_rake(tab) == coat
+    expect ml(tab).on_rake == coat
   }
 
   expect tab.count(css(".verdict")) == 1
@@ -261,14 +238,14 @@ test "the rake's figure is a button just while a knock would do something, and e
 test "a stroke that's dragged over the rake's figure doesn't knock, and goes on" {
   set_time_limit(30m)
   tab = open_and_pour()
-  rake(tab, 1, 0.25)
+  rake(tab, 1, 1s, 0.25)
   figure = tab.bounding_box(css(".ledger .rake"))
   tab.point_at(css("canvas"), figure.x + 50, figure.y + 12)
   wait(1s)
   spilled = ledger(tab)[3]
   tab.point_at(css("canvas"), 700, 300)
   wait(1s)
-  expect ml_on_rake(tab) == 2 and ledger(tab)[3] != spilled
+  expect ml(tab).on_rake == 2 and ledger(tab)[3] != spilled
 }
 
 test "a second finger knocks once, and the first goes on raking" {
@@ -276,14 +253,14 @@ test "a second finger knocks once, and the first goes on raking" {
   tab = open_kitchen(has_touch: true)
   tab.finger_down(css("canvas"), iron.x, iron.y)
   wait(1.3s)
-  spiral(iron, 1, 0.25, (x, y) => tab.finger_move(css("canvas"), x, y))
-  expect ml_on_rake(tab) > 1
+  spiral(iron, 1, 1s, 0.25, (x, y) => tab.finger_move(css("canvas"), x, y))
+  expect ml(tab).on_rake > 1
   tab.finger_down(css(".ledger .rake"), 50, 20, finger: 2)
   wait(200ms)
-  expect ml_on_rake(tab) < 0.5
+  expect ml(tab).on_rake < 0.5
   tab.finger_up(finger: 2)
-  spiral(iron, 1, 0.25, (x, y) => tab.finger_move(css("canvas"), x, y))
-  expect ml_on_rake(tab) > 1
+  spiral(iron, 1, 1s, 0.25, (x, y) => tab.finger_move(css("canvas"), x, y))
+  expect ml(tab).on_rake > 1
 }
 
 test "a click on the figure knocks once while the keys rake on, and Enter on it knocks too" {
@@ -295,21 +272,21 @@ test "a click on the figure knocks once while the keys rake on, and Enter on it 
   for key in ["right", "up"] { tab.key_down(key) }
   wait(1s)
   tab.key_up("up")
-  expect ml_on_rake(tab) > 1
+  expect ml(tab).on_rake > 1
 
   tab.hover("On the rake")
   tab.pointer_down()
   wait(140ms)
-  expect ml_on_rake(tab) < 1
+  expect ml(tab).on_rake < 1
   wait(1s)
   tab.pointer_up()
   wait(140ms)
-  expect ml_on_rake(tab) == 2 and tab.is_focused(css("canvas"))
+  expect ml(tab).on_rake == 2 and tab.is_focused(css("canvas"))
 
   for key in ["space", "right"] { tab.key_up(key) }
   tab.press("tab")
   expect tab.is_focused("On the rake")
   tab.press("enter")
   wait(200ms)
-  expect ml_on_rake(tab) == 0
+  expect ml(tab).on_rake == 0
 }

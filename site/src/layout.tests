@@ -99,7 +99,7 @@ test "on a small phone, the whole crepe shows with its verdict, from the moment 
   screen = resize(tab, 375, 553)
   iron = take_over(tab, screen)
   tab.press("h")
-  spread(tab, iron)
+  spread(tab, disc: iron)
   _ = wait_until_ready(tab)
   tab.click("Flip")
   _ = wait_until_freckled(tab)
@@ -119,7 +119,7 @@ test "on a small phone that's held sideways, nothing covers the iron or the crep
   tab = open_kitchen()
   screen = resize(tab, 568, 320)
   iron = take_over(tab, screen)
-  spread(tab, iron)
+  spread(tab, disc: iron)
   expect is_in_view(iron, screen, panels(tab))
   _ = wait_until_ready(tab)
   expect is_in_view(iron, screen, panels(tab))
@@ -150,7 +150,7 @@ test "on the smallest phone, a side's mark shows that side, and T turns the crep
   screen = resize(tab, 320, 568)
   iron = take_over(tab, screen)
   tab.press("h")
-  spread(tab, iron)
+  spread(tab, disc: iron)
   _ = wait_until_ready(tab)
   tab.press("f")
   _ = wait_until_freckled(tab)
@@ -192,7 +192,7 @@ test "on the smallest phone, a finger knocks a dab to where it tapped, and the v
   tab.tap("Low")
   tab.finger_down(css("canvas"), iron.x, iron.y)
   wait(1.3s)
-  spiral(iron, 1, 0.25, (x, y) => tab.finger_move(css("canvas"), x, y))
+  spiral(iron, 1, 1s, 0.25, (x, y) => tab.finger_move(css("canvas"), x, y))
   tab.finger_up()
   tab.finger_down(css("canvas"), iron.x + 0.75 * iron.radius, iron.y)
   tab.finger_up()
@@ -224,7 +224,7 @@ test "a cook's name doesn't cover the iron, and her verdict doesn't cover her cr
 test "the crepe and its verdict show before and after the phone is turned" {
   set_time_limit(60m)
   tab = open_kitchen()
-  spread(tab, take_over(tab, resize(tab, 390, 844)))
+  spread(tab, disc: take_over(tab, resize(tab, 390, 844)))
   tab.press("h")
   flip_and_serve(tab)
   wait(3s)
@@ -291,7 +291,7 @@ test "from a small phone to a desktop, the iron is large and uncovered, and the 
   tab.press("n")
   wait(200ms)
   _ = resize(tab, 320, 568)
-  spread(tab, irons[0])
+  spread(tab, disc: irons[0])
   expect becomes_true(10s, () => tab.has_text(css(".caption"), "It's setting."))
   expect windows_that_hide(tab, irons) == []
 
@@ -334,7 +334,7 @@ test "from a small phone to a desktop, a finger can knock, and the figure doesn'
 test "from a small phone to a desktop, a crepe as wide as the iron would show with its verdict" {
   set_time_limit(96m)
   tab = open_kitchen(has_touch: each(false, true))
-  spread(tab, take_over(tab, resize(tab, 320, 568)))
+  spread(tab, disc: take_over(tab, resize(tab, 320, 568)))
   flip_and_serve(tab)
   wait(2s)
   expect tab.has_text(css(".verdict"), "35 cm across")

@@ -1,28 +1,17 @@
 // What the page shows from the flip to the verdict. rules/second_side.tests has the exact marks.
-import test_tabs { BrowserTab, TestColor, css, wait }
+import test_tabs { BrowserTab, css, wait }
 import ./helpers {
-  Disc, Ear, draw, hold_at, ledger, loudness, open_kitchen, pixel, spread, wait_until_freckled,
-  wait_until_ready, wait_until_told,
+  Ear, draw, hold_at, is_cream, ledger, loudness, open_coarse_kitchen, pixel, press_at, spread,
+  wait_until_freckled, wait_until_ready, wait_until_told,
 }
 import ./sizzle { Speaker }
 
 with test_tabs
 
-const iron = Disc { x: 480, y: 300, radius: 200 }
-
-// Half as many pixels each way are much quicker to draw.
-fn open_coarse_kitchen() -> BrowserTab {
-  tab = open_kitchen()
-  tab.resize(960, 600, pixel_ratio: 0.5)
-  tab
-}
-
-fn is_cream(color: TestColor) -> Bool { color.r > 190 and color.g > 170 and color.b < color.r - 20 }
-
 test "a flipped crepe isn't hurried by a second F, by the help, or by a drag across it" {
   set_time_limit(96m)
   tab = open_coarse_kitchen()
-  spread(tab, iron)
+  spread(tab)
   _ = wait_until_ready(tab)
   tab.press("f")
   wait(400ms)
@@ -40,8 +29,7 @@ test "a flipped crepe isn't hurried by a second F, by the help, or by a drag acr
   expect tab.is_enabled("Serve") and tab.texts(css(".caption")) == ["Let the other side freckle."]
   expect tab.texts(css(".ledger dt"))[1] == "On the griddle"
 
-  tab.point_at(css("canvas"), 340, 300)
-  tab.pointer_down()
+  press_at(tab, 340, 300)
   wait(200ms)
   tab.point_at(css("canvas"), 620, 300)
   wait(600ms)
@@ -60,7 +48,7 @@ test "a wet crepe splashes into the tray, and sizzles again as it lands" with Sp
   set_time_limit(60m)
   tab = open_coarse_kitchen()
   tab.press("s")
-  spread(tab, iron)
+  spread(tab)
   tab.press("f")
   wait(600ms)
   expect loudness() == 0
@@ -112,7 +100,7 @@ test "a second side that's left too long is said to burn, and is black, under a 
   set_time_limit(96m)
   tab = open_coarse_kitchen()
   tab.click("High")
-  spread(tab, iron)
+  spread(tab)
   tab.press("f")
   _ = wait_until_told(tab, "It's burning!")
   wait(8s)
