@@ -1,25 +1,12 @@
 import math { tau }
 import test_tabs { BrowserTab, TestColor, css, wait }
 import ./helpers {
-  Ear, draw, flip_and_serve, hold_at, ledger, loudness, open_kitchen, pixel, wait_until_freckled,
-  wait_until_ready,
+  Ear, draw, flip_and_serve, hold_at, iron, is_cream, ledger, loudness, ml, open_kitchen, pixel,
+  pour, press_at, rake, score, wait_until_freckled, wait_until_ready,
 }
 import ./sizzle { Speaker }
 
 with test_tabs
-
-// Pours in the middle, spirals out at one turn a second without lifting, and leaves the rake down.
-fn pour_and_sweep(tab: BrowserTab, turns: Int, to_radius: F64) {
-  tab.point_at(css("canvas"), 480, 300)
-  tab.pointer_down()
-  wait(1.3s)
-  for frame in 0..=turns * 15 {
-    angle = F64(frame) / 15 * tau
-    radius = 20 + (to_radius - 20) * F64(frame) / F64(turns * 15)
-    tab.point_at(css("canvas"), 480 + radius * angle.cos(), 300 + radius * angle.sin())
-    wait(1s / 15)
-  }
-}
 
 fn is_wood_or_copper(color: TestColor) -> Bool {
   color.r > 130 and color.r > color.g + 25 > color.b + 50
@@ -29,16 +16,12 @@ fn is_iron(color: TestColor) -> Bool {
   max(color.r, max(color.g, color.b)) < 90 and color.b < color.r + 10
 }
 
-fn is_batter(color: TestColor) -> Bool {
-  color.r > 190 and color.g > 170 and color.b < color.r - 20
-}
-
 test "batter lands on the griddle under the pointer" {
   set_time_limit(30m)
   tab = open_kitchen()
   hold_at(tab, 540, 340, 1.5s)
   draw(tab)
-  expect is_batter(pixel(tab, 570, 370))
+  expect is_cream(pixel(tab, 570, 370))
   expect is_iron(pixel(tab, 400, 220))
   counter = pixel(tab, 230, 330)
   expect counter.b > counter.g > counter.r + 20
@@ -60,15 +43,15 @@ test "the ladle and then the rake come to the pointer, and spills show in the tr
   tab.point_at(css("canvas"), 640, 300)
   wait(1s)
   draw(tab)
-  expect is_batter(pixel(tab, 590, 280)) and is_wood_or_copper(pixel(tab, 540, 342))
-  expect not is_batter(pixel(tab, 695, 300))
+  expect is_cream(pixel(tab, 590, 280)) and is_wood_or_copper(pixel(tab, 540, 342))
+  expect not is_cream(pixel(tab, 695, 300))
 
   hold_at(tab, 640, 300, 1.3s)
   tab.point_at(css("canvas"), 380, 300)
   wait(1s)
   draw(tab)
   expect is_wood_or_copper(pixel(tab, 340, 300)) and is_iron(pixel(tab, 340, 280))
-  expect is_batter(pixel(tab, 695, 300)) and not is_batter(pixel(tab, 265, 300))
+  expect is_cream(pixel(tab, 695, 300)) and not is_cream(pixel(tab, 265, 300))
 }
 
 test "the rake pushes a wave over bare iron, and leaves a duller film behind" {
@@ -81,7 +64,7 @@ test "the rake pushes a wave over bare iron, and leaves a duller film behind" {
   wait(300ms)
   draw(tab)
   (crest, shaded_back, film) = (pixel(tab, 323, 320), pixel(tab, 335, 320), pixel(tab, 385, 285))
-  expect is_batter(crest) and is_batter(film) and crest.r - 8 > film.r > shaded_back.r + 8
+  expect is_cream(crest) and is_cream(film) and crest.r - 8 > film.r > shaded_back.r + 8
   expect is_iron(pixel(tab, 290, 320)) and is_iron(pixel(tab, 370, 400))
 }
 
@@ -102,7 +85,8 @@ fn bands_below(tab: BrowserTab, x: F64, y: F64) -> Int {
 test "four turns of the rake come out as four turns of brown, and the crepe is judged" {
   set_time_limit(96m)
   tab = open_kitchen()
-  pour_and_sweep(tab, 4, 150)
+  pour(tab)
+  rake(tab, 4, 4s, 0.75)
   tab.pointer_up()
   wait(18s)
   expect tab.texts(css(".caption")) == ["It smells ready. Flip it!"]
@@ -150,21 +134,23 @@ test "the page says whose turn it is, and where the batter has gone" {
   wait(400ms)
   tab.point_at(css("canvas"), 700, 300)
   wait(1s)
-  ml = ledger(tab).filter_map(text => text.cut(' ').0.to_float())
-  expect ml[0] == 0 and ml[2] == 2 and ml[3] > 10 and (ml[1] + ml[3]).is_near(118, 0.01)
+  shown = ml(tab)
+  expect shown.in_ladle == 0 and shown.on_rake == 2 and shown.over_edge > 10
+  expect (shown.on_griddle + shown.over_edge).is_near(118, 0.01)
 }
 
 // The colors at 60 points round the griddle's center.
 fn ring(tab: BrowserTab, radius: F64) -> List<TestColor> {
   List.filled_by(60, k => {
     angle = F64(k) / 60 * tau
-    pixel(tab, 480 + radius * angle.cos(), 300 + radius * angle.sin())
+    pixel(tab, iron.x + radius * angle.cos(), iron.y + radius * angle.sin())
   })
 }
 
 fn spread_on_a_high_flame(tab: BrowserTab) {
   tab.click("High")
-  pour_and_sweep(tab, 4, 150)
+  pour(tab)
+  rake(tab, 4, 4s, 0.75)
   tab.pointer_up()
   tab.point_at(css("canvas"), 100, 250)
   wait(500ms)
@@ -217,8 +203,7 @@ test "a late stroke tears the crepe, which is flipped, slides to the plate and s
   tab = open_kitchen()
   spread_on_a_high_flame(tab)
   wait(2s)
-  tab.point_at(css("canvas"), 380, 300)
-  tab.pointer_down()
+  press_at(tab, 380, 300)
   wait(100ms)
   tab.point_at(css("canvas"), 590, 300)
   wait(600ms)
@@ -226,7 +211,7 @@ test "a late stroke tears the crepe, which is flipped, slides to the plate and s
   tab.point_at(css("canvas"), 100, 250)
   wait(7s)
   draw(tab)
-  expect is_iron(pixel(tab, 440, 331)) and is_batter(pixel(tab, 440, 360))
+  expect is_iron(pixel(tab, 440, 331)) and is_cream(pixel(tab, 440, 360))
 
   // Halfway over, it's on edge above the middle, with bare iron on both sides.
   tab.press("f")
@@ -306,7 +291,7 @@ test "a crepe can be poured, spread, flipped and served with only a keyboard" {
   wait(400ms)
   tab.press("tab")
   wait(1.3s)
-  expect 70 < (ledger(tab)[0].cut(' ').0.to_float() else 0) < 90
+  expect 70 < ml(tab).in_ladle < 90
 }
 
 test "a key that's held down counts once" {
@@ -334,15 +319,14 @@ test "the crepes outlast a lost GPU" {
   expect tab.is_visible("This page needs WebGPU.")
   wait(2.5s)
   draw(tab)
-  expect is_batter(pixel(tab, 393, 330))
+  expect is_cream(pixel(tab, 393, 330))
   expect tab.texts(css(".verdict q")) == ["That's a pancake. Sweep it out much wider."]
 }
 
 test "a ladle that's held beside the griddle doesn't pour when the GPU comes back" {
   set_time_limit(30m)
   tab = open_kitchen()
-  tab.point_at(css("canvas"), 700, 300)
-  tab.pointer_down()
+  press_at(tab, 700, 300)
   wait(200ms)
   tab.lose_gpu(missing_for: 1s)
   wait(2.5s)
@@ -363,7 +347,7 @@ test "a second finger doesn't move the ladle, or stop it" {
   wait(1s)
   draw(tab)
   expect ledger(tab)[0] == "0.0 ml"
-  expect is_batter(pixel(tab, 400, 340)) and is_iron(pixel(tab, 580, 380))
+  expect is_cream(pixel(tab, 400, 340)) and is_iron(pixel(tab, 580, 380))
 }
 
 test "a tap between two frames lands where the finger did" {
@@ -405,7 +389,7 @@ test "the best score outlasts a reload, and a worse crepe doesn't replace it" {
   spread_on_a_high_flame(tab)
   flip_and_serve(tab)
   wait(300ms)
-  best = tab.texts(css(".score b"))[0]
+  best = score(tab)
 
   tab.reload()
   tab.set_gpu_drawing(false)
@@ -413,7 +397,7 @@ test "the best score outlasts a reload, and a worse crepe doesn't replace it" {
   hold_at(tab, 480, 300, 1.3s)
   flip_and_serve(tab)
   wait(300ms)
-  expect tab.texts(css(".score b")) != [best]
+  expect score(tab) != best
   expect tab.has_text(css(".verdict"), "Your best so far is {best}.")
 }
 
@@ -447,9 +431,8 @@ test "F leaves a cook's crepe alone, and serving counts though a new ladle comes
   hold_at(tab, 480, 300, 1.3s)
   flip_and_serve(tab)
   wait(300ms)
-  score = tab.texts(css(".score b"))[0]
   expect tab.has_text(css(".verdict"), "Your best so far is")
-  expect not tab.has_text(css(".verdict"), "Your best so far is {score}.")
+  expect not tab.has_text(css(".verdict"), "Your best so far is {score(tab)}.")
 }
 
 test "a double click on Flip doesn't serve, and one on Serve doesn't clear the crepe away" {
