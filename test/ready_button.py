@@ -2,7 +2,7 @@
 """The main button pulses once it's ready, or has a steady ring if the browser asks for less motion.
 
 A page test can't read a computed style. So this puts the button under the built site's styles, and
-asks Chromium. site/src/app.tests checks when the page gives it the class `ready`.
+asks Chromium. site/src/controls.tests checks when the page gives it the class `ready`.
 """
 import html
 import json

@@ -71,6 +71,16 @@ pub fn spread(tab: BrowserTab, disc: Disc = iron) {
   tab.pointer_up()
 }
 
+// A quicker crepe. The rake then goes back to the counter, where it hides nothing.
+pub fn spread_on_a_high_flame(tab: BrowserTab) {
+  tab.click("High")
+  pour(tab)
+  rake(tab, 4, 4s, 0.75)
+  tab.pointer_up()
+  tab.point_at(css("canvas"), 100, 250)
+  wait(500ms)
+}
+
 // Returns how many seconds it took.
 pub fn wait_until_told(tab: BrowserTab, advice: Str) -> F64 {
   for fifths in 0..150 {
@@ -134,6 +144,15 @@ pub fn color_on(tab: BrowserTab, disc: Disc, x: F64, y: F64) -> TestColor {
 
 // The iron is gray, and so is the steam that drifts over it.
 pub fn is_bare(color: TestColor) -> Bool { color.r < color.b + 10 }
+
+// Bare iron with no steam over it, which is dark as well as gray.
+pub fn is_iron(color: TestColor) -> Bool {
+  max(color.r, max(color.g, color.b)) < 90 and color.b < color.r + 10
+}
+
+pub fn is_wood_or_copper(color: TestColor) -> Bool {
+  color.r > 130 and color.r > color.g + 25 > color.b + 50
+}
 
 // Batter is warm in color, whether it's raw or browned.
 fn is_batter(color: TestColor) -> Bool { color.r > 130 and color.r > color.b + 20 }

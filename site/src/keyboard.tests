@@ -1,8 +1,8 @@
-// The keyboard keeps its place: its hand over the griddle, and its focus on the main button.
+// Playing by the keyboard: its hand over the griddle, its shortcuts, and its focus.
 import test_tabs { BrowserTab, css, wait }
 import ./helpers {
-  color_on, draw, iron, is_bare, ledger, open_coarse_kitchen, open_kitchen, spread,
-  wait_until_freckled, wait_until_ready,
+  color_on, draw, flip_and_serve, iron, is_bare, ledger, ml, open_coarse_kitchen, open_kitchen,
+  spread, wait_until_freckled, wait_until_ready,
 }
 
 with test_tabs
@@ -11,6 +11,44 @@ fn hold_keys(tab: BrowserTab, keys: [Str], time: Duration) {
   for key in keys { tab.key_down(key) }
   wait(time)
   for key in keys { tab.key_up(key) }
+}
+
+test "a crepe can be poured, spread, flipped and served with only a keyboard" {
+  set_time_limit(30m)
+  tab = open_kitchen()
+  tab.press("tab")
+  tab.key_down("space")
+  wait(1.5s)
+  expect ledger(tab)[0] == "0.0 ml"
+
+  for key in ["right", "up"] { tab.key_down(key) }
+  wait(2.5s)
+  for key in ["space", "right", "up"] { tab.key_up(key) }
+  flip_and_serve(tab)
+  wait(1.5s)
+  expect tab.texts(css(".verdict q")) == ["Still wet on top. Wait until the shine has gone."]
+
+  // The button hands the focus back, and a key that's held as the focus leaves is let go.
+  tab.press_in("Another ladle", "enter")
+  tab.key_down("space")
+  wait(400ms)
+  tab.press("tab")
+  wait(1.3s)
+  expect 70 < ml(tab).in_ladle < 90
+}
+
+test "a key that's held down counts once" {
+  set_time_limit(30m)
+  tab = open_kitchen()
+  for key in ["h", "s", "w"] {
+    tab.key_down(key)
+    tab.key_repeat(key)
+    tab.key_up(key)
+  }
+
+  wait(200ms)
+  expect tab.texts(css(".caption b")) == ["Yann, who dithers"] and tab.count(css(".legend")) == 1
+  expect tab.attribute("Hear the sizzle", "aria-pressed") == "true"
 }
 
 test "after N or W, Space pours the whole ladle in the middle, wherever the last stroke ended" {

@@ -93,6 +93,29 @@ fn take_over(tab: BrowserTab, screen: Screen) -> Disc {
   find_disc(tab, screen)
 }
 
+test "the controls fit a phone, and the help opens and closes" {
+  set_time_limit(30m)
+  tab = open_kitchen(360, 740)
+  for box in tab.bounding_boxes(css("button")) {
+    expect box.x >= 0 and box.x + box.width <= 360 and 540 < box.y <= 740 - box.height
+  }
+
+  tab.click("How to make a crepe")
+  expect tab.has_text(css("dialog"), "Flip the crepe")
+  tab.click("Back to the griddle")
+  expect tab.count(css("dialog")) == 0
+}
+
+test "on a phone that's held sideways, the buttons don't cover the verdict" {
+  set_time_limit(30m)
+  tab = open_kitchen(740, 360)
+  hold_at(tab, 370, 180, 1.3s)
+  flip_and_serve(tab)
+  wait(2s)
+  verdict = tab.bounding_box(css(".verdict"))
+  expect not tab.bounding_boxes(css(".toolbar button")).any(box => box.overlaps(verdict))
+}
+
 test "on a small phone, the whole crepe shows with its verdict, from the moment that it lands" {
   set_time_limit(60m)
   tab = open_kitchen()
