@@ -1,6 +1,9 @@
 // The player's best score, which the browser keeps.
-import test_tabs { css, wait }
-import ./helpers { flip_and_serve, hold_at, ledger, open_kitchen, score, spread_on_a_high_flame }
+import test_tabs { becomes_true, css, wait }
+import ./helpers {
+  Disc, finish, flip_and_serve, hold_at, iron, ledger, open_coarse_kitchen, open_kitchen, score,
+  shades, spread, spread_on_a_high_flame,
+}
 
 with test_tabs
 
@@ -54,4 +57,37 @@ test "F leaves a cook's crepe alone, and serving counts though a new ladle comes
   wait(300ms)
   expect tab.has_text(css(".verdict"), "Your best so far is")
   expect not tab.has_text(css(".verdict"), "Your best so far is {score(tab)}.")
+}
+
+test "a cook's crepe can be turned over, but her score isn't the player's best" {
+  set_time_limit(60m)
+  tab = open_coarse_kitchen()
+  expect becomes_true(40s, () => tab.count(css(".verdict")) == 1)
+  wait(1.4s)
+  crepe = Disc { x: 393, y: 307, radius: 175 }
+  first_side = shades(tab, crepe)
+
+  // Most of it is paler than nearly all of the spiral, and the rest is freckles.
+  tab.press("t")
+  wait(600ms)
+  freckled = shades(tab, crepe)
+  expect freckled[50] > first_side[85] and freckled[5] < freckled[50] - 50
+  expect tab.texts(css(".mark [aria-pressed=true]")) == ["Second side"]
+
+  expect tab.texts(css(".verdict h2")) == ["Madame Soizic"] and score(tab) == 95
+  expect tab.stored(:local, "best score") is none
+  expect not tab.has_text(css(".verdict"), "Your best so far")
+}
+
+test "a press just after serving skips the verdict and pours nothing, but the score is saved" {
+  set_time_limit(60m)
+  tab = open_coarse_kitchen()
+  spread(tab)
+  finish(tab)
+  points = score(tab)
+  wait(300ms)  // That makes half a second since it was served.
+  hold_at(tab, iron.x, iron.y, 500ms)
+  expect tab.count(css(".verdict")) == 0 and ledger(tab)[0] == "120.0 ml"
+  expect tab.texts(css(".caption")) == ["Hold over the middle until the ladle is empty."]
+  expect 90 <= points <= 94 and tab.stored(:local, "best score") == "{points}"
 }

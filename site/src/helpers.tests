@@ -169,6 +169,17 @@ pub fn has_dab_at(tab: BrowserTab, disc: Disc, x: F64, y: F64) -> Bool {
   }) and [0.14, -0.14].all(down => is_bare(color_on(tab, disc, x, y + down)))
 }
 
+// How bright the crepe is, at 100 points spread over its middle, from the darkest up.
+pub fn shades(tab: BrowserTab, crepe: Disc) -> List<Int> {
+  draw(tab)
+  List
+    .filled_by(100, k => {
+      (angle, radius) = (F64(k) * 2.4, (F64(k) / 100).sqrt() * crepe.radius * 0.8)
+      Int(pixel(tab, crepe.x + radius * angle.cos(), crepe.y + radius * angle.sin()).g)
+    })
+    .sorted()
+}
+
 pub data Ear {}
 
 pub Ear is Speaker {

@@ -2,8 +2,8 @@
 // pixels, so these tests don't take the camera's word for where they are.
 import test_tabs { BoundingBox, BrowserTab, becomes_true, css, wait }
 import ./helpers {
-  Disc, draw, flip_and_serve, has_dab_at, hold_at, ledger, open_kitchen, pixel, spiral, spread,
-  wait_until_freckled, wait_until_ready,
+  Disc, draw, flip_and_serve, has_dab_at, hold_at, ledger, open_kitchen, pixel, shades, spiral,
+  spread, wait_until_freckled, wait_until_ready,
 }
 
 with test_tabs
@@ -154,17 +154,6 @@ test "on a small phone that's held sideways, nothing covers the iron or the crep
   crepe = find_disc(tab, screen)
   expect is_in_view(crepe, screen, panels(tab)) and crepe.radius * 2 >= 160
   expect tab.has_text(css(".verdict"), "35 cm across")
-}
-
-// How bright the crepe is, at 100 points spread over its middle, from the darkest up.
-fn shades(tab: BrowserTab, crepe: Disc) -> List<Int> {
-  draw(tab)
-  List
-    .filled_by(100, k => {
-      (angle, radius) = (F64(k) * 2.4, (F64(k) / 100).sqrt() * crepe.radius * 0.8)
-      Int(pixel(tab, crepe.x + radius * angle.cos(), crepe.y + radius * angle.sin()).g)
-    })
-    .sorted()
 }
 
 test "on the smallest phone, a side's mark shows that side, and T turns the crepe back" {

@@ -24,6 +24,39 @@ test "a crepe that's left alone is said to be ready, and then burning, and is ju
   expect player.readout().verdict == verdict
 }
 
+fn seconds_until_ready(edit player: Player) -> F32 {
+  start = player.shift.kitchen.seconds_in_stage()
+  player.wait_for(:flip)
+  player.shift.kitchen.seconds_in_stage() - start
+}
+
+test "a crepe that's raked on low is ready much sooner if the flame is then turned up" {
+  set_time_limit(3m)
+  var player = Player(flame: :low)
+  player.rake(4, 5s, 0.75)
+  var left_on_low = copy player
+  player.shift.set_flame(:high)
+  expect 11 <= seconds_until_ready(edit player) <= 15
+  expect 26 <= seconds_until_ready(edit left_on_low) <= 30
+  expect 91 <= player.finish().score <= 95
+}
+
+test "a second crepe that's poured at once takes longer, on the iron that the first has cooled" {
+  set_time_limit(3m)
+  var player = Player()
+  player.rake(4, 5s, 0.75)
+  first_took = seconds_until_ready(edit player)
+  expect 13 <= first_took <= 17
+  _ = player.finish()
+
+  _ = player.shift.obey(:new_ladle)
+  player.lift()
+  player.press(vec2(0, 0), steps: 75)
+  player.rake(4, 5s, 0.75)
+  expect 1 <= seconds_until_ready(edit player) - first_took <= 5
+  expect 92 <= player.finish().score <= 96
+}
+
 test "a player who flips when they're told to isn't then told to wait" {
   var player = Player(flame: :high)
 

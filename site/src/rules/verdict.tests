@@ -29,6 +29,36 @@ test "a good spiral that's flipped and served when told to is superb on every fl
   ]
 }
 
+test "a spiral that goes counterclockwise is superb too" {
+  set_time_limit(2m)
+  var player = Player()
+  player.rake(-4, 5s, 0.75)
+  verdict = player.finish()
+  expect verdict.width_cm == 35 and 91 <= verdict.score <= 95 and verdict.remark == :superb
+}
+
+test "a puddle that isn't raked splashes, though it's flipped when told to, and is a pancake" {
+  set_time_limit(3m)
+  var player = Player(flame: :high)
+  player.wait_for(:flip)
+  expect 25 <= player.shift.kitchen.seconds_in_stage() <= 29
+  verdict = player.finish()
+  expect 330 <= player.figures().over_edge <= 370
+  expect verdict.width_cm == 18 and 23 <= verdict.score <= 27 and verdict.remark == :pancake
+}
+
+test "half a minute on each side over a high flame makes charcoal of both" {
+  set_time_limit(3m)
+  var player = Player(flame: :high)
+  player.rake(4, 5s, 0.75)
+  player.rest(30s)
+  player.flip_and_land()
+  player.rest(30s)
+  verdict = player.serve()
+  expect (verdict.first_side, verdict.second_side, verdict.remark) == (0, 0, :both_burnt)
+  expect 25 <= verdict.score <= 29
+}
+
 test "each cook's crepe gets just these marks" {
   set_time_limit(3m)
   var player = Player.watching()
@@ -38,6 +68,14 @@ test "each cook's crepe gets just these marks" {
     (62, 76, 100, 68, 53, 32, :lopsided),
     (53, 88, 56, 57, 42, 34, :torn),
   ]
+}
+
+test "on a low flame and on a high one, the cooks get just these scores" {
+  set_time_limit(6m)
+  for (flame, scores) in [(Flame.low, [97, 85, 54, 46]), (Flame.high, [93, 73, 50, 23])] {
+    var player = Player.watching(flame: flame)
+    expect player.watch(4).map(crepe => crepe.verdict.score) == scores
+  }
 }
 
 // The part of the crepe that's black, as it would be seen.
