@@ -12,6 +12,9 @@ pub const film = 100_000
 // The browning of a perfectly golden side.
 pub const golden = 30_000
 
+// A cell that's any browner is burnt, and looks black.
+pub const burnt = 5 * golden / 2
+
 // Batter draws no heat from iron that's cooler than the first of these, and doesn't brown below
 // the second. From the third on, a dry crust browns with all the heat that it gets.
 const setting_degrees = 60
@@ -56,7 +59,7 @@ pub fn Cell.browning_on(self, side: Side) -> Heat {
   if side == :first { @browning } else { @second_browning }
 }
 
-pub fn Cell.is_burnt_on(self, side: Side) -> Bool { @browning_on(side) > 5 * golden / 2 }
+pub fn Cell.is_burnt_on(self, side: Side) -> Bool { @browning_on(side) > burnt }
 
 // The heat that it would draw from the iron in one tick. Deep, cold batter draws the most, the
 // cooked layer insulates, and lace barely touches the iron.

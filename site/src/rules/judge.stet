@@ -5,15 +5,7 @@ import ./batter { Batter, specks_per_ml }
 import ./cell { Cell, Percent, Side, Specks, golden }
 import ./grid { Spot, cells_per_radius }
 import ./laws { is_a_quarter_raw_or_burnt, is_burnt_over, percent_black }
-
-// A crepe is ready to be flipped once its `doneness` is over this.
-pub const ready: F32 = 0.88
-
-// It's ready to be served once its second side's is at least this.
-pub const freckled: F32 = 0.5
-
-// Losing this much to the rake is worse than any fault but charcoal.
-const bad_tear = 5 * specks_per_ml
+import ./thresholds
 
 const griddle_cm = 40
 const sample_spots: List<Spot> = grid.iron_spots.filter(spot => spot % 13 == 0)
@@ -113,7 +105,9 @@ pub fn at_best(lifted: Batter) -> Verdict {
 
   spots = in_crepe(lifted, grid.iron_spots)
   if spots.is_empty() {
-    return Verdict { remark: if lifted.scraps_on_rake >= bad_tear { :torn } else { :pancake } }
+    return Verdict {
+      remark: if lifted.scraps_on_rake >= thresholds.bad_tear { :torn } else { :pancake },
+    }
   }
 
   cells = spots.map(spot => lifted.cells[spot])
@@ -203,7 +197,10 @@ fn color_mark(batter: Batter, side: Side) -> Percent {
 
 // The first side should be golden, but the second only has to be freckled.
 fn mark_for(browning: F32, side: Side) -> Percent {
-  if side == :second and browning <= 1 { return percent(0.5 + 0.5 * browning / freckled) }
+  if side == :second and browning <= 1 {
+    return percent(0.5 + 0.5 * browning / thresholds.serving_doneness)
+  }
+
   percent(1.1 - (browning - 1).abs())
 }
 
@@ -225,7 +222,11 @@ fn fitness(batter: Batter, side: Side) -> Percent {
 fn cap_for(part: Int, whole: Int) -> Percent {
   claim if 0 <= 10 * part <= whole { result == 100 }
 
-  if whole == 0 { 100 } else { min(110 - (100 * part + whole / 2) / whole, 100) }
+  if whole == 0 {
+    100
+  } else {
+    min(100 + thresholds.forgiven_percent - (100 * part + whole / 2) / whole, 100)
+  }
 }
 
 // How many of the crepe's cells are burnt on this side, and how many it has.
@@ -256,18 +257,21 @@ fn variation(amounts: [Int]) -> F32 {
 fn remark_at_flip(verdict: Verdict, lifted: Batter) -> Remark {
   (browning, burning) = (doneness(lifted, :first), burning_on(lifted, :first))
   if burning == :charcoal { return :first_burnt }
-  if lifted.scraps_on_rake >= bad_tear { return :torn }
-  if verdict.width_cm < 25 { return :pancake }
-  if lifted.cells.sum(cell => cell.raw) > 20 * specks_per_ml {
-    return if browning > ready { :soggy } else { :runny }
+  if lifted.scraps_on_rake >= thresholds.bad_tear { return :torn }
+  if verdict.width_cm < thresholds.least_width_cm { return :pancake }
+  if lifted.cells.sum(cell => cell.raw) > thresholds.most_raw {
+    return if browning > thresholds.flipping_doneness { :soggy } else { :runny }
   }
 
-  if lifted.scraps_on_rake > 2 * specks_per_ml and verdict.evenness >= 50 { return :torn }
-  if lifted.tray.sum() > 6 * specks_per_ml { return :spilled }
-  if verdict.roundness < min(verdict.evenness, 80) { return :lopsided }
-  if verdict.evenness < 80 { return :lumpy }
+  if lifted.scraps_on_rake > thresholds.nick and verdict.evenness >= thresholds.heap_mark {
+    return :torn
+  }
+
+  if lifted.tray.sum() > thresholds.most_spilled { return :spilled }
+  if verdict.roundness < min(verdict.evenness, thresholds.fair_mark) { return :lopsided }
+  if verdict.evenness < thresholds.fair_mark { return :lumpy }
   if burning == :dark { return :first_dark }
-  if browning < 0.7 { return :first_pale }
+  if browning < thresholds.first_pale_doneness { return :first_pale }
   praise(verdict.score)
 }
 
@@ -281,12 +285,12 @@ fn remark_at_serving(verdict: Verdict, served: Batter) -> Remark {
 
   if verdict.remark is not :good | :superb { return verdict.remark }
   if burning == :dark { return :second_dark }
-  if doneness(served, :second) < 0.25 { return :second_pale }
+  if doneness(served, :second) < thresholds.second_pale_doneness { return :second_pale }
   praise(verdict.score)
 }
 
 fn praise(points: Percent) -> Remark {
-  if points < 90 { :good } else { :superb }
+  if points < thresholds.superb_score { :good } else { :superb }
 }
 
 type Burning = slight | dark | charcoal
@@ -296,8 +300,16 @@ fn burning_on(batter: Batter, side: Side) -> Burning {
   claim if is_burnt_over(10, batter, side) { result != :slight }
 
   browning = doneness(batter, side)
-  if browning > 2.5 or has_burnt(25, batter, side) { return :charcoal }
-  if browning > 1.4 or has_burnt(10, batter, side) { :dark } else { :slight }
+  if browning > thresholds.charcoal_doneness
+      or has_burnt(thresholds.charcoal_percent, batter, side) {
+    return :charcoal
+  }
+
+  if browning > thresholds.dark_doneness or has_burnt(thresholds.forgiven_percent, batter, side) {
+    :dark
+  } else {
+    :slight
+  }
 }
 
 fn percent(fraction: F32) -> Percent { (fraction * 100).round().to_int_clamped(0, 100) }

@@ -7,6 +7,7 @@ import ./judge { Verdict }
 import ./kitchen { Kitchen, Stage }
 import ./laws { calls_for_warning, is_burnt_over, is_cooked_to, is_fair_knock }
 import ./shift { Order, Shift }
+import ./thresholds { burning_doneness, charcoal_percent, flipping_doneness, serving_doneness }
 
 const specks_per_tenth = specks_per_ml / 10
 
@@ -103,7 +104,7 @@ pub fn Readout.of(shift: Shift) -> Readout {
     stage: kitchen.stage,
     cook: shift.cook,
     tenths: in_tenths(kitchen.batter.tally()),
-    progress: if kitchen.stage.is_flipped { doneness / judge.freckled } else { doneness },
+    progress: if kitchen.stage.is_flipped { doneness / serving_doneness } else { doneness },
     steaming: steaming_part(kitchen),
     advice: advise(kitchen, side, doneness),
     verdict: if kitchen.stage == :served { kitchen.pile.last()?.verdict } else { none },
@@ -169,12 +170,12 @@ fn advise(kitchen: Kitchen, side: Side, doneness: F32) -> Advice {
   if kitchen.stage == :served { return :admire }
   if kitchen.stage == :pouring { return :pour }
   if kitchen.stage == :flying { return :freckle }
-  if doneness > 1.6 or judge.has_burnt(25, kitchen.batter, side) { return :burning }
+  if doneness > burning_doneness or judge.has_burnt(charcoal_percent, kitchen.batter, side) { return :burning }
   if kitchen.stage == :freckling {
-    return if doneness >= judge.freckled { :serve } else { :freckle }
+    return if doneness >= serving_doneness { :serve } else { :freckle }
   }
 
-  if doneness > judge.ready { return :flip }
+  if doneness > flipping_doneness { return :flip }
   if not kitchen.is_setting() { return :sweep }
   cells = kitchen.batter.cells
   if cells.sum(cell => cell.cooked) >= 4 * cells.sum(cell => cell.raw) { :wait } else { :setting }

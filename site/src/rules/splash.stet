@@ -3,9 +3,7 @@ import ./batter { Batter, only_raw_moved, specks_per_ml }
 import ./current
 import ./grid { cell_count }
 import ./laws { is_fair_splash, is_share }
-
-// This much raw batter clings to the crepe, and any more lands in the tray.
-const most_raw = 20 * specks_per_ml
+import ./thresholds { most_raw }
 
 pub fn splash(edit batter: Batter) {
   claim is_fair_splash(old batter, batter)
