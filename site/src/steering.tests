@@ -1,5 +1,6 @@
-import ./rules/judge { Remark }
 import ./rules/kitchen { flight_steps }
+import ./rules/measures { doneness }
+import ./rules/remarks { Remark }
 import ./rules/shift { Order }
 
 fn steer(edit shift: Shift, keys: [Key], edit steering: Steering, steps: Int) {
@@ -17,14 +18,10 @@ fn remark_on_spiral(steps_between: Int) -> Remark? {
     steer(edit shift, [:press, :clockwise], edit steering, steps_between)
   }
 
-  while judge.doneness(shift.kitchen.batter, :first) < 1 {
-    steer(edit shift, [], edit steering, 30)
-  }
+  while doneness(shift.kitchen.batter, :first) < 1 { steer(edit shift, [], edit steering, 30) }
 
   _ = shift.obey(:flip_or_serve)
-  while judge.doneness(shift.kitchen.batter, :second) < 0.5 {
-    steer(edit shift, [], edit steering, 30)
-  }
+  while doneness(shift.kitchen.batter, :second) < 0.5 { steer(edit shift, [], edit steering, 30) }
 
   shift.obey(:flip_or_serve)?.remark
 }

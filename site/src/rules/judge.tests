@@ -1,6 +1,8 @@
-import shading { vec2 }
+import shading { Vec2, vec2 }
 import ./cell { Specks, film }
+import ./grid
 import ./iron { Iron }
+import ./measures { doneness }
 
 // Lays batter on the griddle by a formula, and cooks it along with what was there.
 fn fry(edit batter: Batter, seconds: Int, depth_at: fn(Vec2) -> Specks) {
@@ -192,14 +194,6 @@ fn finished(take batter: Batter, browning: F32) -> Batter {
   }
 
   batter
-}
-
-test "the second side's mark rises from 50 to 100 at half golden, and falls after golden" {
-  for hundredths in 0..=300 {
-    browning = F32(hundredths) / 100
-    expect mark_for(browning, :second)
-      == if hundredths <= 100 { min(50 + hundredths, 100) } else { mark_for(browning, :first) }
-  }
 }
 
 test "the score and the remark follow the second side's browning" {

@@ -6,6 +6,7 @@ import ./grid
 import ./judge { Verdict }
 import ./kitchen { Kitchen, Stage }
 import ./laws { calls_for_warning, is_burnt_over, is_cooked_to, is_fair_knock }
+import ./measures { Spoilage }
 import ./shift { Order, Shift }
 import ./thresholds { burning_doneness, charcoal_percent, flipping_doneness, serving_doneness }
 
@@ -99,7 +100,7 @@ pub fn Readout.of(shift: Shift) -> Readout {
 
   kitchen = shift.kitchen
   side: Side = if kitchen.stage.is_flipped { :second } else { :first }
-  doneness = judge.doneness(kitchen.batter, side)
+  doneness = measures.doneness(kitchen.batter, side)
   Readout {
     stage: kitchen.stage,
     cook: shift.cook,
@@ -170,7 +171,7 @@ fn advise(kitchen: Kitchen, side: Side, doneness: F32) -> Advice {
   if kitchen.stage == :served { return :admire }
   if kitchen.stage == :pouring { return :pour }
   if kitchen.stage == :flying { return :freckle }
-  if doneness > burning_doneness or judge.has_burnt(charcoal_percent, kitchen.batter, side) { return :burning }
+  if doneness > burning_doneness or is_burning(kitchen.batter, side, doneness) { return :burning }
   if kitchen.stage == :freckling {
     return if doneness >= serving_doneness { :serve } else { :freckle }
   }
@@ -179,4 +180,9 @@ fn advise(kitchen: Kitchen, side: Side, doneness: F32) -> Advice {
   if not kitchen.is_setting() { return :sweep }
   cells = kitchen.batter.cells
   if cells.sum(cell => cell.cooked) >= 4 * cells.sum(cell => cell.raw) { :wait } else { :setting }
+}
+
+// The side is charcoal already, or soon will be.
+fn is_burning(batter: Batter, side: Side, doneness: F32) -> Bool {
+  doneness > burning_doneness or Spoilage.of(batter, side).is_burnt_over(charcoal_percent)
 }

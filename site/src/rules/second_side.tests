@@ -3,8 +3,9 @@ import shading { direction }
 import ./batter { Tally }
 import ./burner { Flame }
 import ./helpers { Player }
-import ./judge { Remark, Verdict }
+import ./judge { Verdict }
 import ./kitchen { Hand }
+import ./remarks { Remark }
 
 // A good spiral, flipped when the advice was to, and just landed.
 fn landed(flame: Flame = :medium) -> Player {

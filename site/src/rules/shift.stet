@@ -6,6 +6,7 @@ import ./grid { cell_count }
 import ./judge { Verdict }
 import ./kitchen { Hand, Kitchen }
 import ./laws { is_clean, is_fair_knock, is_fair_second_step, is_fair_splash, is_fair_step }
+import ./measures { doneness }
 
 // How long a cook's crepe is admired before the next cook begins.
 const admiring_seconds: F32 = 8
@@ -173,8 +174,8 @@ fn Shift.let_cook_work(edit self, cook: Cook) {
   @kitchen.step(cook.hand(@kitchen))
   peeks = @steps % steps_per_peek == 0
   match @kitchen.stage {
-    :raking if peeks and judge.doneness(@kitchen.batter, :first) >= cook.taste => @kitchen.flip()
-    :freckling if peeks and judge.doneness(@kitchen.batter, :second) >= cook.second_taste =>
+    :raking if peeks and doneness(@kitchen.batter, :first) >= cook.taste => @kitchen.flip()
+    :freckling if peeks and doneness(@kitchen.batter, :second) >= cook.second_taste =>
       @kitchen.serve()
     :served if @kitchen.seconds_in_stage() > admiring_seconds => @hand_over(cook.next())
     else => {}

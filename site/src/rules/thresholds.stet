@@ -1,5 +1,5 @@
-// The lines that the advice, the marks and the remarks go by. Those that have to agree share a name.
-// The claims write their own numbers out, so that moving a line here can't quietly move a rule.
+// The lines that the advice, the marks and the remarks go by. Those that have to agree share a
+// name. The claims write their own numbers out, so moving a line here can't quietly move a rule.
 import ./batter { specks_per_ml }
 import ./cell { Percent, burnt, golden }
 

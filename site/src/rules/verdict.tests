@@ -3,7 +3,8 @@ import ./batter { Batter }
 import ./burner { Flame }
 import ./cell { Side, film }
 import ./helpers { Player }
-import ./judge { Remark, Verdict }
+import ./judge { Verdict }
+import ./remarks { Remark }
 
 // Roundness, evenness, each side, the score, the width and the remark.
 fn all_of(verdict: Verdict) -> (Int, Int, Int, Int, Int, Int, Remark) {
