@@ -1,6 +1,6 @@
 // The whole world, without its picture. It's moved on by a hand, one step at a time.
 import shading { Vec2, vec2 }
-import ./batter { Batter, ladleful, specks_per_ml }
+import ./batter { Batter, ladleful }
 import ./burner { Flame }
 import ./cell { Cell, Side }
 import ./current { Current }
@@ -15,6 +15,7 @@ import ./laws {
 }
 import ./rake { Rake }
 import ./splash
+import ./warning
 
 pub const steps_per_second = 60
 
@@ -57,7 +58,7 @@ pub type Kitchen {
   steps: Int = 0,
   stage_began: Int = 0,
   heat_in_earlier_ladles: Heat = 0,
-  was_setting: Bool = false,
+  has_warned: Bool = false,
 }
   // The batter has received just what this kitchen's own iron has given.
   claim @iron.to_batter.sum() == @heat_in_earlier_ladles + @batter.heat_received()
@@ -73,10 +74,11 @@ pub type Kitchen {
   claim every pub method except [step, knock, flip, refill] { identical(@batter, old @batter) }
   claim every pub method except [flip] { identical(@lifted, old @lifted) }
   claim every pub method except [serve] { identical(@pile, old @pile) }
-  // Only a flip or a new ladle takes back the warning that a crepe is setting.
+  // A flip or a new ladle takes back the warning that a crepe is setting, and nothing else does.
+  claim if @has_warned { @stage == :raking }
   claim every pub method except [flip, refill] {
-    if old @stage == :raking and (old @was_setting or calls_for_warning(old @batter)) {
-      @stage == :raking and (@was_setting or calls_for_warning(@batter))
+    if old @stage == :raking and (old @has_warned or calls_for_warning(old @batter)) {
+      @stage == :raking and (@has_warned or calls_for_warning(@batter))
     }
   }
 
@@ -90,28 +92,15 @@ pub fn Kitchen.seconds_in_stage(self) -> F32 { F32(@steps_in_stage()) / F32(step
 
 pub fn Kitchen.is_on_plate(self) -> Bool { @stage == :served and @steps_in_stage() >= flight_steps }
 
-// Whether it's too late to rake this crepe. The signs of that can pass, as when a film sets through
-// beside a ridge that's still raw, so whatever changes the batter first notes them in
-// `was_setting`.
+// Whether it's too late to rake this crepe. Once it is, it stays so until `flip` or `refill`.
 pub fn Kitchen.is_setting(self) -> Bool {
-  @stage == :raking and (@was_setting or shows_setting(@batter))
+  @has_warned or (@stage == :raking and warning.is_due(@batter))
 }
 
-fn shows_setting(batter: Batter) -> Bool {
-  claim result == calls_for_warning(batter)
-
-  // It's asked in every step of a stroke, so it goes over the cells only once.
-  var area = 0, half_set = 0, raw = 0, cooked = 0
-  for cell in batter.cells {
-    raw += cell.raw
-    cooked += cell.cooked
-    if cell.is_in_crepe() {
-      area += 1
-      if cell.is_half_set() { half_set += 1 }
-    }
-  }
-
-  10 * half_set > area or batter.scraps_on_rake >= 2 * specks_per_ml or cooked >= raw
+// The signs of setting can pass, as when a film sets through beside a ridge that's still raw, or a
+// knock adds raw batter. So this comes before any change to a crepe that's being raked.
+fn Kitchen.remember_warning(edit self) {
+  if @is_setting() { @has_warned = true }
 }
 
 pub fn Kitchen.step(edit self, hand: Hand) {
@@ -143,7 +132,8 @@ pub fn Kitchen.step(edit self, hand: Hand) {
     }
   }
 
-  (@hand, @was_setting) = (hand, @is_setting())
+  @remember_warning()
+  @hand = hand
   if not @stage.is_flipped { @move_batter() }
   spec raked = @batter
 
@@ -199,10 +189,10 @@ pub fn Kitchen.knock(edit self) {
   }
 
   // The rake stays as it was held, so a stroke goes on.
-  claim identical(self, Kitchen { ..old self, batter: @batter, was_setting: @was_setting })
+  claim identical(self, Kitchen { ..old self, batter: @batter, has_warned: @has_warned })
 
   if not @can_knock() { return }
-  @was_setting = @is_setting()
+  @remember_warning()
   knock.knock(edit @batter, @rake.last_touch)
 }
 
@@ -219,6 +209,7 @@ pub fn Kitchen.flip(edit self) {
   @lifted = @batter
   splash.splash(edit @batter)
   @rake = Rake()
+  @has_warned = false
   (@stage, @stage_began) = (:flying, @steps)
 }
 
@@ -251,5 +242,6 @@ pub fn Kitchen.refill(edit self) {
 
   @heat_in_earlier_ladles += @batter.cells.sum(cell => cell.received) + @batter.heat_in_scraps
   (@batter, @current, @rake) = (Batter(), Current(), Rake())
+  @has_warned = false
   (@stage, @stage_began) = (:pouring, @steps)
 }

@@ -9,6 +9,7 @@ import ./laws { calls_for_warning, is_burnt_over, is_cooked_to, is_fair_knock }
 import ./measures { Spoilage }
 import ./shift { Order, Shift }
 import ./thresholds { burning_doneness, charcoal_percent, flipping_doneness, serving_doneness }
+import ./warning
 
 const specks_per_tenth = specks_per_ml / 10
 
@@ -178,8 +179,7 @@ fn advise(kitchen: Kitchen, side: Side, doneness: F32) -> Advice {
 
   if doneness > flipping_doneness { return :flip }
   if not kitchen.is_setting() { return :sweep }
-  cells = kitchen.batter.cells
-  if cells.sum(cell => cell.cooked) >= 4 * cells.sum(cell => cell.raw) { :wait } else { :setting }
+  if warning.says_hands_off(kitchen.batter) { :wait } else { :setting }
 }
 
 // The side is charcoal already, or soon will be.

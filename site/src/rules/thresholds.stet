@@ -22,7 +22,13 @@ pub const forgiven_percent: Percent = 10
 // With more than this burnt, it's charcoal whatever its doneness, and the advice says it's burning.
 pub const charcoal_percent: Percent = 25
 
-// Tearing off a nick brings the warning that a crepe is setting, and any more costs it all praise.
+// The warning that a crepe is setting comes once more than this much of its area is half set, or
+// this much of its batter is cooked. It turns into "Hands off" as more of it cooks.
+pub const warning_half_set_percent: Percent = 10
+pub const warning_cooked_percent: Percent = 50
+pub const hands_off_cooked_percent: Percent = 80
+
+// Tearing off a nick brings that warning too, and any more costs a crepe all praise.
 // A bad tear is worse than any fault but charcoal.
 pub const nick = 2 * specks_per_ml
 pub const bad_tear = 5 * specks_per_ml
