@@ -24,7 +24,7 @@ pub type Batter {
     == @ladled
   // No batter is cooked or browned beyond what its own heat can account for.
   claim every cell in @cells {
-    cell.cooked + cell.browning + cell.second_browning <= cell.received
+    cell.cooked + cell.first_browning + cell.second_browning <= cell.received
   }
   claim every method except [cook, cook_cell, cook_flipped, cook_flipped_cell] {
     @heat_received() == old @heat_received()
@@ -135,7 +135,7 @@ pub fn Batter.cook(edit self, edit iron: Iron) {
 
   claim every spot in 0..cell_count {
     (old iron).degrees(spot) > browning_degrees
-      or @cells[spot].browning == (old @cells)[spot].browning
+      or @cells[spot].first_browning == (old @cells)[spot].first_browning
   }
 
   claim every spot in 0..cell_count {
@@ -155,9 +155,9 @@ pub spec fn is_cooked_by(heat: Int, before: Cell, after: Cell) -> Bool {
   after.received == before.received + heat
     and after.raw + after.cooked == before.raw + before.cooked
     and after.cooked >= before.cooked
-    and after.browning >= before.browning
+    and after.first_browning >= before.first_browning
     and after.second_browning == before.second_browning
-    and after.cooked + after.browning <= before.cooked + before.browning + heat
+    and after.cooked + after.first_browning <= before.cooked + before.first_browning + heat
 }
 
 fn Batter.cook_cell(edit self, spot: Spot, edit iron: Iron) {
@@ -195,7 +195,7 @@ pub spec fn is_freckled_by(heat: Int, degrees: Int, before: Cell, after: Cell) -
   after.received == before.received + heat
     and after.raw + after.cooked == before.raw + before.cooked
     and after.cooked >= before.cooked
-    and after.browning == before.browning
+    and after.first_browning == before.first_browning
     and after.second_browning >= before.second_browning
     and after.cooked + after.second_browning <= before.cooked + before.second_browning + heat
     and ((before.raw == 0 and degrees > 130) or after.second_browning == before.second_browning)

@@ -48,7 +48,7 @@ test "an even film browns most over the hot spot, and least over the cool one" {
     iron.warm(:medium)
   }
 
-  brownings = places.map(place => batter.cells[grid.spot_at(place)].browning)
+  brownings = places.map(place => batter.cells[grid.spot_at(place)].first_browning)
   expect brownings[0] > brownings[1] * 5 / 4 and brownings[1] > brownings[2] > 0
 }
 
@@ -66,5 +66,5 @@ test "a flipped patch draws its heat from the iron opposite, so a hot spot brown
 
   (from_hot, onto_hot) = (batter.cells[grid.spot_at(hot)], batter.cells[grid.spot_at(opposite)])
   expect onto_hot.second_browning > from_hot.second_browning * 3 / 2 > 0
-  expect onto_hot.received == iron.to_batter[grid.spot_at(hot)] and onto_hot.browning == 0
+  expect onto_hot.received == iron.to_batter[grid.spot_at(hot)] and onto_hot.first_browning == 0
 }

@@ -30,14 +30,14 @@ const deepest_felt = 8 * film
 // The first side lies on the iron until the flip, and the second side after it.
 pub type Side = first | second
 
-// `received` is all the heat that this batter has had from the iron. `browning` is the part of it
-// that colored the first side, and `second_browning` the second. The rest set the batter, or left
-// as steam.
+// `received` is all the heat that this batter has had from the iron. `first_browning` is the part
+// of it that colored the first side, and `second_browning` the second. The rest set the batter, or
+// left as steam.
 pub data Cell {
   raw: Specks = 0,
   cooked: Specks = 0,
   received: Heat = 0,
-  browning: Heat = 0,
+  first_browning: Heat = 0,
   second_browning: Heat = 0,
 }
 
@@ -56,7 +56,7 @@ pub fn Cell.is_half_set(self) -> Bool {
 pub fn Cell.is_steaming(self) -> Bool { @raw > 0 and @cooked > 0 }
 
 pub fn Cell.browning_on(self, side: Side) -> Heat {
-  if side == :first { @browning } else { @second_browning }
+  if side == :first { @first_browning } else { @second_browning }
 }
 
 pub fn Cell.is_burnt_on(self, side: Side) -> Bool { @browning_on(side) > burnt }
@@ -76,16 +76,16 @@ pub fn Cell.thirst(self, degrees: Int) -> Heat {
 pub fn Cell.absorb(edit self, heat: Heat, degrees: Int) {
   claim @received == old @received + heat
   claim @raw + @cooked == old @raw + old @cooked
-  claim @cooked >= old @cooked and @browning >= old @browning
+  claim @cooked >= old @cooked and @first_browning >= old @first_browning
   claim @second_browning == old @second_browning
-  claim @cooked + @browning <= old @cooked + old @browning + heat
-  claim if degrees <= browning_degrees or @cooked == 0 { @browning == old @browning }
+  claim @cooked + @first_browning <= old @cooked + old @first_browning + heat
+  claim if degrees <= browning_degrees or @cooked == 0 { @first_browning == old @first_browning }
   claim if degrees >= searing_degrees and old @raw == 0 and 0 < @cooked <= crust {
-    @browning == old @browning + heat
+    @first_browning == old @first_browning + heat
   }
 
   spare = @set_by(heat)
-  @browning += @browning_from(spare, degrees)
+  @first_browning += @browning_from(spare, degrees)
 }
 
 // The same through its second side, which doesn't brown while any of the cell is raw.
@@ -93,7 +93,7 @@ pub fn Cell.absorb_flipped(edit self, heat: Heat, degrees: Int) {
   claim @received == old @received + heat
   claim @raw + @cooked == old @raw + old @cooked
   claim @cooked >= old @cooked and @second_browning >= old @second_browning
-  claim @browning == old @browning
+  claim @first_browning == old @first_browning
   claim @cooked + @second_browning <= old @cooked + old @second_browning + heat
   claim if degrees <= browning_degrees or old @raw > 0 { @second_browning == old @second_browning }
   claim if degrees >= searing_degrees and old @raw == 0 and 0 < @cooked <= crust {

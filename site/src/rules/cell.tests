@@ -7,15 +7,17 @@ fn fried(depth: Specks, seconds: Int, degrees: Int = 210) -> Cell {
 
 test "a film sets from the bottom up, and only then turns golden" {
   early = fried(film, 5)
-  expect film / 3 < early.cooked < film * 2 / 3 and early.browning < golden / 10
+  expect film / 3 < early.cooked < film * 2 / 3 and early.first_browning < golden / 10
   expect fried(film, 13).raw == 0
-  expect golden * 9 / 10 < fried(film, 20).browning < golden * 12 / 10
+  expect golden * 9 / 10 < fried(film, 20).first_browning < golden * 12 / 10
 }
 
 test "thin batter browns sooner than thick, and hot iron browns it sooner than cool" {
-  usual = fried(film, 20).browning
-  expect fried(film / 2, 20).browning > usual > fried(film * 2, 20).browning
-  expect fried(film, 20, degrees: 230).browning > usual > fried(film, 20, degrees: 190).browning
+  usual = fried(film, 20).first_browning
+  expect fried(film / 2, 20).first_browning > usual > fried(film * 2, 20).first_browning
+  expect fried(film, 20, degrees: 230).first_browning
+    > usual
+    > fried(film, 20, degrees: 190).first_browning
 }
 
 test "lace barely touches the iron, and draws less heat than a whole film" {
@@ -33,5 +35,5 @@ test "a flipped cell finishes setting before its second side browns, and its fir
 
   for _ in 0..120 { cell.absorb_flipped(cell.thirst(210), 210) }
   expect golden * 4 / 10 < cell.second_browning < golden * 7 / 10
-  expect cell.browning == lifted.browning > 0 and cell.cooked == film
+  expect cell.first_browning == lifted.first_browning > 0 and cell.cooked == film
 }

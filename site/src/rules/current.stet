@@ -3,7 +3,7 @@ import math { tau }
 import shading { Vec2, noise }
 import ./batter { Arc, Batter, arc_count, only_raw_moved }
 import ./cell { Cell, film }
-import ./grid { Spot, cell_count, side }
+import ./grid { Spot, cell_count, cells_across }
 import ./laws { is_all_on_iron }
 
 // How much of a difference in level is turned into speed at each step.
@@ -22,7 +22,9 @@ const wetting_depths: List<Int> = List.filled_by(cell_count, spot => {
 })
 
 const rim_spots: List<Spot> = grid.iron_spots.filter(spot => {
-  not [spot - 1, spot + 1, spot - side, spot + side].all(neighbor => grid.is_on_iron(neighbor))
+  not [spot - 1, spot + 1, spot - cells_across, spot + cells_across].all(
+    neighbor => grid.is_on_iron(neighbor)
+  )
 })
 
 // The specks that run out of each cell at each step, to the one on its right and the one below.
@@ -42,19 +44,19 @@ pub fn Current.step(edit self, edit batter: Batter) {
     invariant if is_all_on_iron(old batter) {
       every done in grid.iron_spots[..k] {
         stays_on_iron(@rightward[done], done, done + 1)
-          and stays_on_iron(@downward[done], done, done + side)
+          and stays_on_iron(@downward[done], done, done + cells_across)
       }
     }
 
     @rightward[spot] = next_speed(@rightward[spot], batter.cells, spot, spot + 1)
-    @downward[spot] = next_speed(@downward[spot], batter.cells, spot, spot + side)
+    @downward[spot] = next_speed(@downward[spot], batter.cells, spot, spot + cells_across)
   }
 
   for spot in grid.iron_spots {
     invariant if is_all_on_iron(old batter) { is_all_on_iron(batter) }
 
     carry(edit batter, spot, spot + 1, @rightward[spot])
-    carry(edit batter, spot, spot + side, @downward[spot])
+    carry(edit batter, spot, spot + cells_across, @downward[spot])
   }
 
   for spot in rim_spots {

@@ -2,15 +2,15 @@
 // A place is measured from the griddle's center, in griddle radii, with y running down.
 import shading { Vec2, vec2 }
 
-pub const side = 160
-pub const cell_count = side * side
+pub const cells_across = 160
+pub const cell_count = cells_across * cells_across
 pub const cells_per_radius = 76
 
 // A cell's number. They're counted in rows from the top left.
 pub type Spot = Int where 0 <= it < cell_count
 
 // A column or a row.
-pub type Line = Int where 0 <= it < side
+pub type Line = Int where 0 <= it < cells_across
 
 const iron_map: List<Bool> = List.filled_by(cell_count, spot => place_of(spot).length() <= 1)
 
@@ -20,17 +20,20 @@ pub const iron_spots: List<Spot> = spots_within(Vec2.zero(), 1)
 pub fn is_on_iron(spot: Spot) -> Bool { iron_map[spot] }
 
 // The center of a cell.
-pub fn place_of(spot: Spot) -> Vec2 { vec2(middle_of(spot % side), middle_of(spot / side)) }
+pub fn place_of(spot: Spot) -> Vec2 {
+  vec2(middle_of(spot % cells_across), middle_of(spot / cells_across))
+}
 
 // The cell that's opposite this one, left to right, about the griddle's middle.
 pub fn mirrored(spot: Spot) -> Spot {
-  claim result / side == spot / side and result % side + spot % side == side - 1
+  claim result / cells_across == spot / cells_across
+    and result % cells_across + spot % cells_across == cells_across - 1
 
-  spot + side - 1 - 2 * (spot % side)
+  spot + cells_across - 1 - 2 * (spot % cells_across)
 }
 
 // The cell that's nearest to a place.
-pub fn spot_at(place: Vec2) -> Spot { line_at(place.y) * side + line_at(place.x) }
+pub fn spot_at(place: Vec2) -> Spot { line_at(place.y) * cells_across + line_at(place.x) }
 
 // The cells whose centers are in a circle.
 pub fn spots_within(center: Vec2, radius: F32) -> List<Spot> {
@@ -41,7 +44,7 @@ pub fn spots_within(center: Vec2, radius: F32) -> List<Spot> {
   var spots = List<Spot>()
   for row in line_at(center.y - radius)..=line_at(center.y + radius) {
     for column in line_at(center.x - radius)..=line_at(center.x + radius) {
-      spot = row * side + column
+      spot = row * cells_across + column
       if (place_of(spot) - center).length() <= radius { spots.push(spot) }
     }
   }
@@ -49,8 +52,9 @@ pub fn spots_within(center: Vec2, radius: F32) -> List<Spot> {
   spots
 }
 
-fn middle_of(line: Line) -> F32 { (F32(line - side / 2) + 0.5) / F32(cells_per_radius) }
+fn middle_of(line: Line) -> F32 { (F32(line - cells_across / 2) + 0.5) / F32(cells_per_radius) }
 
 fn line_at(distance: F32) -> Line {
-  (distance * F32(cells_per_radius) + F32(side / 2)).floor().to_int_clamped(0, side - 1)
+  (distance * F32(cells_per_radius) + F32(cells_across / 2)).floor()
+    .to_int_clamped(0, cells_across - 1)
 }

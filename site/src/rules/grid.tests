@@ -1,7 +1,10 @@
 test "a cell's center is in that cell" (spot: Spot) { expect spot_at(place_of(spot)) == spot }
 
 test "the iron keeps clear of the grid's border" {
-  expect iron_spots.all(spot => 0 < spot % side < side - 1 and 0 < spot / side < side - 1)
+  expect iron_spots.all(
+    spot => 0 < spot % cells_across < cells_across - 1
+      and 0 < spot / cells_across < cells_across - 1
+  )
   expect iron_spots.all(is_on_iron) and iron_spots.size == iron_map.count(is_iron => is_iron)
 }
 

@@ -1,6 +1,6 @@
 // The heat in the griddle's iron. It comes from the burner, and leaves for the air or the batter.
 import ./burner { Flame }
-import ./grid { Spot, cell_count, side }
+import ./grid { Spot, cell_count, cells_across }
 
 // One unit of heat is just enough to set one speck of batter.
 pub type Heat = Int where it >= 0
@@ -56,7 +56,7 @@ pub fn Iron.warm(edit self, flame: Flame) {
   for spot in grid.iron_spots {
     @burn_and_cool(spot, flame.percent)
     if grid.is_on_iron(spot + 1) { @conduct(spot, spot + 1) }
-    if grid.is_on_iron(spot + side) { @conduct(spot, spot + side) }
+    if grid.is_on_iron(spot + cells_across) { @conduct(spot, spot + cells_across) }
   }
 }
 

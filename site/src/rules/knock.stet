@@ -2,7 +2,7 @@
 import shading { Vec2 }
 import ./batter { Batter }
 import ./grid
-import ./ladle { splash_radius }
+import ./ladle { stream_radius }
 import ./laws { gained, is_all_on_iron, is_fair_knock }
 
 // Drops all the wet batter on the rake round a place, or as near to it as the rim allows. Scraps
@@ -11,11 +11,11 @@ pub fn knock(edit batter: Batter, at: Vec2) {
   claim is_fair_knock(old batter, batter)
   claim if is_all_on_iron(old batter) { is_all_on_iron(batter) }
 
-  furthest = 1 - splash_radius
+  furthest = 1 - stream_radius
   center = at * (furthest / max(at.length(), furthest))
 
   // Only rounding could put one of these cells off the iron.
-  spots = grid.spots_within(center, splash_radius).filter(grid.is_on_iron)
+  spots = grid.spots_within(center, stream_radius).filter(grid.is_on_iron)
   (share, left_over) = (batter.wet_on_rake / spots.size, batter.wet_on_rake % spots.size)
   for k, spot in spots {
     invariant batter.wet_on_rake == share * (spots.size - k) + max(left_over - k, 0)

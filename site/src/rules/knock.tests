@@ -143,7 +143,7 @@ test "a knock leaves torn scraps on the rake, and the figures move by just its w
 fn fingerprint(cells: [Cell]) -> Int {
   var hash = 0
   for cell in cells {
-    for part in [cell.raw, cell.cooked, cell.received, cell.browning, cell.second_browning] {
+    for part in [cell.raw, cell.cooked, cell.received, cell.first_browning, cell.second_browning] {
       hash = (hash * 31 + part) % 1_000_000_007
     }
   }

@@ -46,10 +46,10 @@ spec fn is_torn(was: Cell, now: Cell, heat: Int) -> Bool { now.received < was.re
 spec fn has_only_cooked(was: Cell, now: Cell, heat: Int, degrees: Int) -> Bool {
   now.received == was.received + heat
     and now.cooked >= was.cooked
-    and now.browning >= was.browning
+    and now.first_browning >= was.first_browning
     and now.second_browning == was.second_browning
-    and now.cooked + now.browning <= was.cooked + was.browning + heat
-    and (degrees > 130 or now.browning == was.browning)
+    and now.cooked + now.first_browning <= was.cooked + was.first_browning + heat
+    and (degrees > 130 or now.first_browning == was.first_browning)
 }
 
 spec fn torn_in_step(before: Batter, iron: Iron, after: Batter, iron_after: Iron) -> Int {
@@ -82,7 +82,7 @@ pub spec fn is_fair_second_step(
 // The first side is as it was lifted, and the second has browned only by heat that came since.
 pub spec fn is_finished_from(lifted: Batter, now: Batter) -> Bool {
   every spot in 0..cell_count {
-    now.cells[spot].browning == lifted.cells[spot].browning
+    now.cells[spot].first_browning == lifted.cells[spot].first_browning
       and now.cells[spot].second_browning <= now.cells[spot].received - lifted.cells[spot].received
   }
 }
@@ -151,7 +151,7 @@ pub spec fn is_cooked_to(percent: Int, batter: Batter) -> Bool {
 
 // Burnt is two and a half times as brown as golden.
 spec fn is_burnt(cell: Cell, side: Side) -> Bool {
-  2 * (if side == :second { cell.second_browning } else { cell.browning }) > 5 * golden
+  2 * (if side == :second { cell.second_browning } else { cell.first_browning }) > 5 * golden
 }
 
 spec fn black_area(batter: Batter, side: Side) -> Int {

@@ -44,7 +44,7 @@ fn shape_of(batter: Batter) -> Shape? {
     width_cm: (radius * griddle_cm).round().to_int_clamped(),
     strays: spots.count(spot => (grid.place_of(spot) - center).length() > radius),
     depth_variation: variation(spots.map(spot => batter.cells[spot].depth())),
-    color_variation: variation(spots.map(spot => batter.cells[spot].browning + golden)),
+    color_variation: variation(spots.map(spot => batter.cells[spot].first_browning + golden)),
   }
 }
 

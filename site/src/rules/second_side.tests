@@ -52,8 +52,8 @@ test "a crepe that's served as it lands is pale, and one that's left for a minut
   expect left.advice() == :burning
   burnt = left.serve()
   expect burnt == Verdict { ..pale, second_side: 0, score: 28, remark: :second_burnt }
-  expect left.shift.kitchen.pile[0].cells.map(cell => cell.browning)
-    == hasty.shift.kitchen.pile[0].cells.map(cell => cell.browning)
+  expect left.shift.kitchen.pile[0].cells.map(cell => cell.first_browning)
+    == hasty.shift.kitchen.pile[0].cells.map(cell => cell.first_browning)
 }
 
 test "a crepe that's flipped at once splashes, and is judged as it was lifted" {

@@ -2,7 +2,9 @@
 // off". These look only at the batter as it is now, and the kitchen remembers that it has warned.
 import ./batter { Batter }
 import ./laws { calls_for_warning, is_cooked_to }
-import ./thresholds { hands_off_cooked_percent, nick, warning_cooked_percent, warning_half_set_percent }
+import ./thresholds {
+  hands_off_cooked_percent, nick, warning_cooked_percent, warning_half_set_percent,
+}
 
 pub fn is_due(batter: Batter) -> Bool {
   claim result == calls_for_warning(batter)

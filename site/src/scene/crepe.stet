@@ -11,13 +11,14 @@ const chestnut: Rgb = srgb(0x9c511c)
 const mahogany: Rgb = srgb(0x4f230f)
 const char: Rgb = srgb(0x1a110d)
 
-pub fn paint_top(edit paint: Paint, here: Sample) {
+// The face that the rake spreads, which is the second side before it has touched the iron.
+pub fn paint_as_spread(edit paint: Paint, here: Sample) {
   if here.cover < 0.02 { return }
   at = paint.at
   setness = here.cooked / max(here.depth(), 0.001)
   dryness = smoothstep(0.5, 0.95, setness + (clouds(at * 22) - 0.5) * 0.12)
 
-  // Steam opens pores as the top dries, and the underside's color shows through where it's thin.
+  // Steam opens pores as the top dries, and the first side's color shows through where it's thin.
   pore = smoothstep(0.24, 0.1, bubbles(at * 27) + (1 - dryness) * 0.24)
   showing =
     here.browning * mix(1.3, 0.22, smoothstep(0.2, 0.7, here.depth())) * (0.5 + clouds(at * 15))
@@ -32,7 +33,7 @@ pub fn paint_top(edit paint: Paint, here: Sample) {
 }
 
 // Steam lifts blisters off the iron, so each cell's browning gathers in the veins between them.
-pub fn paint_underside(edit paint: Paint, here: Sample) {
+pub fn paint_first_side(edit paint: Paint, here: Sample) {
   if here.cover < 0.02 { return }
   wobble = vec2(clouds(paint.at * 21) - 0.5, clouds(paint.at * 21 + 50) - 0.5)
   at = paint.at + wobble * 0.04
@@ -46,11 +47,11 @@ pub fn paint_underside(edit paint: Paint, here: Sample) {
   )
 }
 
-// The underside of a crepe that has been turned over. `here` is mirrored already, and its veins and
-// lace are mirrored to match, so that they don't jump as it lands or leaves.
+// The first side of a crepe that has been turned over. `here` is mirrored already, and its veins
+// and lace are mirrored to match, so that they don't jump as it lands or leaves.
 pub fn paint_flipped(edit paint: Paint, here: Sample) {
   paint.at.x = -paint.at.x
-  paint_underside(edit paint, here)
+  paint_first_side(edit paint, here)
 }
 
 // A set crepe touches the iron only at its bumps, so its second side browns there first, and the

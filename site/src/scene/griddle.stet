@@ -16,7 +16,11 @@ pub fn paint_griddle(edit paint: Paint, surface: Surface, is_flipped: Bool) {
 
   here = surface.sample(paint.at)
   paint.fill(paint.at.length() - iron_radius, iron_color(paint.at, here))
-  if is_flipped { crepe.paint_flipped(edit paint, here) } else { crepe.paint_top(edit paint, here) }
+  if is_flipped {
+    crepe.paint_flipped(edit paint, here)
+  } else {
+    crepe.paint_as_spread(edit paint, here)
+  }
 }
 
 fn paint_tray(edit paint: Paint, surface: Surface) {

@@ -15,25 +15,28 @@ pub const reach: F32 = 1.03
 const strip_count = 40
 
 // It doesn't change while it's off the iron, so each side is painted just once.
-pub type Sheet { top: Texture, underside: Texture }
+pub type Sheet { first_side: Texture, second_side: Texture }
 
-type Face = top | underside | second_side
+type Face = first_side | as_spread | second_side
 
 // It goes by too fast to need a fine picture. This and the next paint by way of `surface`.
 pub fn Sheet.flipped(cells: [Cell], surface: Surface, iron: Iron) -> Sheet {
   surface.show_cells(cells, iron)
-  Sheet { top: picture(surface, 512, :top), underside: picture(surface, 512, :underside) }
+  Sheet {
+    first_side: picture(surface, 512, :first_side),
+    second_side: picture(surface, 512, :as_spread),
+  }
 }
 
 pub fn Sheet.finished(cells: [Cell], surface: Surface, iron: Iron) -> Sheet {
   surface.show_cells(cells, iron)
-  underside = picture(surface, 1024, :underside)
+  first_side = picture(surface, 1024, :first_side)
   surface.show_cells(cells, iron, browned: :second)
-  Sheet { top: picture(surface, 768, :second_side), underside }
+  Sheet { first_side, second_side: picture(surface, 768, :second_side) }
 }
 
 // Has the browser compile the painting now, so that the first flip doesn't stutter.
-pub fn warm_up(surface: Surface) { _ = picture(surface, 1, :underside) }
+pub fn warm_up(surface: Surface) { _ = picture(surface, 1, :first_side) }
 
 fn picture(surface: Surface, pixels: Extent, face: Face) -> Texture {
   texture = graphics.create_writable_texture(pixels, pixels, sampler: Sampler { repeats: false })
@@ -42,8 +45,8 @@ fn picture(surface: Surface, pixels: Extent, face: Face) -> Texture {
     var paint = Paint { at: (vec2(F32(x), F32(y)) + 0.5) * pixel_size - reach, pixel_size }
     here = surface.sample(paint.at)
     match face {
-      :top => crepe.paint_top(edit paint, here)
-      :underside => crepe.paint_underside(edit paint, here)
+      :as_spread => crepe.paint_as_spread(edit paint, here)
+      :first_side => crepe.paint_first_side(edit paint, here)
       :second_side => crepe.paint_second_side(edit paint, here)
     }
 
@@ -57,7 +60,7 @@ fn picture(surface: Surface, pixels: Extent, face: Face) -> Texture {
 // that's tossed looms larger as it rises, and one that's only turned keeps clear of the panels.
 pub data Pose { center: Vec2, turn: F32, is_tossed: Bool = false }
 
-// `upness` is 1 where the top faces straight up, and -1 where the underside does.
+// `upness` is 1 where the second side faces straight up, and -1 where the first side does.
 data Corner { at: Vec2, height: F32, uv: Vec2, upness: F32 }
 
 // The ribbon is an arc of a circle. It curls one way as it's lifted, and the other as it lands.
@@ -77,7 +80,7 @@ fn Pose.corner(self, number: Size) -> Corner {
 }
 
 pub fn Sheet.draw(self, edit pass: RenderPass, pose: Pose) {
-  (camera, top, underside) = (pass.camera, @top, @underside)
+  (camera, first_side, second_side) = (pass.camera, @first_side, @second_side)
   pass.draw(
     :triangle_strip,
     2 * strip_count + 2,
@@ -87,7 +90,7 @@ pub fn Sheet.draw(self, edit pass: RenderPass, pose: Pose) {
       corner = pose.corner(number)
       (camera.project(corner.at + shadow_slant * (0.02 + corner.height * 0.3)), corner)
     },
-    (_, corner, _) => black.with_alpha(underside.sample(corner.uv, 4).a * 0.5),
+    (_, corner, _) => black.with_alpha(first_side.sample(corner.uv, 4).a * 0.5),
   )
 
   pass.draw(
@@ -100,9 +103,9 @@ pub fn Sheet.draw(self, edit pass: RenderPass, pose: Pose) {
       (camera.project(corner.at), corner)
     },
     (pixel, corner, _) => {
-      (above, below) =
-        (pixel.sample(top, corner.uv), pixel.sample_with_bias(underside, corner.uv, -0.5))
-      face = if corner.upness > 0 { above } else { below }
+      first = pixel.sample_with_bias(first_side, corner.uv, -0.5)
+      second = pixel.sample(second_side, corner.uv)
+      face = if corner.upness > 0 { second } else { first }
       (face.rgb() * (0.45 + abs(corner.upness) * 0.55)).with_alpha(face.a)
     },
   )

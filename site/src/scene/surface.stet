@@ -5,7 +5,7 @@ import math { tau }
 import shading { Rgba, Vec2, floor, rgba, saturate, vec2 }
 import ../rules/batter { arc_count, specks_per_ml }
 import ../rules/cell { Cell, Side, Specks, film, golden }
-import ../rules/grid { cell_count, cells_per_radius, side }
+import ../rules/grid { cell_count, cells_per_radius, cells_across }
 import ../rules/iron { Iron }
 
 // The surface at one place. Depths are in films, and a browning of 1 is golden. `cover` goes from
@@ -20,8 +20,8 @@ pub type Surface { layers: Texture, shape: Texture, tray: Texture }
 
 pub fn Surface.new() -> Surface {
   Surface {
-    layers: graphics.create_writable_texture(side, side),
-    shape: graphics.create_writable_texture(side, side),
+    layers: graphics.create_writable_texture(cells_across, cells_across),
+    shape: graphics.create_writable_texture(cells_across, cells_across),
     tray: graphics.create_writable_texture(arc_count, 1, sampler: graphics.Sampler {
       mipmaps: false,
     }),
@@ -54,7 +54,7 @@ pub fn Surface.show_cells(
 
   sent = gpu.Buffer.of(numbers)
   @layers.fill((x, y) => {
-    first = (y * side + x) * 4
+    first = (y * cells_across + x) * 4
     items = sent.items()
     rgba(items[first], items[first + 1], items[first + 2], items[first + 3])
   })
@@ -99,13 +99,13 @@ pub fn Surface.spilled_ml(self, at: Vec2) -> F32 {
 // A cubic B-spline through sixteen cells, which hides the grid. Placing four of the GPU's own
 // blended samples off center gives the same weights.
 fn smoothly(texture: Texture, at: Vec2) -> Rgba {
-  in_cells = at * F32(cells_per_radius) + (F32(side) / 2 - 0.5)
+  in_cells = at * F32(cells_per_radius) + (F32(cells_across) / 2 - 0.5)
   corner = in_cells.map(floor)
   t = in_cells - corner
   u = vec2(1, 1) - t
   far_weight = (t * 3 + t * t * 3 - t * t * t * 2 + 1) / 6
-  near = (corner + 0.5 - u * u * u / ((vec2(1, 1) - far_weight) * 6)) / F32(side)
-  far = (corner + 1.5 + t * t * t / (far_weight * 6)) / F32(side)
+  near = (corner + 0.5 - u * u * u / ((vec2(1, 1) - far_weight) * 6)) / F32(cells_across)
+  far = (corner + 1.5 + t * t * t / (far_weight * 6)) / F32(cells_across)
   above = texture.sample(near).mix(texture.sample(vec2(far.x, near.y)), far_weight.x)
   below = texture.sample(vec2(near.x, far.y)).mix(texture.sample(far), far_weight.x)
   above.mix(below, far_weight.y)
