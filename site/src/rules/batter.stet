@@ -3,6 +3,7 @@
 import ./cell { Cell, Specks, browning_degrees }
 import ./grid { Spot, cell_count }
 import ./iron { Heat, Iron }
+import ./laws { is_cooked_by, is_freckled_by, only_raw_moved }
 
 pub const specks_per_ml = 10_000_000
 pub const ladleful = 120 * specks_per_ml
@@ -53,15 +54,6 @@ pub fn Batter.tally(self) -> Tally {
     on_rake: @wet_on_rake + @scraps_on_rake,
     over_edge: @tray.sum(),
   }
-}
-
-// Every cell is as it was, apart from how much raw batter it has, and so are the scraps.
-pub spec fn only_raw_moved(before: Batter, after: Batter) -> Bool {
-  after.scraps_on_rake == before.scraps_on_rake
-    and after.heat_received() == before.heat_received()
-    and every spot in 0..cell_count {
-      after.cells[spot] == Cell { ..before.cells[spot], raw: after.cells[spot].raw }
-    }
 }
 
 // From the ladle to a cell.
@@ -150,16 +142,6 @@ pub fn Batter.cook(edit self, edit iron: Iron) {
   }
 }
 
-// The cell has received just this much heat, keeps all of its batter, and is no less cooked.
-pub spec fn is_cooked_by(heat: Int, before: Cell, after: Cell) -> Bool {
-  after.received == before.received + heat
-    and after.raw + after.cooked == before.raw + before.cooked
-    and after.cooked >= before.cooked
-    and after.first_browning >= before.first_browning
-    and after.second_browning == before.second_browning
-    and after.cooked + after.first_browning <= before.cooked + before.first_browning + heat
-}
-
 fn Batter.cook_cell(edit self, spot: Spot, edit iron: Iron) {
   degrees = iron.degrees(spot)
   heat = iron.give(spot, @cells[spot].thirst(degrees))
@@ -187,18 +169,6 @@ pub fn Batter.cook_flipped(edit self, edit iron: Iron) {
 
     if @cells[spot].depth() > 0 { @cook_flipped_cell(spot, edit iron) }
   }
-}
-
-// The cell has received just this much heat, and keeps all of its batter and its first side. Its
-// second side has browned only if none of it was raw, and the iron was hot enough.
-pub spec fn is_freckled_by(heat: Int, degrees: Int, before: Cell, after: Cell) -> Bool {
-  after.received == before.received + heat
-    and after.raw + after.cooked == before.raw + before.cooked
-    and after.cooked >= before.cooked
-    and after.first_browning == before.first_browning
-    and after.second_browning >= before.second_browning
-    and after.cooked + after.second_browning <= before.cooked + before.second_browning + heat
-    and ((before.raw == 0 and degrees > 130) or after.second_browning == before.second_browning)
 }
 
 fn Batter.cook_flipped_cell(edit self, spot: Spot, edit iron: Iron) {

@@ -1,10 +1,10 @@
 // Raw batter running downhill. Deep batter sloshes like a liquid, and a thin film barely creeps.
 import math { tau }
 import shading { Vec2, noise }
-import ./batter { Arc, Batter, arc_count, only_raw_moved }
+import ./batter { Arc, Batter, arc_count }
 import ./cell { Cell, film }
 import ./grid { Spot, cell_count, cells_across }
-import ./laws { is_all_on_iron }
+import ./laws { is_all_on_iron, only_raw_moved }
 
 // How much of a difference in level is turned into speed at each step.
 const gravity = 0.2

@@ -1,8 +1,8 @@
 // The stream of batter that falls from the ladle.
 import shading { Vec2 }
-import ./batter { Batter, ladleful, only_raw_moved }
+import ./batter { Batter, ladleful }
 import ./grid
-import ./laws { is_all_on_iron }
+import ./laws { is_all_on_iron, only_raw_moved }
 
 // It takes a second and a quarter to empty the ladle.
 pub const steps_to_empty = 75

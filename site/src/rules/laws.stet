@@ -1,6 +1,6 @@
 // What may happen to the batter, and what it can look like, in words for claims to use. None of
 // this ever runs, and it calls none of the code that it judges.
-import ./batter { Batter, is_freckled_by, only_raw_moved, specks_per_ml }
+import ./batter { Batter, specks_per_ml }
 import ./cell { Cell, Side, film, golden }
 import ./grid { Spot, cell_count }
 import ./iron { Iron }
@@ -19,6 +19,37 @@ pub spec fn is_all_on_iron(batter: Batter) -> Bool {
   every spot in 0..cell_count {
     grid.is_on_iron(spot) or batter.cells[spot].raw + batter.cells[spot].cooked == 0
   }
+}
+
+// Every cell is as it was, apart from how much raw batter it has, and so are the scraps.
+pub spec fn only_raw_moved(before: Batter, after: Batter) -> Bool {
+  after.scraps_on_rake == before.scraps_on_rake
+    and after.heat_received() == before.heat_received()
+    and every spot in 0..cell_count {
+      after.cells[spot] == Cell { ..before.cells[spot], raw: after.cells[spot].raw }
+    }
+}
+
+// The cell has received just this much heat, keeps all of its batter, and is no less cooked.
+pub spec fn is_cooked_by(heat: Int, before: Cell, after: Cell) -> Bool {
+  after.received == before.received + heat
+    and after.raw + after.cooked == before.raw + before.cooked
+    and after.cooked >= before.cooked
+    and after.first_browning >= before.first_browning
+    and after.second_browning == before.second_browning
+    and after.cooked + after.first_browning <= before.cooked + before.first_browning + heat
+}
+
+// The cell has received just this much heat, and keeps all of its batter and its first side. Its
+// second side has browned only if none of it was raw, and the iron was hot enough.
+pub spec fn is_freckled_by(heat: Int, degrees: Int, before: Cell, after: Cell) -> Bool {
+  after.received == before.received + heat
+    and after.raw + after.cooked == before.raw + before.cooked
+    and after.cooked >= before.cooked
+    and after.first_browning == before.first_browning
+    and after.second_browning >= before.second_browning
+    and after.cooked + after.second_browning <= before.cooked + before.second_browning + heat
+    and ((before.raw == 0 and degrees > 130) or after.second_browning == before.second_browning)
 }
 
 // The law of a whole step on the first side, in which batter moves and cooks at once.

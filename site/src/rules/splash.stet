@@ -1,8 +1,8 @@
 // The raw batter that flies off a crepe as it's flipped.
-import ./batter { Batter, only_raw_moved, specks_per_ml }
+import ./batter { Batter, specks_per_ml }
 import ./current
 import ./grid { cell_count }
-import ./laws { is_fair_splash, is_share }
+import ./laws { is_fair_splash, is_share, only_raw_moved }
 import ./thresholds { most_raw }
 
 pub fn splash(edit batter: Batter) {

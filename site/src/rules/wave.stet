@@ -1,11 +1,11 @@
 // The wave of batter that the rake gathers in one step, and heaps up again in front of its bar.
 import shading { Vec2, floor, mix, vec2 }
 import ./bar { Bar, half_length }
-import ./batter { Batter, only_raw_moved }
+import ./batter { Batter }
 import ./cell { Specks }
 import ./current
 import ./grid
-import ./laws { is_all_on_iron }
+import ./laws { is_all_on_iron, only_raw_moved }
 
 // The wave is divided into lanes, side by side. There are a few beyond each end of the bar, and
 // what slips into those is left behind as a ridge.
