@@ -3,21 +3,17 @@ import browser
 import gpu
 import shading { Vec2, vec2 }
 import storage
+import ./orders { Orders }
+import ./pace { Pace, step_seconds }
 import ./pointer { Pointer }
 import ./rules/burner { Flame }
 import ./rules/cell { Side }
-import ./rules/kitchen { Hand, steps_per_second }
+import ./rules/kitchen { Hand }
 import ./rules/readout { Readout }
 import ./rules/shift { Order, Shift }
 import ./scene/scene { Scene }
 import ./sizzle
 import ./steering { Steering, key_named }
-
-const step_seconds = 1.0 / F64(steps_per_second)
-const ms_per_readout = 120.0
-
-// An order that the kitchen has yet to hear.
-data Pending { order: Order, steps_to_wait: Size }
 
 pub var has_gpu: Bool? = none
 pub var shown: Readout? = none
@@ -30,7 +26,7 @@ pub live best_score = @saved_best.value
 live saved_best = storage.slot("best score", 0)
 var screen: HTMLCanvasElement? = none
 var pointer = Pointer()
-var orders: List<Pending> = []
+var orders = Orders()
 var undrawn_frame: F64? = none
 
 // The keys have the hand from when one is pressed on the griddle, until a click or a loss of focus.
@@ -41,7 +37,7 @@ pub fn draw_on(canvas: HTMLCanvasElement) { @screen = canvas }
 // A knock waits for a tap that came just before it, since that says where the dab goes.
 pub fn give(order: Order) {
   steps_to_wait = if order == :knock { @pointer.steps_behind() } else { 0 }
-  @orders.push(Pending { order, steps_to_wait })
+  @orders.add(order, steps_to_wait)
   if order == :new_ladle { Window.focus("griddle") }
 }
 
@@ -120,59 +116,51 @@ task follow_frames {
   loop { @undrawn_frame = await Window.next_frame() }
 }
 
-// Only the scene is on the GPU, so without one the kitchen just waits.
 task animate {
   run while @screen is some(canvas)
 
   var shift = Shift(), picture: Scene? = none
-  var last_frame = await Window.next_frame(), next_readout = 0.0, unspent = step_seconds / 4.0
+  var pace = Pace(await Window.next_frame())
   loop {
-    // The figures lag the kitchen a little. They catch up as the help opens, without waiting for a
-    // frame, or they'd be seen to change behind it.
     showed_help = @shows_help
     await until @undrawn_frame is not none or @shows_help != showed_help
-    now = @undrawn_frame.take() else last_frame
+    if @undrawn_frame.take() is some(now) { pace.note_frame(now, is_paused: @shows_help) }
 
-    // Steps are all the same length. A hidden tab gets no frames, so the gap is limited.
-    if not @shows_help {
-      unspent = min(unspent + (now - last_frame) / 1000.0, 4.25 * step_seconds)
-    }
-
-    last_frame = now
-    if @has_gpu != true {
-      picture = none
-      @pointer.forget_unseen()  // There was no picture to press on.
-    } else if picture is none {
-      picture = Scene(canvas)
-    }
-
+    // Only the scene is on the GPU, so without one the kitchen just waits.
+    match_gpu(edit picture, canvas)
     if edit picture is some(scene) {
-      while unspent >= step_seconds and not @shows_help {
-        step(edit shift, edit scene)
-        unspent -= step_seconds
-      }
-
+      while not @shows_help and pace.take_step() { step(edit shift, edit scene) }
       scene.draw(canvas, shift.kitchen)
-      if now >= next_readout or @shows_help != showed_help {
-        readout = Readout.of(shift)
-        sizzle.sustain(if @shows_help { 0 } else { readout.steaming.sqrt() })
-        @shown = readout
-        next_readout = now + ms_per_readout
-      }
+
+      // The figures lag the kitchen a little. They catch up as the help opens, without waiting for
+      // a frame, or they'd be seen to change behind it.
+      if pace.take_readout(is_urgent: @shows_help != showed_help) { read_out(shift) }
     }
   }
+}
+
+// Drops the scene when the GPU goes, and builds another when it comes back.
+fn match_gpu(edit picture: Scene?, canvas: HTMLCanvasElement) {
+  if @has_gpu != true {
+    picture = none
+    @pointer.forget_unseen()  // There was no picture to press on.
+  } else if picture is none {
+    picture = Scene(canvas)
+  }
+}
+
+fn read_out(shift: Shift) {
+  readout = Readout.of(shift)
+  sizzle.sustain(if @shows_help { 0 } else { readout.steaming.sqrt() })
+  @shown = readout
 }
 
 fn step(edit shift: Shift, edit scene: Scene) {
   proved require not @shows_help
 
-  while @orders.first()?.steps_to_wait == 0 {
-    verdict = shift.obey(@orders.remove(0).order) else continue
+  for order in @orders.next() {
+    verdict = shift.obey(order) else continue
     @saved_best.change((edit best) => best = max(best, verdict.score))
-  }
-
-  for edit pending in @orders {
-    if pending.steps_to_wait > 0 { pending.steps_to_wait -= 1 }
   }
 
   if not shift.kitchen.is_on_plate() { @side_up = :first }
