@@ -1,10 +1,14 @@
 // The page: the picture, the panels that lie over it, and the controls.
 import browser
 import widgets/shortcuts
+import ./best_score
 import ./controls { Toolbar }
+import ./help
+import ./input
 import ./panels { Caption, HeatLegend, Ledger, VerdictCard }
 import ./play
 import ./rules/shift { Shift }
+import ./screen
 import ./sizzle { Speaker, WebAudio }
 
 with Speaker = WebAudio {}
@@ -29,15 +33,17 @@ view Page() {
       role="application"
       tabindex="0"
       aria-label="A hot griddle, seen from above. Hold to pour the batter, and then drag in circles to spread it. Or hold Space, and steer with the arrow keys."
-      on.mount={play.draw_on(element)}
-      on.pointerdown={play.press(event)}
-      on.pointermove={play.move(event)}
-      on.pointerup={play.release(event)}
-      on.pointercancel={play.leave(event)}
-      on.pointerleave={play.leave(event)}
-      on.keydown={play.hold_key(event)}
-      on.keyup={play.let_go_of_key(event)}
-      on.blur={play.let_go_of_keys()}
+      on.mount={screen.draw_on(element)}
+      on.pointerdown={input.press(event)}
+      on.pointermove={input.move(event)}
+      on.pointerup={input.release(event)}
+      on.pointercancel={input.leave(event)}
+      on.pointerleave={input.leave(event)}
+      on.keydown={input.hold_key(event)}
+      on.keyup={input.let_go_of_key(event)}
+      // A key that's let go somewhere else is never reported. The help only borrows the focus, so
+      // the hand keeps its place meanwhile.
+      on.blur={if not help.is_open { input.forget_keys() }}
     ></canvas>
     <div class="clearing for-iron"></div>
     <div class="clearing for-crepe"></div>
@@ -53,7 +59,7 @@ view Page() {
       }
       if play.shows_heat { <HeatLegend/> }
     </header>
-    if play.has_gpu == false {
+    if screen.has_gpu == false {
       <p class="caption" role="alert">"This page needs WebGPU."</p>
     } else if play.shown is some(readout) {
       <Caption readout={readout}/>
@@ -61,7 +67,7 @@ view Page() {
         <VerdictCard
           verdict={verdict}
           maker={readout.cook?.title else "Your crepe"}
-          best_score={play.best_score}
+          best_score={best_score.so_far}
           side_up={play.side_up}
           on.show={play.show_side(value)}
         />

@@ -1,8 +1,8 @@
 // The buttons along the bottom of the window, and their keys.
 import icons { Icon }
-import widgets/dialog
 import widgets/shortcuts { Command }
 import widgets/tooltips
+import ./help { Help }
 import ./play
 import ./rules/burner { Flame }
 import ./rules/readout { Readout }
@@ -30,7 +30,7 @@ pub fn run(control: Control) {
     :watch => play.give(:watch)
     :heat => play.toggle_heat()
     :sound => sizzle.toggle()
-    :help => play.open_help()
+    :help => help.open()
   }
 }
 
@@ -54,7 +54,7 @@ pub view Toolbar(readout: Readout) {
     </div>
   </footer>
   <tooltips.Tooltips/>
-  if play.shows_help { <Help/> }
+  if help.is_open { <Help><shortcuts.Sheet commands={commands}/></Help> }
 }
 
 // While a crepe cooks, the button fills up, and is full when the side on the iron is done.
@@ -97,38 +97,4 @@ view Tool(control: Control, icon: icons.Drawing, ...button) {
   >
     <Icon name={icon}/>
   </button>
-}
-
-view Help() {
-  <dialog.Dialog
-    aria-label="How to make a crepe"
-    on.close={play.close_help()}
-    // A Space that's still held from pouring would scroll the help.
-    on.keydown={if event.repeat and event.key == " " { event.prevent_default() }}
-  >
-    // The focus would otherwise start on the button, and scroll a short window down to it.
-    <h2 tabindex="-1" autofocus>"How to make a crepe"</h2>
-    <ol>
-      <li>"Hold over the middle of the griddle until the ladle is empty."</li>
-      <li>
-        "Drag in a spiral, from the middle outward. Four turns in five seconds is about right, and a low flame gives you longer."
-      </li>
-      <li>
-        "Keep moving. The rake sinks wherever you slow down, and tears what has begun to set."
-      </li>
-      <li>
-        "To fill a bare spot, tap it, and knock the rake's wet batter onto it: press K, or “On the rake”."
-      </li>
-      <li>"Flip when the button has filled with gold. Any sooner, and wet batter may splash."</li>
-      <li>"Let the other side freckle, and serve when the button has filled again."</li>
-      <li>"Once it's on the plate, press either side's mark to see that side."</li>
-    </ol>
-    <p>
-      "With a keyboard, Tab to the griddle and hold Space. Left and Right go round, Up goes out, and Down comes back in."
-    </p>
-    <shortcuts.Sheet commands={commands}/>
-    <footer>
-      <button class="primary" on.click={play.close_help()}>"Back to the griddle"</button>
-    </footer>
-  </dialog.Dialog>
 }
