@@ -74,7 +74,7 @@ pub fn doneness(batter: Batter, side: Side) -> F32 {
 }
 
 // How much of a crepe is raw, or burnt on one side. The first four are specks of batter, and the
-// areas are in cells.
+// areas are in cells. The burnt area is what the laws and README.md call black.
 pub type Spoilage {
   pub readonly all: Specks = 0,
   pub readonly raw: Specks = 0,

@@ -42,7 +42,7 @@ fn shade_of(color: Color) -> Shade {
   if doneness < pale_doneness { :pale } else { :right }
 }
 
-// The faults are in order, from the worst.
+// The faults are in order, from the worst. Smears that are left without a crepe aren't charcoal.
 pub fn at_flip(marks: Verdict, crepe: Lifted) -> Remark {
   shade = shade_of(crepe.first_side)
   is_small = marks.width_cm < least_width_cm

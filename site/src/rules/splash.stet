@@ -1,5 +1,5 @@
 // The raw batter that flies off a crepe as it's flipped.
-import ./batter { Batter, specks_per_ml }
+import ./batter { Batter }
 import ./current
 import ./grid { cell_count }
 import ./laws { is_fair_splash, is_share, only_raw_moved }

@@ -1,4 +1,5 @@
 import shading { vec2 }
+import ./batter { specks_per_ml }
 import ./cell { film }
 import ./iron { Iron }
 
